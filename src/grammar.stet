@@ -1,0 +1,183 @@
+// The fruits' branching rules, and the notation that they're written in. house.rules explains it.
+
+pub type Count = Int where 1 <= it <= 1_000_000
+
+pub table Chalk | color: Str {
+  white         | "#f1ede2"
+  pink          | "#ff8a9b"
+  red           | "#f8705e"
+  orange        | "#ffab5e"
+  yellow        | "#fbe273"
+  tan           | "#dfbd90"
+  green         | "#b4ea78"
+  blue          | "#8fd0f0"
+  violet        | "#c9a2f5"
+}
+
+// What a fruit looks like on its platter.
+pub type Shape = wedge | crescent | cluster | spiky | oval | round
+
+// How the branches leave a fork.
+pub type Gesture = split | fan | spray
+
+pub data Grab { piece: Text, weight: Count = 1 }
+pub data Fork { gesture: Gesture, grabs: List<Grab> }
+
+// What happens to a piece: it's handed on whole some number of times, and then forks or is eaten.
+pub data Move { handoffs: Size = 0, fork: Fork? = none }
+
+pub data Rule { piece: Text, over: Size, moves: List<Move>, line: Int }
+pub data Fruit { name: Text, mouthfuls: Count, chalk: Chalk, shape: Shape, rules: List<Rule> }
+
+pub data BadRules { line: Int, problem: Text }
+
+// What's wrong with a line, before its number is attached.
+type BadLine { problem: Text }
+
+pub const house_rules: [u8] = embed "house.rules"
+
+pub fn house_fruits() -> List<Fruit> {
+  parse(house_rules) catch e { panic("house.rules, line {e.line}: {e.problem}") }
+}
+
+// The first rule for this piece that applies to this much food.
+pub fn Fruit.rule_for(self, piece: Str, mouthfuls: Int) -> read Rule? {
+  @rules.first_where(rule => rule.piece == piece and mouthfuls > rule.over)
+}
+
+// Adds the new fruits. Each takes the place of any fruit that has its name.
+pub fn rewrite(fruits: [Fruit], rewritten: [Fruit]) -> List<Fruit> {
+  fruits.filter(fruit => not rewritten.any(other => other.name == fruit.name)) + rewritten
+}
+
+pub fn parse(source: [u8]) -> List<Fruit> {
+  var fruits = List<Fruit>(), first_lines = List<Int>(), line = 0
+  for raw in (source.strip_prefix("\u{feff}") else source).split('\n') {
+    line += 1
+    text = raw.cut('#').0.utf8() else fail BadRules { line, problem: "this isn't UTF-8" }
+    if text.is_blank() { continue }
+    add_line(edit fruits, text, line) catch e { fail BadRules { line, problem: e.problem } }
+    first_lines.grow_to(fruits.size, line)
+  }
+
+  for at, fruit in fruits {
+    require_rule(fruit, fruit.name, first_lines[at])
+    for rule in fruit.rules {
+      for piece in rule.pieces_grabbed() { require_rule(fruit, piece, rule.line) }
+    }
+  }
+
+  fruits
+}
+
+fn Rule.pieces_grabbed(self) -> List<Text> {
+  @moves.filter_map(move => move.fork).flat_map(fork => fork.grabs.map(grab => grab.piece))
+}
+
+// A piece with no rule could simply be eaten, but then a misspelled name would go unnoticed.
+fn require_rule(fruit: Fruit, piece: Str, line: Int) {
+  if not fruit.rules.any(rule => rule.piece == piece) {
+    fail BadRules { line, problem: "{fruit.name} has no rule for {piece}" }
+  }
+}
+
+fn add_line(edit fruits: List<Fruit>, text: Str, line: Int) {
+  (head, body) = text.cut_text("->")
+  if body is some(moves) {
+    if fruits.is_empty() {
+      fail BadLine { problem: "a rule needs a fruit line above it" }
+    }
+
+    rule = parse_rule(head, moves, line)
+    fruits[fruits.size - 1].rules.push(rule)
+  } else {
+    fruit = parse_fruit(head)
+    if fruits.any(other => other.name == fruit.name) {
+      fail BadLine { problem: "{fruit.name} is given twice" }
+    }
+
+    fruits.push(fruit)
+  }
+}
+
+fn parse_fruit(text: Str) -> Fruit {
+  ["fruit", name, mouthfuls, chalk, shape] = text.words().list() else fail BadLine {
+    problem: "expected `fruit NAME MOUTHFULS CHALK SHAPE`, or a rule with `->`",
+  }
+
+  Fruit {
+    name: parse_name(name),
+    mouthfuls: parse_count(mouthfuls),
+    chalk: Chalk.from_name(chalk) else fail not_one_of(chalk, Chalk.all.map(it => it.name)),
+    shape: Shape.from_name(shape) else fail not_one_of(shape, Shape.all.map(it => it.name)),
+    rules: [],
+  }
+}
+
+fn parse_rule(head: Str, body: Str, line: Int) -> Rule {
+  var moves = List<Move>()
+  for move in body.split('|') { moves.push(parse_move(move.words().list())) }
+  match head.words().list() {
+    [piece] => Rule { piece: parse_name(piece), over: 0, moves, line }
+    [piece, "over", limit] => Rule {
+      piece: parse_name(piece),
+      over: parse_count(limit),
+      moves,
+      line,
+    }
+    else => fail BadLine { problem: "expected `PIECE` or `PIECE over N` before `->`" }
+  }
+}
+
+fn parse_move(words: [Str]) -> Move {
+  match words {
+    ["zigzag", times, ..] => Move { handoffs: parse_count(times), fork: parse_ending(words[2..]) }
+    else => Move { fork: parse_ending(words) }
+  }
+}
+
+// Returns none for `eat`.
+fn parse_ending(words: [Str]) -> Fork? {
+  if words is ["eat"] { return none }
+  gesture = Gesture.from_name(words.first() else "") else fail BadLine {
+    problem: "a move ends with `eat`, or with `split`, `fan` or `spray` and shares",
+  }
+
+  var grabs = List<Grab>()
+  for word in words[1..] {
+    (copies, grab) = parse_share(word)
+    grabs.grow_by(copies, grab)
+  }
+
+  if grabs.size < 2 {
+    fail BadLine { problem: "a {gesture.name} needs at least two shares" }
+  }
+
+  Fork { gesture, grabs }
+}
+
+// Reads `[COPIES*]PIECE[:WEIGHT]`.
+fn parse_share(word: Str) -> (Count, Grab) {
+  (first, after_star) = word.cut('*')
+  copies: Count = if after_star is none { 1 } else { parse_count(first) }
+  (piece, weight) = (after_star else first).cut(':')
+  (copies, Grab { piece: parse_name(piece), weight: parse_count(weight else "1") })
+}
+
+fn parse_name(word: Str) -> Text {
+  if word.is_empty() or not word.bytes.all(byte => byte is 'a'..='z' | '-') {
+    fail BadLine { problem: "`{word}` isn't a name, which has only a to z and hyphens" }
+  }
+
+  word
+}
+
+pub fn read_count(word: Str) -> Count? { Count.of(try word.parse_digits(10)) }
+
+fn parse_count(word: Str) -> Count {
+  read_count(word) else fail BadLine { problem: "`{word}` isn't a number from 1 to 1,000,000" }
+}
+
+fn not_one_of(word: Str, choices: [Str]) -> BadLine {
+  BadLine { problem: "`{word}` isn't one of {choices.join(", ")}" }
+}
