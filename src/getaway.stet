@@ -1,0 +1,104 @@
+// The tree that grows when a fruit's rules are applied, before it's given a place on the slate.
+import random { Rng }
+import ./grammar { Fruit, Gesture, Move }
+import ./shares { divide }
+
+// The food on one branch. A banquet's mouthfuls are numbered, and a branch carries a run of them.
+pub data Load {
+  piece: Text,
+  first: Size,
+  mouthfuls: Size,
+  handoffs: Size,
+  gesture: Gesture?,  // This is none at a tip, where the load is eaten.
+}
+
+pub fn Load.end(self) -> Int { @first + @mouthfuls }
+pub fn Load.carries(self, mouthful: Int) -> Bool { @first <= mouthful < @end() }
+
+pub type Branch { pub readonly load: Load, pub readonly shares: List<Branch> }
+  claim @load.mouthfuls >= 1
+  claim if @load.gesture is none { @shares.is_empty() } else { @shares.size >= 2 }
+  claim @shares.is_empty() or @shares.sum(share => share.load.mouthfuls) == @load.mouthfuls
+  claim @shares.is_empty() or are_in_turn(@shares, @load.first, @load.end())
+
+// The branches carry the mouthfuls from `first` up to `end`, each going on where the last left off.
+pub spec fn are_in_turn(branches: [Branch], first: Int, end: Int) -> Bool {
+  if branches.size == 0 { return first == end }
+  branches[0].load.first == first
+    and branches[branches.size - 1].load.end() == end
+    and every at in 1..branches.size { branches[at].load.first == branches[at - 1].load.end() }
+}
+
+pub fn Branch.is_tip(self) -> Bool { @shares.is_empty() }
+
+pub fn Branch.monkeys(self) -> Size {
+  if @is_tip() { 1 } else { @shares.sum(share => share.monkeys()) }
+}
+
+// Grows the getaway of a piece of fruit. Every share is smaller than what it was taken from, so
+// any rules come to an end.
+pub fn grow(fruit: Fruit, piece: Str, first: Size, mouthfuls: Size, edit rng: Rng) -> Branch {
+  max_depth 1000
+  require mouthfuls >= 1
+  claim if succeeds {
+    result.load.first == first and result.load.mouthfuls == mouthfuls
+  }
+
+  move = choose_move(fruit, piece, mouthfuls, edit rng)
+  eaten = Load { piece, first, mouthfuls, handoffs: move.handoffs, gesture: none }
+  fork = move.fork else return Branch { load: eaten, shares: [] }
+  amounts = divide(mouthfuls, fork.grabs.map(grab => grab.weight))
+  if amounts.count(amount => amount > 0) < 2 { return Branch { load: eaten, shares: [] } }
+
+  var shares = List<Branch>(), next = first
+  for at, amount in amounts {
+    invariant next == first + amounts[..at].sum() and are_in_turn(shares, first, next)
+    invariant shares.sum(share => share.load.mouthfuls) == amounts[..at].sum()
+    invariant shares.size == amounts[..at].count(done => done > 0)
+
+    if amount == 0 { continue }
+    shares.push(grow(fruit, fork.grabs[at].piece, next, amount, edit rng))
+    next += amount
+  }
+
+  Branch { load: Load { ..eaten, gesture: fork.gesture }, shares }
+}
+
+fn choose_move(fruit: Fruit, piece: Str, mouthfuls: Size, edit rng: Rng) -> Move {
+  rule = fruit.rule_for(piece, mouthfuls) else return Move {}
+  rng.choice(rule.moves) else panic("a rule has at least one move")
+}
+
+// Finds the one branch that carries a mouthful.
+pub fn find_carrier(branches: [Branch], first: Int, end: Int, mouthful: Int) -> Size {
+  proved require are_in_turn(branches, first, end) and first <= mouthful < end
+  claim result < branches.size and branches[result].load.carries(mouthful)
+  claim every at in 0..branches.size { branches[at].load.carries(mouthful) == (at == result) }
+
+  var at = 0
+  while branches[at].load.end() <= mouthful {
+    invariant 0 <= at < branches.size and branches[at].load.first <= mouthful
+
+    at += 1
+  }
+
+  at
+}
+
+// The loads that a mouthful travels in, from this branch up to the monkey who eats it.
+pub fn Branch.route(self, mouthful: Int) -> List<Load> {
+  proved require @load.carries(mouthful)
+  claim is_route(self, result)
+  claim every load in result { load.carries(mouthful) }
+
+  if @is_tip() { return [@load] }
+  share = @shares[find_carrier(@shares, @load.first, @load.end(), mouthful)]
+  [@load] + share.route(mouthful)
+}
+
+// The loads begin at this branch, go on by one share at each fork, and stop at a tip.
+pub spec fn is_route(branch: Branch, loads: [Load]) -> Bool {
+  if loads.size == 0 or loads[0] != branch.load { return false }
+  if branch.shares.is_empty() { return loads.size == 1 }
+  any share in branch.shares { is_route(share, loads[1..]) }
+}

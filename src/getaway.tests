@@ -1,0 +1,69 @@
+import ./grammar
+
+fn grown(fruit: Fruit, seed: Int = 1) -> Branch {
+  var rng = random.new(seed)
+  grow(fruit, fruit.name, 1, fruit.mouthfuls, edit rng)
+}
+
+fn house(name: Str) -> Fruit {
+  grammar.house_fruits().first_where(fruit => fruit.name == name) else panic("no such fruit")
+}
+
+fn fig(mouthfuls: Int, rules: Str) -> Branch {
+  grown(grammar.parse("fruit fig {mouthfuls} violet round\n{rules}")[0])
+}
+
+// Such as "5(2 3(1 2))".
+fn sketch(branch: Branch) -> Text {
+  if branch.is_tip() { return "{branch.load.mouthfuls}" }
+  "{branch.load.mouthfuls}({branch.shares.map(share => sketch(share)).join(" ")})"
+}
+
+fn loads(branch: Branch) -> List<Load> {
+  [branch.load] + branch.shares.flat_map(share => loads(share))
+}
+
+test "a watermelon breaks in halves all the way up" {
+  route = grown(house("watermelon")).route(each(1, 100, 256))
+  expect route.map(load => load.mouthfuls) == [256, 128, 64, 32, 16, 8, 4, 2]
+}
+
+test "bananas fan out by the finger" {
+  hand = grown(house("banana")).shares[0].shares[0]
+  expect hand.load.gesture == :fan
+  expect hand.shares.map(share => share.load.piece).join(" ")
+    == "finger finger finger finger finger"
+}
+
+test "longans burst into sprays" (seed: Int) {
+  route = grown(house("longan"), seed).route(each(1, 120, 240))
+  expect route[route.size - 2].gesture == :spray
+}
+
+test "a durian goes up whole, from paw to paw" {
+  durian = grown(house("durian"))
+  expect durian.is_tip() and durian.load.handoffs == 15
+}
+
+test "rewritten rules are followed" {
+  expect sketch(fig(12, "fig over 3 -> split fig:3 fig")) == "12(9(6(4(3 1) 2) 3) 3)"
+  expect sketch(fig(6, "fig -> fan 3*bit\nbit -> eat")) == "6(2 2 2)"
+}
+
+test "with too little to go around, nobody grabs an empty share" {
+  expect sketch(fig(3, "fig -> spray 9*fig")) == "3(1 1 1)"
+  expect sketch(fig(5, "fig -> split fig fig:100")) == "5"
+}
+
+test "rules that fork more than 1,000 deep are refused" {
+  expect fig(5000, "fig -> split fig:1000000 nibble\nnibble -> eat") fails TooDeep {}
+}
+
+test "a route is every branch that carries the mouthful, and has just one tip" (seed: Int) {
+  for fruit in grammar.house_fruits() {
+    trunk = grown(fruit, seed)
+    mouthful = 1 + seed.floor_mod(fruit.mouthfuls)
+    expect trunk.route(mouthful) == loads(trunk).filter(load => load.carries(mouthful))
+    expect trunk.route(mouthful).count(load => load.gesture is none) == 1
+  }
+}
