@@ -1,0 +1,127 @@
+// The platters on the tables, each with the getaway that grows from it.
+import random
+import ./getaway { Branch, Load }
+import ./grammar { Chalk, Count, Fruit, Shape }
+
+pub data Order { fruit: Fruit, platters: Count }
+pub data BadOrder { problem: Text }
+
+pub const house_feast: List<Text> = [
+  "watermelon:6", "banana:6", "longan:6", "durian:3", "mango:3", "rambutan:2", "mangosteen:2",
+]
+
+// Reads `FRUIT` or `FRUIT:PLATTERS`.
+pub fn read_order(word: Str, fruits: [Fruit]) -> Order {
+  (name, count) = word.cut(':')
+  fruit = find_fruit(name.lower_ascii(), fruits) else {
+    menu = fruits.map(known => known.name).join(", ")
+    fail BadOrder { problem: "there's no rule for `{name}`, only for {menu}" }
+  }
+
+  platters = grammar.read_count(count else "1")
+    else fail BadOrder { problem: "`{word}` needs a number of platters from 1 to 1,000,000" }
+
+  Order { fruit, platters }
+}
+
+fn find_fruit(name: Str, fruits: [Fruit]) -> read Fruit? {
+  fruits.first_where(fruit => fruit.name == name)
+    else fruits.first_where(fruit => name.strip_prefix(fruit.name) is some("s" | "es"))
+}
+
+pub data Platter { fruit: Text, chalk: Chalk, shape: Shape }
+
+// Each platter's trunk is at the same position as the platter. Mouthfuls are numbered from 1.
+pub type Banquet {
+  pub readonly platters: List<Platter>,
+  pub readonly trunks: List<Branch>,
+  pub readonly mouthfuls: Size,
+}
+  claim @platters.size == @trunks.size
+  claim @mouthfuls == @trunks.sum(trunk => trunk.load.mouthfuls)
+  claim getaway.are_in_turn(@trunks, 1, @mouthfuls + 1)
+
+pub fn lay(orders: [Order], seed: Int) -> Banquet {
+  var platters = List<Platter>(), trunks = List<Branch>(), mouthfuls: Size = 0
+  var rng = random.new(seed)
+  for order in table_plan(orders) {
+    invariant platters.size == trunks.size
+    invariant mouthfuls == trunks.sum(trunk => trunk.load.mouthfuls)
+    invariant getaway.are_in_turn(trunks, 1, mouthfuls + 1)
+
+    fruit = orders[order].fruit
+    platters.push(Platter { fruit: fruit.name, chalk: fruit.chalk, shape: fruit.shape })
+    trunks.push(getaway.grow(fruit, fruit.name, mouthfuls + 1, fruit.mouthfuls, edit rng))
+    mouthfuls += fruit.mouthfuls
+  }
+
+  Banquet { platters, trunks, mouthfuls }
+}
+
+// Says which order each platter is from, left to right. An order's platters are spread evenly along
+// the tables, so that the colors mingle.
+fn table_plan(orders: [Order]) -> List<Int> {
+  var places = List<(F64, Int)>()
+  for at, order in orders {
+    for nth in 0..order.platters { places.push(((F64(nth) + 0.5) / F64(order.platters), at)) }
+  }
+
+  places.sorted_by(place => place.0).map(place => place.1)
+}
+
+pub fn Banquet.monkeys(self) -> Size { @trunks.sum(trunk => trunk.monkeys()) }
+
+pub data Trail { platter: Size, loads: List<Load> }
+
+// Follows a mouthful from its platter to the monkey who eats it.
+pub fn Banquet.follow(self, mouthful: Int) -> Trail? {
+  claim (result is not none) == (1 <= mouthful <= @mouthfuls)
+  claim if result is some(trail) {
+    trail.platter < @trunks.size
+      and getaway.is_route(@trunks[trail.platter], trail.loads)
+      and every load in trail.loads { load.carries(mouthful) }
+  }
+
+  // No other platter could have been its source.
+  claim if result is some(trail) {
+    every at in 0..@trunks.size { @trunks[at].load.carries(mouthful) == (at == trail.platter) }
+  }
+
+  if not (1 <= mouthful <= @mouthfuls) { return none }
+  platter = getaway.find_carrier(@trunks, 1, @mouthfuls + 1, mouthful)
+  Trail { platter, loads: @trunks[platter].route(mouthful) }
+}
+
+pub fn Banquet.summary(self) -> Text {
+  platters = @platters.size.with_noun("platter", "platters")
+  mouthfuls = @mouthfuls.with_noun("mouthful", "mouthfuls")
+  "{platters}, {mouthfuls}, {@monkeys().with_noun("satisfied monkey", "satisfied monkeys")}"
+}
+
+pub fn Banquet.platter_label(self, at: Size) -> Text { "platter {at + 1} ({@platters[at].fruit})" }
+
+pub fn mouthfuls_label(load: Load) -> Text {
+  if load.mouthfuls == 1 {
+    "mouthful {load.first}"
+  } else {
+    "mouthfuls {load.first} to {load.end() - 1}"
+  }
+}
+
+// Tells a trail backward, from the monkey down to the platter.
+pub fn Banquet.tell(self, trail: Trail) -> Text {
+  var story = ""
+  for load in trail.loads.reversed() {
+    story.add(
+      if load.gesture is some(gesture) { "grabbed in a {gesture.name} from" } else { "eaten as" }
+    )
+    story.add(" {load.piece}, {mouthfuls_label(load)}")
+    if load.handoffs > 0 {
+      story.add(", after {load.handoffs.with_noun("sore paw", "sore paws")}")
+    }
+
+    story.add("\n")
+  }
+
+  story + "stolen from {@platter_label(trail.platter)}"
+}
