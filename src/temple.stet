@@ -1,0 +1,146 @@
+// Phra Prang Sam Yot: three tiered towers, each with a doorway, joined by low galleries.
+// It's never drawn. It only says where monkeys sit, and which way a route has to run.
+import random { Rng }
+import ./plane { Point, ease, mix, point, wobble }
+import ./shares { divide }
+
+pub table Tower | middle: F64 | radius: F64 | height: F64 {
+  south         | -850        | 265         | 1400
+  center        | 0           | 305         | 1690
+  north         | 850         | 265         | 1400
+}
+
+// Heights are fractions of the tower's height, and half widths are fractions of its radius.
+data Storey { bottom: F64, top: F64, lower_half: F64, upper_half: F64, crowding: F64 }
+
+fn storey(bottom: F64, top: F64, lower_half: F64, upper_half: F64, crowding: F64) -> Storey {
+  Storey { bottom, top, lower_half, upper_half, crowding }
+}
+
+// Nobody sits between two storeys, which leaves a shadow under each cornice.
+const storeys: List<Storey> = [
+  storey(0.030, 0.085, 1.48, 1.48, 0.55),  // the plinth
+  storey(0.110, 0.215, 1.44, 1.40, 0.60),  // the galleries
+  storey(0.235, 0.400, 0.92, 0.92, 0.70),  // the sanctum
+  storey(0.425, 0.470, 1.00, 1.12, 1.50),  // its great cornice
+  storey(0.505, 0.590, 0.90, 0.98, 1.15),
+  storey(0.625, 0.700, 0.78, 0.85, 1.25),
+  storey(0.735, 0.795, 0.62, 0.68, 1.35),
+  storey(0.828, 0.872, 0.43, 0.48, 1.50),
+  storey(0.900, 0.975, 0.27, 0.10, 1.70),  // the lotus bud
+]
+
+const door_shoulder = 0.22
+const door_apex = 0.335
+const door_half = 0.33
+
+// A route may only pass from one tower to another below this height.
+pub const gallery_roof = 290.0
+
+// `grandeur` runs from 0 for a snack to 1 for a feast, and `spacing` is the usual distance between
+// two monkeys.
+pub data Temple { grandeur: F64, spacing: F64, monkeys: Size }
+
+pub fn Temple.new(monkeys: Size) -> Temple {
+  grandeur = ease(F64(120).ln(), F64(3000).ln(), F64(monkeys).ln())
+  Temple { grandeur, spacing: (1_750_000 / F64(monkeys)).sqrt(), monkeys }
+}
+
+pub fn Temple.height(self, tower: Tower) -> F64 { tower.height * mix(0.86, 1, @grandeur) }
+pub fn Temple.door_top(self, tower: Tower) -> F64 { @height(tower) * door_apex }
+
+// Half the width of a doorway, which has a pointed arch.
+fn doorway(tower: Tower, level: F64) -> F64 {
+  arch = ((level - door_shoulder) / (door_apex - door_shoulder)).clamp(0, 1)
+  tower.radius * door_half * (1 - arch.pow(1.6))
+}
+
+// Half the width of the tower with its steps smoothed away: a shaft, and then a corncob.
+fn girth(tower: Tower, level: F64) -> F64 {
+  crown = ((level - 0.47) / 0.55).clamp(0, 0.99)
+  tower.radius * (1 - crown.pow(2.1)) * mix(1.2, 0.96, ease(0, 0.3, level))
+}
+
+// A line that runs up a tower, around its doorway and in to its summit. `across` is -1 at the left
+// edge and 1 at the right, and is a little more than that in a gallery or on a cornice.
+pub data Rib { tower: Tower, across: F64 }
+
+// Sorts ribs from left to right.
+pub fn Rib.order(self) -> F64 { F64(Int(@tower)) * 4 + @across }
+
+pub fn Temple.on_rib(self, rib: Rib, y: F64) -> Point {
+  level = y / @height(rib.tower)
+  out = mix(doorway(rib.tower, level), girth(rib.tower, level), rib.across.abs())
+  point(rib.tower.middle + if rib.across < 0 { -out } else { out }, y)
+}
+
+pub fn Temple.rib_at(self, at: Point) -> Rib {
+  tower = Tower.all.min_by(it => (it.middle - at.x).abs()) else panic("there are three towers")
+  level = at.y / @height(tower)
+  door = doorway(tower, level)
+
+  // A point in the doorway belongs to the nearer doorpost, so this stays above 0 to keep its side.
+  out = max(((at.x - tower.middle).abs() - door) / (girth(tower, level) - door), 0.001)
+  Rib { tower, across: if at.x < tower.middle { -out } else { out } }
+}
+
+// The heights at which ribs bend.
+pub fn Temple.bends(self, tower: Tower) -> List<F64> {
+  [0.02, door_shoulder, 0.42, 0.62, 0.8].map(level => level * @height(tower))
+}
+
+pub fn Temple.summit(self, tower: Tower) -> Point { point(tower.middle, @height(tower)) }
+
+// One perch for each monkey. The summits are taken first, and the rest fill the storeys in rows.
+pub fn Temple.perches(self, edit rng: Rng) -> List<Point> {
+  summits: List<Tower> = [:center, :south, :north]
+  var perches = summits.first_items(@monkeys).map(tower => @summit(tower))
+  for_towers = divide(@monkeys - perches.size, Tower.all.map(it => weight(it.radius * it.height)))
+  room = storeys.map(
+    it => weight(1e4 * (it.top - it.bottom) * (it.lower_half + it.upper_half) * it.crowding)
+  )
+  for at, tower in Tower.all {
+    for level, count in divide(for_towers[at], room) {
+      @fill_storey(tower, storeys[level], count, edit perches, edit rng)
+    }
+  }
+
+  perches
+}
+
+fn weight(amount: F64) -> Size {
+  amount.to_int(1, 1 << 30) else panic("it's one of our own sizes")
+}
+
+fn Temple.fill_storey(
+  self,
+  tower: Tower,
+  floor: Storey,
+  count: Size,
+  edit perches: List<Point>,
+  edit rng: Rng,
+) {
+  tall = (floor.top - floor.bottom) * @height(tower)
+  wide = (floor.lower_half + floor.upper_half) * tower.radius
+
+  // Rows are farther apart than the monkeys in them, so that they read as ledges.
+  rows = max(1, (F64(count) * tall / wide * 0.85).sqrt().round().to_int() else panic("it's finite"))
+  rises = List.filled_by(rows, row => (F64(row) + 0.7) / F64(rows))
+  halves = rises.map(rise => mix(floor.lower_half, floor.upper_half, rise) * tower.radius)
+  for row, seats in divide(count, halves.map(half => weight(half))) {
+    level = mix(floor.bottom, floor.top, rises[row])
+    door = if level < door_apex { doorway(tower, level) + 6 } else { 0 }
+    for seat in 0..seats {
+      across = seat_across(seat, seats, door > 0) + wobble(edit rng, 0.25 / F64(seats))
+      out = mix(door, halves[row], min(across.abs(), 1))
+      y = level * @height(tower) + wobble(edit rng, 0.09 * tall / F64(rows))
+      perches.push(point(tower.middle + if across < 0 { -out } else { out }, y))
+    }
+  }
+}
+
+// Where a seat is in its row, from -1 to 1. Seats crowd toward the ends, as on a round tower.
+fn seat_across(seat: Int, seats: Int, has_door: Bool) -> F64 {
+  even = (2 * F64(seat) + 1) / F64(seats) - 1
+  if has_door { even } else { mix(even, (even * 1.571).sin(), 0.55) }
+}
