@@ -1,0 +1,186 @@
+// Gives each branch its place on the slate. The perches are dealt out down the tree, so that every
+// branch has a patch of the temple with one perch for each of its monkeys, and it forks just below.
+import random { Rng }
+import ./banquet { Banquet }
+import ./getaway { Branch, Load }
+import ./grammar { Gesture }
+import ./plane { Point, mix, point, up }
+import ./routes { Joint, Knot }
+import ./temple { Rib, Temple }
+
+pub const table_top = -300.0
+
+// A branch with a course. `parent` is a position in the list of limbs, and is none for a trunk.
+pub data Limb { platter: Size, parent: Size?, load: Load, knots: List<Knot> }
+
+pub fn Limb.start(self) -> Point { @knots[0].at }
+pub fn Limb.end(self) -> Point { @knots[@knots.size - 1].at }
+
+pub data Climb {
+  temple: Temple,
+  mouthful_width: F64,
+  place_width: F64,  // Each platter has this much of the tables.
+  platters: List<Point>,
+  limbs: List<Limb>,
+}
+
+data Perch { at: Point, rib: Rib }
+
+pub fn plan(meal: Banquet, seed: Int) -> Climb {
+  require not meal.trunks.is_empty()
+
+  var rng = random.stream(seed, 1)
+  temple = Temple(meal.monkeys())
+  count = F64(meal.trunks.size)
+  place_width = min(2700 / count, 720)
+
+  // The trunks fill a part of the tables, and the stoutest still has to fit on its platter.
+  stoutest = meal.trunks.map(trunk => trunk.load.mouthfuls).max() else panic("there's a trunk")
+  mouthful_width = min(min(place_width * 0.5, 130) / F64(stoutest), 0.6)
+  platters = List.filled_by(meal.trunks.size, at => {
+    point((F64(at) - (count - 1) / 2) * place_width, table_top + min(place_width, 330) * 0.1)
+  })
+
+  var climb = Climb { temple, mouthful_width, place_width, platters, limbs: [] }
+  perches = temple.perches(edit rng).map(at => Perch { at, rib: temple.rib_at(at) })
+  for at, patch in deal_to_trunks(meal.trunks, perches, temple, edit rng) {
+    start = Joint { at: platters[at], heading: up }
+    goal = climb.goal(meal.trunks[at], patch, start.at)
+    climb.add(
+      meal.trunks[at],
+      patch,
+      Origin { platter: at, parent: none, start, gesture: :split },
+      goal,
+      edit rng,
+    )
+  }
+
+  climb
+}
+
+// A fruit that's never shared has only one route to show for itself, so it gets a top perch.
+fn deal_to_trunks(
+  trunks: [Branch],
+  take perches: List<Perch>,
+  temple: Temple,
+  edit rng: Rng,
+) -> List<List<Perch>> {
+  perches.sort_by(perch => perch.at.y / temple.height(perch.rib.tower))
+  var for_whole = perches.split_off(perches.size - trunks.count(trunk => trunk.is_tip()))
+  for_whole.sort_by(perch => -perch.at.x)
+  shared = trunks.filter_map(trunk => if trunk.is_tip() { none } else { trunk.monkeys() })
+  var for_shared = deal(shared, perches, edit rng).reversed(), patches = List<List<Perch>>()
+  for trunk in trunks {
+    patches.push(
+      if trunk.is_tip() {
+        [for_whole.pop() else panic("each whole fruit was counted")]
+      } else {
+        for_shared.pop() else panic("each shared fruit was counted")
+      }
+    )
+  }
+
+  patches
+}
+
+// Cuts the perches into compact patches of the given sizes, by halving again and again.
+fn deal(sizes: [Size], take perches: List<Perch>, edit rng: Rng) -> List<List<Perch>> {
+  if sizes.is_empty() { return [] }
+  if sizes.size == 1 { return [perches] }
+  patch = Bounds(perches)
+  if patch.spans_towers() or patch.spans_door() or patch.height() < 1.5 * patch.width() {
+    perches.sort_by(perch => perch.rib.order())
+  } else {
+    direction = if rng.chance(0.5) { 1.0 } else { -1.0 }
+    perches.sort_by(perch => perch.at.y * direction + perch.at.x * 0.3)
+  }
+
+  half = sizes.size / 2
+  rest = perches.split_off(sizes[..half].sum())
+  first = deal(sizes[..half], perches, edit rng)
+  first + deal(sizes[half..], rest, edit rng)
+}
+
+data Bounds { low: Point, high: Point, left: Rib, right: Rib }
+
+fn Bounds.new(perches: [Perch]) -> Bounds {
+  first = perches[0]
+  var bounds = Bounds { low: first.at, high: first.at, left: first.rib, right: first.rib }
+  for perch in perches {
+    bounds.low = bounds.low.min(perch.at)
+    bounds.high = bounds.high.max(perch.at)
+    if perch.rib.order() < bounds.left.order() { bounds.left = perch.rib }
+    if perch.rib.order() > bounds.right.order() { bounds.right = perch.rib }
+  }
+
+  bounds
+}
+
+fn Bounds.width(self) -> F64 { @high.x - @low.x }
+fn Bounds.height(self) -> F64 { @high.y - @low.y }
+fn Bounds.spans_towers(self) -> Bool { @left.tower != @right.tower }
+fn Bounds.spans_door(self) -> Bool { @left.across < 0 and @right.across > 0 and @low.y < 480 }
+
+// Where a branch ends: at its perch, or at a fork from which its shares can reach their patch.
+fn Climb.goal(self, branch: Branch, patch: [Perch], from: Point) -> Point {
+  gesture = branch.load.gesture else return patch[0].at
+  bounds = Bounds(patch)
+  headroom = match gesture {
+    :split => 0.3 * bounds.width() - 0.12 * bounds.height()
+    :fan => 0.3 * bounds.width() + 0.2 * @temple.spacing
+    :spray => 0.2 * bounds.width() - 0.3 * bounds.height()
+  }
+
+  var y = max(bounds.low.y - headroom, mix(from.y, bounds.low.y, 0.4))
+
+  // Shares that are bound for both sides of a doorway or a gap have to part before they reach it.
+  if bounds.spans_towers() or bounds.spans_door() { y = min(y, mix(from.y, 40, 0.42)) }
+  y = max(y, from.y + 1)
+  x = patch.sum(perch => @temple.on_rib(perch.rib, y).x) / F64(patch.size)
+  point(x, y)
+}
+
+data Origin { platter: Size, parent: Size?, start: Joint, gesture: Gesture }
+
+fn Climb.add(
+  edit self,
+  branch: Branch,
+  take patch: List<Perch>,
+  origin: Origin,
+  goal: Point,
+  edit rng: Rng,
+) {
+  load = branch.load
+  knots = if load.handoffs > 0 {
+    routes.zigzag(@temple, origin.start, goal, load.handoffs, edit rng)
+  } else {
+    routes.sweep(@temple, origin.start, goal, origin.gesture, branch.is_tip())
+  }
+
+  parent = @limbs.size
+  onward = routes.final_heading(knots)
+  @limbs.push(Limb { platter: origin.platter, parent: origin.parent, load, knots })
+  gesture = load.gesture else return
+  patches = deal(branch.shares.map(share => share.monkeys()), patch, edit rng)
+  goals = List.filled_by(patches.size, at => @goal(branch.shares[at], patches[at], goal))
+
+  // The shares leave side by side across the end of this branch, in an order that doesn't cross.
+  rightward = point(onward.y, -onward.x)
+  lanes = List.filled_by(goals.size, at => at).sorted_by(at => {
+    (goals[at] - goal).dot(rightward).atan2((goals[at] - goal).dot(onward))
+  })
+
+  var edge = -F64(load.mouthfuls) / 2
+  for at in lanes {
+    width = F64(branch.shares[at].load.mouthfuls)
+    start = Joint { at: goal + rightward * ((edge + width / 2) * @mouthful_width), heading: onward }
+    @add(
+      branch.shares[at],
+      patches[at],
+      Origin { ..origin, parent, start, gesture },
+      goals[at],
+      edit rng,
+    )
+    edge += width
+  }
+}

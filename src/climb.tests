@@ -1,0 +1,63 @@
+import ./samples { banquet_of }
+
+const odd_rules = """
+  fruit fig 90 violet round
+    fig over 20 -> zigzag 3 fan fig:9 fig | spray 4*fig | split fig pip
+    fig -> zigzag 1 eat | fan 30*pip
+    pip -> eat
+  fruit crumb 1 white round
+    crumb -> split 2*crumb
+  """
+
+table Menu | text: Str {
+  crumb    | "crumb"
+  whole    | "durian:5"
+  one      | "watermelon"
+  modest   | "watermelon banana longan durian"
+  odd      | "fig:3 crumb:4 mango rambutan mangosteen"
+}
+
+fn climb_of(menu: Menu, seed: Int) -> Climb { plan(banquet_of(menu.text, seed, odd_rules), seed) }
+
+test "the tips are exactly the temple's perches" (menu: Menu, seed: Int) {
+  climb = climb_of(menu, seed)
+  var rng = random.stream(seed, 1)
+  tips = climb.limbs.filter(limb => limb.load.gesture is none).map(limb => limb.end())
+  expect tips.sorted_by(it => (it.x, it.y))
+    == climb.temple.perches(edit rng).sorted_by(it => (it.x, it.y))
+}
+
+test "at a fork the shares lie edge to edge across their parent's end" (menu: Menu, seed: Int) {
+  climb = climb_of(menu, seed)
+  for _, shares in climb.limbs
+      .filter(limb => limb.parent is not none)
+      .group_by(limb => limb.parent) {
+    parent = climb.limbs[shares[0].parent else panic("it's a share")]
+    across = routes.final_heading(parent.knots).perpendicular() * (-climb.mouthful_width / 2)
+    var edge = parent.end() - across * F64(parent.load.mouthfuls)
+    for share in shares {
+      expect (share.start() - across * F64(share.load.mouthfuls) - edge).length() < 1e-6
+      edge = share.start() + across * F64(share.load.mouthfuls)
+    }
+
+    expect (parent.end() + across * F64(parent.load.mouthfuls) - edge).length() < 1e-6
+  }
+}
+
+test "each trunk rises from its platter, and every route stays on the slate" (
+  menu: Menu,
+  seed: Int,
+) {
+  climb = climb_of(menu, seed)
+  expect climb.limbs.filter(limb => limb.parent is none).map(limb => limb.start()) == climb.platters
+  for limb in climb.limbs {
+    expect limb.knots.all(knot => knot.at.x.abs() < 1450 and table_top < knot.at.y < 1750)
+    expect limb.knots.all(knot => knot.back.is_finite() and knot.ahead.is_finite())
+  }
+}
+
+test "three durians take the three summits" {
+  climb = plan(banquet_of("durian:3 banana:2"), 1)
+  expect climb.limbs.filter(limb => limb.load.piece == "durian").map(limb => limb.end())
+    == temple.Tower.all.map(tower => climb.temple.summit(tower))
+}

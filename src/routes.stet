@@ -1,0 +1,114 @@
+// The course that one branch takes between two points on the temple.
+import random { Rng }
+import ./grammar { Gesture }
+import ./plane { Point, ease, heading, mix, point, up, wobble }
+import ./temple { Rib, Temple }
+
+pub data Joint { at: Point, heading: Point }
+
+// A point on a course, with the steps to its two Bézier handles. At a corner, both are zero.
+pub data Knot { at: Point, back: Point = point(0, 0), ahead: Point = point(0, 0) }
+
+pub fn final_heading(knots: [Knot]) -> Point {
+  last = knots[knots.size - 1]
+  heading(if last.back.length() > 0 { -last.back } else { last.at - knots[knots.size - 2].at })
+}
+
+// A smooth course, which keeps to the tower's ribs if it has far to go.
+pub fn sweep(
+  temple: Temple,
+  start: Joint,
+  goal: Point,
+  gesture: Gesture,
+  is_tip: Bool,
+) -> List<Knot> {
+  var stops: List<Point> = [start.at]
+  for y in temple.bends(temple.rib_at(goal).tower) {
+    if start.at.y + 110 < y < goal.y - 90 { stops.push(on_the_way(temple, start.at, goal, y)) }
+  }
+
+  stops.push(goal)
+  last = stops.size - 1
+  chord = heading(goal - stops[last - 1])
+  (push_off, rise) = match gesture {
+    :split => (0.36, if is_tip { 0.5 } else { 0.8 })
+    :fan => (0.06, 4.0)
+    :spray => (0.06, 0.0)
+  }
+
+  List.filled_by(stops.size, at => {
+    behind = stops[at] - stops[max(at - 1, 0)]
+    beyond = stops[min(at + 1, last)] - stops[at]
+    if at == 0 {
+      return Knot { at: stops[at], ahead: start.heading * (reach(beyond) * push_off) }
+    }
+
+    if at == last {
+      arrival = heading(chord + uphill(temple, goal) * rise)
+      return Knot {
+        at: goal,
+        back: arrival * (-reach(behind) * if gesture == :fan { 0.7 } else { 0.4 }),
+      }
+    }
+
+    through = heading(heading(behind) + heading(beyond) + uphill(temple, stops[at]) * 2)
+    Knot {
+      at: stops[at],
+      back: through * (-reach(behind) * 0.36),
+      ahead: through * (reach(beyond) * 0.33),
+    }
+  })
+}
+
+// The scale of a step's handles. It's less for a flat step, which would otherwise sag.
+fn reach(step: Point) -> F64 { mix(step.y.abs(), step.length(), 0.35) }
+
+// The direction of the rib that passes through a point.
+fn uphill(temple: Temple, at: Point) -> Point {
+  rib = temple.rib_at(at)
+  heading(temple.on_rib(rib, at.y + 40) - temple.on_rib(rib, at.y - 40))
+}
+
+// Where a route is at some height. It eases from one rib to the other, unless there's a doorway or
+// sky between them, and then it crosses over at once.
+fn on_the_way(temple: Temple, from: Point, goal: Point, y: F64) -> Point {
+  first = temple.rib_at(from)
+  last = temple.rib_at(goal)
+  is_clear = first.tower == last.tower
+    and (first.across * last.across > 0 or from.y > temple.door_top(last.tower) * 0.7)
+  across = if is_clear {
+    mix(first.across, last.across, ease(from.y, goal.y, y))
+  } else {
+    last.across
+  }
+
+  temple.on_rib(Rib { ..last, across }, y)
+}
+
+// A course with a corner at each handoff. The fewer monkeys there are, the wider it swings, and
+// with the temple to itself it spans a whole tower.
+pub fn zigzag(
+  temple: Temple,
+  start: Joint,
+  goal: Point,
+  handoffs: Size,
+  edit rng: Rng,
+) -> List<Knot> {
+  var knots: List<Knot> = [Knot { at: start.at }]
+  stride = (goal - start.at).length() / F64(handoffs + 1)
+  knots.push(Knot { at: start.at + start.heading * (stride * 0.4) })
+  var side = if rng.chance(0.5) { 1.0 } else { -1.0 }
+  for handoff in 1..=handoffs {
+    y = mix(start.at.y, goal.y, (F64(handoff) + wobble(edit rng, 0.12)) / F64(handoffs + 1))
+    ramp = ease(start.at.y, min(goal.y, max(start.at.y + 1, 60)), y)
+    middle = point(mix(start.at.x, on_the_way(temple, start.at, goal, y).x, ramp), y)
+    tower = temple.rib_at(middle).tower
+    room = temple.on_rib(Rib { tower, across: 1 }, y).x - tower.middle
+    swing = min(min(room, stride * 3), temple.spacing * 0.4 + stride * 0.3)
+    knots.push(Knot { at: middle + point(side * swing, 0) })
+    side = -side
+  }
+
+  knots.push(Knot { at: goal })
+  knots
+}
