@@ -1,26 +1,30 @@
-// getaway [FRUIT[:PLATTERS]...] [--rules FILE] [--seed N] [--trace MOUTHFUL]
+// getaway [FRUIT[:PLATTERS]...] [-o FILE] [--rules FILE] [--seed N] [--trace MOUTHFUL]
 import cli
 import io
 import system
 import ./banquet { Banquet, Order }
+import ./drawing
 import ./grammar { Fruit }
 
 // Draws, in chalk, how the monkeys of Lopburi stole a banquet.
 data Options {
   fruits: List<Text>,  // such as `watermelon banana:3 durian`; name none for the house feast
+  out: cli.File?,      // save the SVG here, and don't print it
   rules: cli.File?,    // rewrite or add fruits with the rules in this file
   show_rules: Bool,    // print the house rules and their notation, and stop
   seed: Int = 1,       // another number gives another getaway
   trace: Int?,         // follow this mouthful back to its platter
 }
 
-Options is cli.Cli { fruits as "FRUIT", trace as "--trace MOUTHFUL" }
+Options is cli.Cli {
+  fruits as "FRUIT", out as "-o --out", trace as "--trace MOUTHFUL"
+}
 
 type Failure = bad_input(Text) | write_failed(Text)
 
-fn read_fruits(rules: cli.File?) -> List<Fruit> {
+fn read_fruits(rules: Path?) -> List<Fruit> {
   file = rules else return grammar.house_fruits()
-  source = io.read(file.path()) catch e { fail Failure.bad_input("{e}") }
+  source = io.read(file) catch e { fail Failure.bad_input("{e}") }
   rewritten = grammar.parse(source) catch e {
     fail Failure.bad_input("{file}, line {e.line}: {e.problem}")
   }
@@ -29,7 +33,7 @@ fn read_fruits(rules: cli.File?) -> List<Fruit> {
 }
 
 fn lay_banquet(options: Options) -> Banquet {
-  fruits = read_fruits(options.rules)
+  fruits = read_fruits(options.rules?.path())
   var orders = List<Order>()
   for word in if options.fruits.is_empty() { banquet.house_feast } else { options.fruits } {
     orders.push(banquet.read_order(word, fruits) catch e { fail Failure.bad_input(e.problem) })
@@ -40,12 +44,19 @@ fn lay_banquet(options: Options) -> Banquet {
   }
 }
 
-fn write(contents: [u8]) {
-  io.with_stdout(add => add(contents)) catch e { fail Failure.write_failed("{e}") }
+fn write(out: Path?, contents: [u8]) {
+  io.save_or_print(out, add => add(contents)) catch e { fail Failure.write_failed("{e}") }
+}
+
+fn refuse_to_overwrite_rules(options: Options) {
+  (some(out), some(rules)) = (options.out, options.rules) else return
+  is_same = io.is_same_file(out.path(), rules.path()) catch e { fail Failure.bad_input("{e}") }
+  if is_same { fail Failure.bad_input("--out would overwrite the rules") }
 }
 
 fn run(options: Options) {
-  if options.show_rules { return write(grammar.house_rules) }
+  refuse_to_overwrite_rules(options)
+  if options.show_rules { return write(options.out?.path(), grammar.house_rules) }
   meal = lay_banquet(options)
   var report = meal.summary()
   if options.trace is some(mouthful) {
@@ -55,6 +66,7 @@ fn run(options: Options) {
     report += "\nmouthful {mouthful} was\n{meal.tell(trail)}"
   }
 
+  write(options.out?.path(), drawing.draw(meal, options.seed))
   io.print_error(report)
 }
 

@@ -1,10 +1,24 @@
 // These tests run the real main on a simulated machine.
-import server/scenarios { CommandResult, run_command, write_file }
+import server/scenarios { CommandResult, read_file, run_command, write_file }
 
 fn with_tool(scene: fn()) { scenarios.run(main, autostart: false, scene) }
 
 fn refused(message: Str) -> CommandResult {
   CommandResult { exit_code: 2, stderr: "getaway: {message}\n" }
+}
+
+test "the same banquet and seed give the same picture, printed or saved" with scenarios {
+  with_tool(() => {
+    picture = run_command("longan durian").stdout
+    expect picture.starts_with("<svg") and picture.ends_with("</svg>\n")
+    expect run_command("longan durian -o meal.svg").stdout == ""
+    expect read_file("meal.svg") == picture
+    expect run_command("longan durian --seed 2").stdout != picture
+  })
+}
+
+test "a picture that can't be saved is reported" with scenarios {
+  with_tool(() => { expect run_command("durian -o lost/meal.svg").exit_code == 3 })
 }
 
 test "a mouthful's story is told" with scenarios {
@@ -38,6 +52,7 @@ test "mistakes are refused, and nothing is drawn" with scenarios {
     expect run_command("durian --trace 29") == refused("--trace needs a mouthful from 1 to 28")
     expect run_command("--rules lost") == refused("\"lost\": no such file or folder")
     expect run_command("--rules typo") == refused("typo, line 2: fig has no rule for fgi")
+    expect run_command("--rules typo -o ./typo") == refused("--out would overwrite the rules")
     expect run_command("fig --rules deep")
       == refused("the rules make a route that's more than 1,000 branches long")
   })

@@ -1,0 +1,39 @@
+// The picture, as SVG.
+import markup
+import ./banquet { Banquet }
+import ./climb { Climb, Limb }
+import ./svg
+
+pub fn draw(meal: Banquet, seed: Int) -> Text {
+  plan = climb.plan(meal, seed)
+  picture: Html = """
+    <svg xmlns="http://www.w3.org/2000/svg" viewBox="-1500 -1850 3000 2360">
+    <title>The Great Fruit Getaway: {meal.summary()}</title>
+    <rect x="-1500" y="-1850" width="3000" height="2360" fill="#1d2427"/>
+    {tree(meal, plan)}
+    </svg>
+
+    """
+  picture.into_text()
+}
+
+// The tree is drawn in units of one mouthful's width, so a branch's stroke-width is exactly the
+// number of mouthfuls that it carries.
+fn tree(meal: Banquet, plan: Climb) -> Html {
+  var getaways = meal.platters.map(_ => List<Html>())
+  for limb in plan.limbs {
+    path = svg.course(limb.knots, plan.mouthful_width)
+    getaways[limb.platter].push("<path stroke-width=\"{limb.load.mouthfuls}\" d=\"{path}\"/>\n")
+  }
+
+  groups = List.filled_by(getaways.size, at => {
+    group: Html =
+      "<g stroke=\"{meal.platters[at].chalk.color}\" opacity=\".8\">\n{getaways[at]}</g>\n"
+    group
+  })
+
+  """
+    <g id="tree" fill="none" stroke-linejoin="round" transform="scale({plan.mouthful_width})">
+    {groups}</g>
+    """
+}

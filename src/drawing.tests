@@ -1,0 +1,18 @@
+import ./getaway { Branch }
+import ./samples { banquet_of }
+
+fn widths_of(branch: Branch) -> List<Int> {
+  [branch.load.mouthfuls] + branch.shares.flat_map(share => widths_of(share))
+}
+
+// The part of a picture that holds the branches.
+fn tree_in(picture: Str) -> Str {
+  (picture.cut_text("<g id=\"tree\"").1 else panic("no tree")).cut_text("</g>\n</g>").0
+}
+
+test "each branch is drawn once, as wide as its mouthfuls" {
+  meal = banquet_of("watermelon banana longan durian mango")
+  picture = draw(meal, 1)
+  strokes = tree_in(picture).split_text("stroke-width=\"").filter_map(it => it.cut('"').0.to_int())
+  expect strokes.sorted() == meal.trunks.flat_map(trunk => widths_of(trunk)).sorted()
+}

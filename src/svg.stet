@@ -1,0 +1,28 @@
+// Writing the slate's points in SVG, where y runs downward.
+import ./plane { Point }
+import ./routes { Knot }
+
+pub fn number(value: F64, places: Int = 1) -> Text {
+  "{value.to_fixed(places)}".without_trailing_zeros()
+}
+
+pub fn pair(at: Point) -> Text { "{number(at.x)} {number(-at.y)}" }
+
+// Path data for a course, measured in units of the given length.
+pub fn course(knots: [Knot], unit: F64 = 1) -> Text {
+  scale = 1 / unit
+  var path = "M{pair(knots[0].at * scale)}"
+  for at in 1..knots.size {
+    (from, to) = (knots[at - 1], knots[at])
+    if from.ahead.length() == 0 and to.back.length() == 0 {
+      path.add("L{pair(to.at * scale)}")
+    } else {
+      path.add("C{pair((from.at + from.ahead) * scale)} {pair((to.at + to.back) * scale)}")
+      path.add(" {pair(to.at * scale)}")
+    }
+  }
+
+  path
+}
+
+expect [number(2), number(100), number(-0.26), number(0.125, 3)].join(" ") == "2 100 -0.3 0.125"
