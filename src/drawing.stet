@@ -1,16 +1,21 @@
 // The picture, as SVG.
 import markup
+import random
 import ./banquet { Banquet }
 import ./climb { Climb, Limb }
+import ./monkeys
 import ./svg
 
 pub fn draw(meal: Banquet, seed: Int) -> Text {
   plan = climb.plan(meal, seed)
+  var rng = random.stream(seed, 2)
   picture: Html = """
     <svg xmlns="http://www.w3.org/2000/svg" viewBox="-1500 -1850 3000 2360">
     <title>The Great Fruit Getaway: {meal.summary()}</title>
+    <defs>{monkeys.definitions()}</defs>
     <rect x="-1500" y="-1850" width="3000" height="2360" fill="#1d2427"/>
     {tree(meal, plan)}
+    {monkeys.troop(meal, plan, edit rng)}
     </svg>
 
     """

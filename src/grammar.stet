@@ -2,7 +2,7 @@
 
 pub type Count = Int where 1 <= it <= 1_000_000
 
-pub table Chalk | color: Str {
+pub table Chalk | color: Literal {
   white         | "#f1ede2"
   pink          | "#ff8a9b"
   red           | "#f8705e"

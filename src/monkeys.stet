@@ -1,0 +1,59 @@
+// The monkey at each tip. The poses and the fruits are drawn in monkeys.svg.
+import markup
+import random { Rng }
+import ./banquet { Banquet }
+import ./climb { Climb, Limb }
+import ./plane { wobble }
+import ./svg { number }
+
+// Each pose holds its food at this point of its drawing.
+table Pose | paw_x: Int | paw_y: Int | likelihood: F64 {
+  munching | 0          | -44        | 4
+  dangling | 27         | -60        | 3
+  lounging | 0          | -68        | 1.5
+  toasting | 39         | -78        | 2
+  hanging  | -36        | 34         | 0.6
+}
+
+const figures: Html = embed "monkeys.svg"
+
+pub fn definitions() -> Html {
+  """
+    <style>.limb,.tail\{fill:none;stroke:#ddd5c3;stroke-width:7.5}.tail\{stroke-width:5}</style>
+    {figures}
+    """
+}
+
+pub fn troop(meal: Banquet, plan: Climb, edit rng: Rng) -> Html {
+  usual_share = F64(meal.mouthfuls) / F64(plan.temple.monkeys)
+  usual_height = min(plan.temple.spacing * 0.74, 62)
+
+  // The lower monkeys are drawn last, so that they sit in front.
+  tips = plan.limbs.filter(limb => limb.load.gesture is none).sorted_by(tip => -tip.end().y)
+  var monkeys = List<Html>()
+  for tip in tips {
+    plumpness = (F64(tip.load.mouthfuls) / usual_share).pow(0.25).clamp(0.8, 1.8)
+    height = min(usual_height * plumpness, 90) * (1 + wobble(edit rng, 0.08))
+    monkeys.push(monkey(meal, tip, height, edit rng))
+  }
+
+  """
+    <g id="troop" fill="#ddd5c3" stroke="#1d2427" stroke-width="1.6" stroke-linecap="round" stroke-linejoin="round">
+    {monkeys}</g>
+    """
+}
+
+fn monkey(meal: Banquet, tip: Limb, height: F64, edit rng: Rng) -> Html {
+  platter = meal.platters[tip.platter]
+  pose = Pose.all[rng.weighted(Pose.all.map(it => it.likelihood)) else panic("they're positive")]
+  size = height / 100
+  facing = if rng.chance(0.5) { size } else { -size }
+  lean = number(wobble(edit rng, 9), 0)
+  place =
+    "translate({svg.pair(tip.end())}) rotate({lean}) scale({number(facing, 3)} {number(size, 3)})"
+  title = "{banquet.mouthfuls_label(tip.load)}, from {meal.platter_label(tip.platter)}"
+  """
+    <g transform="{place}" color="{platter.chalk.color}"><title>{title}</title><use href="#pose-{pose}"/><use href="#fruit-{platter.shape}" x="{pose.paw_x}" y="{pose.paw_y}"/></g>
+
+    """
+}
