@@ -7,7 +7,7 @@ pub data Order { fruit: Fruit, platters: Count }
 pub data BadOrder { problem: Text }
 
 pub const house_feast: List<Text> = [
-  "watermelon:6", "banana:6", "longan:6", "durian:3", "mango:3", "rambutan:2", "mangosteen:2",
+  "watermelon:5", "banana:5", "longan:4", "durian:3", "mango:3", "rambutan:3", "mangosteen:3",
 ]
 
 // Reads `FRUIT` or `FRUIT:PLATTERS`.

@@ -8,7 +8,7 @@ import ./plane { Point, mix, point, up }
 import ./routes { Joint, Knot }
 import ./temple { Rib, Temple }
 
-pub const table_top = -300.0
+pub const table_top = -310.0
 
 // A branch with a course. `parent` is a position in the list of limbs, and is none for a trunk.
 pub data Limb { platter: Size, parent: Size?, load: Load, knots: List<Knot> }
@@ -16,13 +16,10 @@ pub data Limb { platter: Size, parent: Size?, load: Load, knots: List<Knot> }
 pub fn Limb.start(self) -> Point { @knots[0].at }
 pub fn Limb.end(self) -> Point { @knots[@knots.size - 1].at }
 
-pub data Climb {
-  temple: Temple,
-  mouthful_width: F64,
-  place_width: F64,  // Each platter has this much of the tables.
-  platters: List<Point>,
-  limbs: List<Limb>,
-}
+// Where a platter stands, and how much of the tables it has.
+pub data Place { at: Point, width: F64 }
+
+pub data Climb { temple: Temple, mouthful_width: F64, places: List<Place>, limbs: List<Limb> }
 
 data Perch { at: Point, rib: Rib }
 
@@ -31,20 +28,15 @@ pub fn plan(meal: Banquet, seed: Int) -> Climb {
 
   var rng = random.stream(seed, 1)
   temple = Temple(meal.monkeys())
-  count = F64(meal.trunks.size)
-  place_width = min(2700 / count, 720)
+  places = set_places(meal)
 
-  // The trunks fill a part of the tables, and the stoutest still has to fit on its platter.
+  // The trunks take up about half of the tables, unless that would make them too stout to bend.
   stoutest = meal.trunks.map(trunk => trunk.load.mouthfuls).max() else panic("there's a trunk")
-  mouthful_width = min(min(place_width * 0.5, 130) / F64(stoutest), 0.6)
-  platters = List.filled_by(meal.trunks.size, at => {
-    point((F64(at) - (count - 1) / 2) * place_width, table_top + min(place_width, 330) * 0.1)
-  })
-
-  var climb = Climb { temple, mouthful_width, place_width, platters, limbs: [] }
+  mouthful_width = min(min(1450 / F64(meal.mouthfuls), 130 / F64(stoutest)), 0.6)
+  var climb = Climb { temple, mouthful_width, places, limbs: [] }
   perches = temple.perches(edit rng).map(at => Perch { at, rib: temple.rib_at(at) })
   for at, patch in deal_to_trunks(meal.trunks, perches, temple, edit rng) {
-    start = Joint { at: platters[at], heading: up }
+    start = Joint { at: places[at].at, heading: up }
     goal = climb.goal(meal.trunks[at], patch, start.at)
     climb.add(
       meal.trunks[at],
@@ -56,6 +48,20 @@ pub fn plan(meal: Banquet, seed: Int) -> Climb {
   }
 
   climb
+}
+
+// A platter's room grows with its food, which puts it roughly below the patch that it will climb.
+fn set_places(meal: Banquet) -> List<Place> {
+  count = F64(meal.trunks.size)
+  tables_width = min(2700, 620 * count)
+  var places = List<Place>(), left = -tables_width / 2
+  for trunk in meal.trunks {
+    width = tables_width * mix(F64(trunk.load.mouthfuls) / F64(meal.mouthfuls), 1 / count, 0.4)
+    places.push(Place { at: point(left + width / 2, table_top + min(width, 400) * 0.08), width })
+    left += width
+  }
+
+  places
 }
 
 // A fruit that's never shared has only one route to show for itself, so it gets a top perch.
@@ -88,7 +94,7 @@ fn deal(sizes: [Size], take perches: List<Perch>, edit rng: Rng) -> List<List<Pe
   if sizes.is_empty() { return [] }
   if sizes.size == 1 { return [perches] }
   patch = Bounds(perches)
-  if patch.spans_towers() or patch.spans_door() or patch.height() < 1.5 * patch.width() {
+  if patch.spans_towers() or patch.spans_door() or patch.height() < 1.15 * patch.width() {
     perches.sort_by(perch => perch.rib.order())
   } else {
     direction = if rng.chance(0.5) { 1.0 } else { -1.0 }
@@ -119,25 +125,44 @@ fn Bounds.new(perches: [Perch]) -> Bounds {
 fn Bounds.width(self) -> F64 { @high.x - @low.x }
 fn Bounds.height(self) -> F64 { @high.y - @low.y }
 fn Bounds.spans_towers(self) -> Bool { @left.tower != @right.tower }
-fn Bounds.spans_door(self) -> Bool { @left.across < 0 and @right.across > 0 and @low.y < 480 }
+fn Bounds.spans_middle(self) -> Bool { @left.across < 0 and @right.across > 0 }
+
+fn Bounds.spans_door(self) -> Bool {
+  (@spans_middle() or @right.order() - @left.order() > 4) and @low.y < 620
+}
 
 // Where a branch ends: at its perch, or at a fork from which its shares can reach their patch.
 fn Climb.goal(self, branch: Branch, patch: [Perch], from: Point) -> Point {
   gesture = branch.load.gesture else return patch[0].at
   bounds = Bounds(patch)
-  headroom = match gesture {
-    :split => 0.3 * bounds.width() - 0.12 * bounds.height()
-    :fan => 0.3 * bounds.width() + 0.2 * @temple.spacing
-    :spray => 0.2 * bounds.width() - 0.3 * bounds.height()
+
+  // Forks are spaced evenly along the climb, but a fan or a spray holds off to open more widely.
+  even = mix(from.y, bounds.low.y, 1 / (F64(branch.forks_ahead()) * 0.8 + 1))
+  late = bounds.low.y - 0.3 * bounds.width() - 0.4 * @temple.spacing
+  patience = match gesture {
+    :split => 0.0
+    :fan => 0.7
+    :spray => 1.0
   }
 
-  var y = max(bounds.low.y - headroom, mix(from.y, bounds.low.y, 0.4))
+  var y = mix(even, max(even, late), patience)
 
   // Shares that are bound for both sides of a doorway or a gap have to part before they reach it.
-  if bounds.spans_towers() or bounds.spans_door() { y = min(y, mix(from.y, 40, 0.42)) }
+  if bounds.spans_door() {
+    y = min(y, mix(from.y, 0, 0.4))
+  } else if bounds.spans_towers() {
+    y = min(y, mix(from.y, 120, 0.4))
+  } else if bounds.spans_middle() {
+    y = max(y, min(@temple.door_top(bounds.left.tower) + 30, bounds.low.y - 30))
+  }
+
   y = max(y, from.y + 1)
-  x = patch.sum(perch => @temple.on_rib(perch.rib, y).x) / F64(patch.size)
-  point(x, y)
+
+  // A thick branch can't turn sharply, so it leaves some of the way across to its shares.
+  below_patch = patch.sum(perch => @temple.on_rib(perch.rib, y).x) / F64(patch.size)
+  rise = y - from.y
+  sidestep = rise * min(rise / (F64(branch.load.mouthfuls) * @mouthful_width) * 0.5, 2.4)
+  point(below_patch.clamp(from.x - sidestep, from.x + sidestep), y)
 }
 
 data Origin { platter: Size, parent: Size?, start: Joint, gesture: Gesture }

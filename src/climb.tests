@@ -49,7 +49,8 @@ test "each trunk rises from its platter, and every route stays on the slate" (
   seed: Int,
 ) {
   climb = climb_of(menu, seed)
-  expect climb.limbs.filter(limb => limb.parent is none).map(limb => limb.start()) == climb.platters
+  expect climb.limbs.filter(limb => limb.parent is none).map(limb => limb.start())
+    == climb.places.map(place => place.at)
   for limb in climb.limbs {
     expect limb.knots.all(knot => knot.at.x.abs() < 1450 and table_top < knot.at.y < 1750)
     expect limb.knots.all(knot => knot.back.is_finite() and knot.ahead.is_finite())

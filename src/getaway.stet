@@ -35,6 +35,11 @@ pub fn Branch.monkeys(self) -> Size {
   if @is_tip() { 1 } else { @shares.sum(share => share.monkeys()) }
 }
 
+// The most forks on any route up from here.
+pub fn Branch.forks_ahead(self) -> Size {
+  @shares.map(share => share.forks_ahead() + 1).max() else 0
+}
+
 // Grows the getaway of a piece of fruit. Every share is smaller than what it was taken from, so
 // any rules come to an end.
 pub fn grow(fruit: Fruit, piece: Str, first: Size, mouthfuls: Size, edit rng: Rng) -> Branch {

@@ -26,7 +26,7 @@ pub fn definitions() -> Html {
 
 pub fn troop(meal: Banquet, plan: Climb, edit rng: Rng) -> Html {
   usual_share = F64(meal.mouthfuls) / F64(plan.temple.monkeys)
-  usual_height = min(plan.temple.spacing * 0.74, 62)
+  usual_height = min(plan.temple.spacing * 0.64, 54)
 
   // The lower monkeys are drawn last, so that they sit in front.
   tips = plan.limbs.filter(limb => limb.load.gesture is none).sorted_by(tip => -tip.end().y)

@@ -101,7 +101,7 @@ pub fn zigzag(
   for handoff in 1..=handoffs {
     y = mix(start.at.y, goal.y, (F64(handoff) + wobble(edit rng, 0.12)) / F64(handoffs + 1))
     ramp = ease(start.at.y, min(goal.y, max(start.at.y + 1, 60)), y)
-    middle = point(mix(start.at.x, on_the_way(temple, start.at, goal, y).x, ramp), y)
+    middle = point(mix(start.at.x, goal.x, ramp), y)
     tower = temple.rib_at(middle).tower
     room = temple.on_rib(Rib { tower, across: 1 }, y).x - tower.middle
     swing = min(min(room, stride * 3), temple.spacing * 0.4 + stride * 0.3)

@@ -5,9 +5,9 @@ import ./plane { Point, ease, mix, point, wobble }
 import ./shares { divide }
 
 pub table Tower | middle: F64 | radius: F64 | height: F64 {
-  south         | -850        | 265         | 1400
-  center        | 0           | 305         | 1690
-  north         | 850         | 265         | 1400
+  south         | -870        | 290         | 1420
+  center        | 0           | 335         | 1700
+  north         | 870         | 290         | 1420
 }
 
 // Heights are fractions of the tower's height, and half widths are fractions of its radius.
@@ -17,25 +17,28 @@ fn storey(bottom: F64, top: F64, lower_half: F64, upper_half: F64, crowding: F64
   Storey { bottom, top, lower_half, upper_half, crowding }
 }
 
-// Nobody sits between two storeys, which leaves a shadow under each cornice.
+// The plinth and the galleries run level from one tower to the next.
+fn Storey.is_shared(self) -> Bool { @lower_half > 1.3 }
+
+// A tier's corners turn up, where the pointed stones stand on a real one.
+fn Storey.has_upturned_corners(self) -> Bool { 0.4 < @bottom < 0.9 }
+
+// Nobody sits between two storeys, which leaves room to see the twigs that hold up each one.
 const storeys: List<Storey> = [
-  storey(0.030, 0.085, 1.48, 1.48, 0.55),  // the plinth
-  storey(0.110, 0.215, 1.44, 1.40, 0.60),  // the galleries
-  storey(0.235, 0.400, 0.92, 0.92, 0.70),  // the sanctum
-  storey(0.425, 0.470, 1.00, 1.12, 1.50),  // its great cornice
-  storey(0.505, 0.590, 0.90, 0.98, 1.15),
-  storey(0.625, 0.700, 0.78, 0.85, 1.25),
-  storey(0.735, 0.795, 0.62, 0.68, 1.35),
-  storey(0.828, 0.872, 0.43, 0.48, 1.50),
-  storey(0.900, 0.975, 0.27, 0.10, 1.70),  // the lotus bud
+  storey(0.075, 0.100, 1.39, 1.39, 0.60),  // the plinth
+  storey(0.165, 0.225, 1.39, 1.35, 0.62),  // the galleries
+  storey(0.270, 0.385, 0.90, 0.90, 0.50),  // the sanctum
+  storey(0.425, 0.470, 1.02, 1.12, 1.35),  // its great cornice
+  storey(0.530, 0.590, 0.92, 0.98, 1.15),
+  storey(0.645, 0.698, 0.80, 0.86, 1.15),
+  storey(0.750, 0.795, 0.64, 0.69, 1.20),
+  storey(0.840, 0.877, 0.45, 0.49, 1.30),
+  storey(0.915, 0.975, 0.29, 0.10, 1.20),  // the lotus bud
 ]
 
-const door_shoulder = 0.22
-const door_apex = 0.335
-const door_half = 0.33
-
-// A route may only pass from one tower to another below this height.
-pub const gallery_roof = 290.0
+const door_shoulder = 0.21
+const door_apex = 0.325
+const door_half = 0.29
 
 // `grandeur` runs from 0 for a snack to 1 for a feast, and `spacing` is the usual distance between
 // two monkeys.
@@ -58,7 +61,7 @@ fn doorway(tower: Tower, level: F64) -> F64 {
 // Half the width of the tower with its steps smoothed away: a shaft, and then a corncob.
 fn girth(tower: Tower, level: F64) -> F64 {
   crown = ((level - 0.47) / 0.55).clamp(0, 0.99)
-  tower.radius * (1 - crown.pow(2.1)) * mix(1.2, 0.96, ease(0, 0.3, level))
+  tower.radius * (1 - crown.pow(2.5)) * mix(1.1, 0.95, ease(0, 0.3, level))
 }
 
 // A line that runs up a tower, around its doorway and in to its summit. `across` is -1 at the left
@@ -86,7 +89,7 @@ pub fn Temple.rib_at(self, at: Point) -> Rib {
 
 // The heights at which ribs bend.
 pub fn Temple.bends(self, tower: Tower) -> List<F64> {
-  [0.02, door_shoulder, 0.42, 0.62, 0.8].map(level => level * @height(tower))
+  [0.03, door_shoulder, 0.42, 0.62, 0.8].map(level => level * @height(tower))
 }
 
 pub fn Temple.summit(self, tower: Tower) -> Point { point(tower.middle, @height(tower)) }
@@ -120,7 +123,8 @@ fn Temple.fill_storey(
   edit perches: List<Point>,
   edit rng: Rng,
 ) {
-  tall = (floor.top - floor.bottom) * @height(tower)
+  height = @height(if floor.is_shared() { :south } else { tower })
+  tall = (floor.top - floor.bottom) * height
   wide = (floor.lower_half + floor.upper_half) * tower.radius
 
   // Rows are farther apart than the monkeys in them, so that they read as ledges.
@@ -128,12 +132,18 @@ fn Temple.fill_storey(
   rises = List.filled_by(rows, row => (F64(row) + 0.7) / F64(rows))
   halves = rises.map(rise => mix(floor.lower_half, floor.upper_half, rise) * tower.radius)
   for row, seats in divide(count, halves.map(half => weight(half))) {
-    level = mix(floor.bottom, floor.top, rises[row])
-    door = if level < door_apex { doorway(tower, level) + 6 } else { 0 }
+    ledge = mix(floor.bottom, floor.top, rises[row]) * height
+    door = doorway(tower, ledge / @height(tower))
     for seat in 0..seats {
       across = seat_across(seat, seats, door > 0) + wobble(edit rng, 0.25 / F64(seats))
       out = mix(door, halves[row], min(across.abs(), 1))
-      y = level * @height(tower) + wobble(edit rng, 0.09 * tall / F64(rows))
+      upturn = if floor.has_upturned_corners() {
+        0.6 * tall * rises[row] * across.powi(8)
+      } else {
+        0
+      }
+
+      y = ledge + upturn + wobble(edit rng, 0.1 * tall / F64(rows))
       perches.push(point(tower.middle + if across < 0 { -out } else { out }, y))
     }
   }
@@ -142,5 +152,5 @@ fn Temple.fill_storey(
 // Where a seat is in its row, from -1 to 1. Seats crowd toward the ends, as on a round tower.
 fn seat_across(seat: Int, seats: Int, has_door: Bool) -> F64 {
   even = (2 * F64(seat) + 1) / F64(seats) - 1
-  if has_door { even } else { mix(even, (even * 1.571).sin(), 0.55) }
+  if has_door { even } else { mix(even, (even * 1.571).sin(), 0.3) }
 }
