@@ -4,18 +4,24 @@ import random
 import ./banquet { Banquet }
 import ./climb { Climb, Limb }
 import ./monkeys
+import ./slate
 import ./svg
 
 pub fn draw(meal: Banquet, seed: Int) -> Text {
   plan = climb.plan(meal, seed)
   var rng = random.stream(seed, 2)
   picture: Html = """
-    <svg xmlns="http://www.w3.org/2000/svg" viewBox="-1500 -1850 3000 2360">
+    <svg xmlns="http://www.w3.org/2000/svg" viewBox="-1500 -1850 3000 2400">
     <title>The Great Fruit Getaway: {meal.summary()}</title>
-    <defs>{monkeys.definitions()}</defs>
-    <rect x="-1500" y="-1850" width="3000" height="2360" fill="#1d2427"/>
-    {tree(meal, plan)}
+    <defs>{slate.definitions}{monkeys.definitions()}</defs>
+    {slate.background(edit rng)}
+    {slate.dust(plan, edit rng)}
+    <g filter="url(#dragged)">{tree(meal, plan)}</g>
+    <g filter="url(#pointed)">
+    {slate.paw_prints(plan)}
     {monkeys.troop(meal, plan, edit rng)}
+    </g>
+    {slate.frame}
     </svg>
 
     """
@@ -33,7 +39,7 @@ fn tree(meal: Banquet, plan: Climb) -> Html {
 
   groups = List.filled_by(getaways.size, at => {
     group: Html =
-      "<g stroke=\"{meal.platters[at].chalk.color}\" opacity=\".8\">\n{getaways[at]}</g>\n"
+      "<g stroke=\"{meal.platters[at].chalk.color}\" opacity=\".92\">\n{getaways[at]}</g>\n"
     group
   })
 

@@ -10,6 +10,10 @@ fn tree_in(picture: Str) -> Str {
   (picture.cut_text("<g id=\"tree\"").1 else panic("no tree")).cut_text("</g>\n</g>").0
 }
 
+test "a durian leaves a print at each sore paw" {
+  expect draw(banquet_of("durian:2 banana"), 1).count("href=\"#sore-paw\"") == 30
+}
+
 test "each branch is drawn once, as wide as its mouthfuls" {
   meal = banquet_of("watermelon banana longan durian mango")
   picture = draw(meal, 1)

@@ -19,14 +19,14 @@ const figures: Html = embed "monkeys.svg"
 
 pub fn definitions() -> Html {
   """
-    <style>.limb,.tail\{fill:none;stroke:#ddd5c3;stroke-width:7.5}.tail\{stroke-width:5}</style>
+    <style>.limb,.tail\{fill:none;stroke:#ebe3d1;stroke-width:7.5}.tail\{stroke-width:5}</style>
     {figures}
     """
 }
 
 pub fn troop(meal: Banquet, plan: Climb, edit rng: Rng) -> Html {
   usual_share = F64(meal.mouthfuls) / F64(plan.temple.monkeys)
-  usual_height = min(plan.temple.spacing * 0.64, 54)
+  usual_height = min(plan.temple.spacing * 0.7, 54)
 
   // The lower monkeys are drawn last, so that they sit in front.
   tips = plan.limbs.filter(limb => limb.load.gesture is none).sorted_by(tip => -tip.end().y)
@@ -38,7 +38,7 @@ pub fn troop(meal: Banquet, plan: Climb, edit rng: Rng) -> Html {
   }
 
   """
-    <g id="troop" fill="#ddd5c3" stroke="#1d2427" stroke-width="1.6" stroke-linecap="round" stroke-linejoin="round">
+    <g id="troop" fill="#ebe3d1" stroke="#1d2427" stroke-width="1.6" stroke-linecap="round" stroke-linejoin="round">
     {monkeys}</g>
     """
 }

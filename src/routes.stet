@@ -112,3 +112,11 @@ pub fn zigzag(
   knots.push(Knot { at: goal })
   knots
 }
+
+// The corners of a zigzag at which the food changes paws. Each heads left or right, away from it.
+pub fn corners(knots: [Knot], handoffs: Size) -> List<Joint> {
+  List.filled_by(handoffs, nth => {
+    (before, corner, after) = (knots[nth + 1].at, knots[nth + 2].at, knots[nth + 3].at)
+    Joint { at: corner, heading: point(if corner.x * 2 < before.x + after.x { -1 } else { 1 }, 0) }
+  })
+}
