@@ -19,6 +19,9 @@ pub fn Limb.end(self) -> Point { @knots[@knots.size - 1].at }
 // Where a platter stands, and how much of the tables it has.
 pub data Place { at: Point, width: F64 }
 
+pub fn Place.left(self) -> F64 { @at.x - @width / 2 }
+pub fn Place.right(self) -> F64 { @at.x + @width / 2 }
+
 pub data Climb { temple: Temple, mouthful_width: F64, places: List<Place>, limbs: List<Limb> }
 
 data Perch { at: Point, rib: Rib }
@@ -57,7 +60,7 @@ fn set_places(meal: Banquet) -> List<Place> {
   var places = List<Place>(), left = -tables_width / 2
   for trunk in meal.trunks {
     width = tables_width * mix(F64(trunk.load.mouthfuls) / F64(meal.mouthfuls), 1 / count, 0.4)
-    places.push(Place { at: point(left + width / 2, table_top + min(width, 400) * 0.08), width })
+    places.push(Place { at: point(left + width / 2, table_top + min(width * 0.12, 26)), width })
     left += width
   }
 

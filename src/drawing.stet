@@ -6,6 +6,7 @@ import ./climb { Climb, Limb }
 import ./monkeys
 import ./slate
 import ./svg
+import ./tables
 
 pub fn draw(meal: Banquet, seed: Int) -> Text {
   plan = climb.plan(meal, seed)
@@ -18,6 +19,7 @@ pub fn draw(meal: Banquet, seed: Int) -> Text {
     {slate.dust(plan, edit rng)}
     <g filter="url(#dragged)">{tree(meal, plan)}</g>
     <g filter="url(#pointed)">
+    {tables.draw(meal, plan, edit rng)}
     {slate.paw_prints(plan)}
     {monkeys.troop(meal, plan, edit rng)}
     </g>

@@ -14,6 +14,13 @@ test "a durian leaves a print at each sore paw" {
   expect draw(banquet_of("durian:2 banana"), 1).count("href=\"#sore-paw\"") == 30
 }
 
+test "each platter is labeled, and the banquet is counted" {
+  picture = draw(banquet_of("durian:2 banana"), 1)
+  labels = ["durian", "banana", "3 platters", "256 mouthfuls", "102 satisfied monkeys"]
+  expect labels.map(label => picture.count("aria-label=\"{label}\"")) == [2, 1, 1, 1, 1]
+  expect picture.contains("<title>platter 2 (banana): mouthfuls 29 to 228</title>")
+}
+
 test "each branch is drawn once, as wide as its mouthfuls" {
   meal = banquet_of("watermelon banana longan durian mango")
   picture = draw(meal, 1)
