@@ -3,25 +3,29 @@ import markup
 import random
 import ./banquet { Banquet }
 import ./climb { Climb, Limb }
+import ./grammar { Chalk }
 import ./monkeys
 import ./slate
 import ./svg
 import ./tables
 
-pub fn draw(meal: Banquet, seed: Int) -> Text {
+// If a mouthful is traced, the tree is dimmed and that one route is gone over in white.
+pub fn draw(meal: Banquet, seed: Int, traced: Int? = none) -> Text {
   plan = climb.plan(meal, seed)
   var rng = random.stream(seed, 2)
+  route: Html = if traced is some(mouthful) { highlight(plan, mouthful) } else { "" }
   picture: Html = """
     <svg xmlns="http://www.w3.org/2000/svg" viewBox="-1500 -1850 3000 2400">
     <title>The Great Fruit Getaway: {meal.summary()}</title>
     <defs>{slate.definitions}{monkeys.definitions()}</defs>
     {slate.background(edit rng)}
     {slate.dust(plan, edit rng)}
-    <g filter="url(#dragged)">{tree(meal, plan)}</g>
+    <g filter="url(#dragged)" opacity="{if traced is none { 1.0 } else { 0.5 }}">{tree(meal, plan)}</g>
     <g filter="url(#pointed)">
     {tables.draw(meal, plan, edit rng)}
+    {route}
     {slate.paw_prints(plan)}
-    {monkeys.troop(meal, plan, edit rng)}
+    {monkeys.troop(meal, plan, traced, edit rng)}
     </g>
     {slate.frame}
     </svg>
@@ -48,5 +52,21 @@ fn tree(meal: Banquet, plan: Climb) -> Html {
   """
     <g id="tree" fill="none" stroke-linejoin="round" transform="scale({plan.mouthful_width})">
     {groups}</g>
+    """
+}
+
+// The branches that carry a mouthful. A twig is gone over more thickly than it's drawn, so that it
+// can be found.
+fn highlight(plan: Climb, mouthful: Int) -> Html {
+  var marks = List<Html>()
+  for limb in plan.limbs {
+    if not limb.load.carries(mouthful) { continue }
+    width = svg.number(max(F64(limb.load.mouthfuls) * plan.mouthful_width, 5))
+    marks.push("<path stroke-width=\"{width}\" d=\"{svg.course(limb.knots)}\"/>\n")
+  }
+
+  """
+    <g id="route" fill="none" stroke="{Chalk.white.color}" stroke-linejoin="round">
+    {marks}</g>
     """
 }

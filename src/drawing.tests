@@ -10,6 +10,10 @@ fn tree_in(picture: Str) -> Str {
   (picture.cut_text("<g id=\"tree\"").1 else panic("no tree")).cut_text("</g>\n</g>").0
 }
 
+fn stroke_widths(paths: Str) -> List<F64> {
+  paths.split_text("stroke-width=\"").filter_map(it => it.cut('"').0.to_float())
+}
+
 test "a durian leaves a print at each sore paw" {
   expect draw(banquet_of("durian:2 banana"), 1).count("href=\"#sore-paw\"") == 30
 }
@@ -21,9 +25,19 @@ test "each platter is labeled, and the banquet is counted" {
   expect picture.contains("<title>platter 2 (banana): mouthfuls 29 to 228</title>")
 }
 
+test "a traced route is gone over from its platter to its monkey, and no branch moves" {
+  meal = banquet_of("watermelon banana")
+  traced = draw(meal, 1, 300)
+  route = (traced.cut_text("<g id=\"route\"").1 else panic("no route")).cut_text("</g>").0
+  expect stroke_widths(route) == [101.6, 25.4, 5.1, 5]
+  last_title = traced.split_text("<title>").last() else panic("no titles")
+  expect last_title.starts_with("mouthfuls 299 to 300, from platter 2 (banana)")
+  expect tree_in(traced) == tree_in(draw(meal, 1))
+}
+
 test "each branch is drawn once, as wide as its mouthfuls" {
   meal = banquet_of("watermelon banana longan durian mango")
   picture = draw(meal, 1)
-  strokes = tree_in(picture).split_text("stroke-width=\"").filter_map(it => it.cut('"').0.to_int())
-  expect strokes.sorted() == meal.trunks.flat_map(trunk => widths_of(trunk)).sorted()
+  expect stroke_widths(tree_in(picture)).sorted_by(it => it)
+    == meal.trunks.flat_map(trunk => widths_of(trunk)).sorted().map(it => F64(it))
 }

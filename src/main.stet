@@ -66,7 +66,7 @@ fn run(options: Options) {
     report += "\nmouthful {mouthful} was\n{meal.tell(trail)}"
   }
 
-  write(options.out?.path(), drawing.draw(meal, options.seed))
+  write(options.out?.path(), drawing.draw(meal, options.seed, options.trace))
   io.print_error(report)
 }
 

@@ -24,22 +24,28 @@ pub fn definitions() -> Html {
     """
 }
 
-pub fn troop(meal: Banquet, plan: Climb, edit rng: Rng) -> Html {
+// The monkey who eats the traced mouthful is drawn large, and the rest are dimmed.
+pub fn troop(meal: Banquet, plan: Climb, traced: Int?, edit rng: Rng) -> Html {
   usual_share = F64(meal.mouthfuls) / F64(plan.temple.monkeys)
   usual_height = min(plan.temple.spacing * 0.7, 54)
 
   // The lower monkeys are drawn last, so that they sit in front.
   tips = plan.limbs.filter(limb => limb.load.gesture is none).sorted_by(tip => -tip.end().y)
-  var monkeys = List<Html>()
+  var monkeys = List<Html>(), in_front = List<Html>()
   for tip in tips {
     plumpness = (F64(tip.load.mouthfuls) / usual_share).pow(0.25).clamp(0.8, 1.8)
     height = min(usual_height * plumpness, 90) * (1 + wobble(edit rng, 0.08))
-    monkeys.push(monkey(meal, tip, height, edit rng))
+    if traced is some(mouthful) and tip.load.carries(mouthful) {
+      in_front.push(monkey(meal, tip, 105, edit rng))
+    } else {
+      monkeys.push(monkey(meal, tip, height, edit rng))
+    }
   }
 
+  opacity = if traced is none { 1.0 } else { 0.4 }
   """
     <g id="troop" fill="#ebe3d1" stroke="#1d2427" stroke-width="1.6" stroke-linecap="round" stroke-linejoin="round">
-    {monkeys}</g>
+    <g opacity="{opacity}">{monkeys}</g>{in_front}</g>
     """
 }
 

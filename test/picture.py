@@ -48,8 +48,9 @@ def check(*arguments):
     assert all(use.get("href")[1:] in ids for use in picture.findall(".//{*}use"))
 
     [scale] = numbers(ids["tree"].get("transform"))
-    monkeys = [read_monkey(group) for group in ids["troop"]]
-    assert len(monkeys) == sum(1 for group in ids["troop"] if len(group.findall("{*}use")) == 2)
+    figures = ids["troop"].findall(".//{*}g[@transform]")
+    assert all(len(figure.findall("{*}use")) == 2 for figure in figures), "a monkey and its food"
+    monkeys = [read_monkey(figure) for figure in figures]
     for platter, getaway in enumerate(ids["tree"], 1):
         later, tips = [read_branch(path) for path in reversed(getaway)], []
         climb(later.pop(), later, tips)
