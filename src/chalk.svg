@@ -32,7 +32,7 @@
   <feColorMatrix values="0 0 0 0 0  0 0 0 0 0  0 0 0 0 0  0 0 0 2.2 -.14" result="tooth"/>
   <feComposite in="SourceGraphic" in2="tooth" operator="in" result="stroke"/>
   <feGaussianBlur in="SourceAlpha" stdDeviation="1.5"/>
-  <feColorMatrix values="0 0 0 0 .11  0 0 0 0 .14  0 0 0 0 .15  0 0 0 2.2 0"/>
+  <feColorMatrix values="0 0 0 0 .11  0 0 0 0 .14  0 0 0 0 .15  0 0 0 1.7 0"/>
   <feComposite in="stroke"/>
 </filter>
 

@@ -56,7 +56,7 @@ pub fn plan(meal: Banquet, seed: Int) -> Climb {
 // A platter's room grows with its food, which puts it roughly below the patch that it will climb.
 fn set_places(meal: Banquet) -> List<Place> {
   count = F64(meal.trunks.size)
-  tables_width = min(2700, 620 * count)
+  tables_width = min(2700, 800 * count)
   var places = List<Place>(), left = -tables_width / 2
   for trunk in meal.trunks {
     width = tables_width * mix(F64(trunk.load.mouthfuls) / F64(meal.mouthfuls), 1 / count, 0.4)

@@ -62,3 +62,32 @@ test "three durians take the three summits" {
   expect climb.limbs.filter(limb => limb.load.piece == "durian").map(limb => limb.end())
     == temple.Tower.all.map(tower => climb.temple.summit(tower))
 }
+
+// Points all along the routes.
+fn chalk_marks(climb: Climb) -> List<Point> {
+  var marks = List<Point>()
+  for limb in climb.limbs {
+    for at in 1..limb.knots.size {
+      (from, to) = (limb.knots[at - 1], limb.knots[at])
+      for step in 0..8 {
+        t = F64(step) / 8
+        middle = (from.at + from.ahead).mix(to.at + to.back, t)
+        first = from.at.mix(from.at + from.ahead, t).mix(middle, t)
+        marks.push(first.mix(middle.mix((to.at + to.back).mix(to.at, t), t), t))
+      }
+    }
+  }
+
+  marks
+}
+
+test "the routes alone make three towers, and leave the sky between them empty" (seed: u8) {
+  menu =
+    each("banana", "mango", "durian:3", "watermelon banana longan durian", "longan:3 rambutan:4")
+  marks = chalk_marks(plan(banquet_of(menu, seed), seed))
+  for middle in [-870.0, 0, 870] {
+    expect marks.any(mark => (mark.x - middle).abs() < 200 and mark.y > 1050)
+  }
+
+  expect not marks.any(mark => 420 < mark.x.abs() < 490 and mark.y > 600)
+}

@@ -27,7 +27,7 @@ pub fn definitions() -> Html {
 // The monkey who eats the traced mouthful is drawn large, and the rest are dimmed.
 pub fn troop(meal: Banquet, plan: Climb, traced: Int?, edit rng: Rng) -> Html {
   usual_share = F64(meal.mouthfuls) / F64(plan.temple.monkeys)
-  usual_height = min(plan.temple.spacing * 0.7, 54)
+  usual_height = min(plan.temple.spacing * 0.68, 64)
 
   // The lower monkeys are drawn last, so that they sit in front.
   tips = plan.limbs.filter(limb => limb.load.gesture is none).sorted_by(tip => -tip.end().y)
