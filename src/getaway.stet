@@ -1,6 +1,6 @@
 // The tree that grows when a fruit's rules are applied, before it's given a place on the slate.
 import random { Rng }
-import ./grammar { Fruit, Gesture, Move }
+import ./grammar { Fruit, Gesture }
 import ./shares { divide }
 
 // The food on one branch. A banquet's mouthfuls are numbered, and a branch carries a run of them.
@@ -49,8 +49,14 @@ pub fn grow(fruit: Fruit, piece: Str, first: Size, mouthfuls: Size, edit rng: Rn
     result.load.first == first and result.load.mouthfuls == mouthfuls
   }
 
-  move = choose_move(fruit, piece, mouthfuls, edit rng)
-  eaten = Load { piece, first, mouthfuls, handoffs: move.handoffs, gesture: none }
+  plain = Load { piece, first, mouthfuls, handoffs: 0, gesture: none }
+  rule = fruit.rule_for(piece, mouthfuls) else return Branch { load: plain, shares: [] }
+  move = rule.moves[rng.below(rule.moves.size)]
+  eaten = Load { ..plain, handoffs: move.handoffs }
+
+  // A last mouthful isn't offered around, which would take long in a spray of thousands.
+  if mouthfuls == 1 { return Branch { load: eaten, shares: [] } }
+
   fork = move.fork else return Branch { load: eaten, shares: [] }
   amounts = divide(mouthfuls, fork.grabs.map(grab => grab.weight))
   if amounts.count(amount => amount > 0) < 2 { return Branch { load: eaten, shares: [] } }
@@ -67,11 +73,6 @@ pub fn grow(fruit: Fruit, piece: Str, first: Size, mouthfuls: Size, edit rng: Rn
   }
 
   Branch { load: Load { ..eaten, gesture: fork.gesture }, shares }
-}
-
-fn choose_move(fruit: Fruit, piece: Str, mouthfuls: Size, edit rng: Rng) -> Move {
-  rule = fruit.rule_for(piece, mouthfuls) else return Move {}
-  rng.choice(rule.moves) else panic("a rule has at least one move")
 }
 
 // Finds the one branch that carries a mouthful.

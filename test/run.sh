@@ -10,3 +10,15 @@ code=0
 "$PROGRAM" turnip 2> refusal || code=$?
 test "$code" = 2
 grep -qF "there's no rule for" refusal
+
+# A vast banquet, the widest of forks and the deepest of routes.
+cat > extreme.rules <<'END'
+fruit wide 100000 blue round
+  wide -> spray 100000*wide
+fruit deep 1000 blue oval
+  deep -> split deep:1000000 pip
+  pip -> eat
+END
+"$PROGRAM" watermelon:500 wide deep --rules extreme.rules -o vast.svg 2> story
+grep -qxF '502 platters, 229,000 mouthfuls, 165,000 satisfied monkeys' story
+test "$(grep -c 'href="#pose-' vast.svg)" = 165000
