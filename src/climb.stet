@@ -24,6 +24,8 @@ pub fn Place.right(self) -> F64 { @at.x + @width / 2 }
 
 pub data Climb { temple: Temple, mouthful_width: F64, places: List<Place>, limbs: List<Limb> }
 
+pub fn Climb.width_of(self, load: Load) -> F64 { F64(load.mouthfuls) * @mouthful_width }
+
 data Perch { at: Point, rib: Rib }
 
 pub fn plan(meal: Banquet, seed: Int) -> Climb {
@@ -40,14 +42,8 @@ pub fn plan(meal: Banquet, seed: Int) -> Climb {
   perches = temple.perches(edit rng).map(at => Perch { at, rib: temple.rib_at(at) })
   for at, patch in deal_to_trunks(meal.trunks, perches, temple, edit rng) {
     start = Joint { at: places[at].at, heading: up }
-    goal = climb.goal(meal.trunks[at], patch, start.at)
-    climb.add(
-      meal.trunks[at],
-      patch,
-      Origin { platter: at, parent: none, start, gesture: :split },
-      goal,
-      edit rng,
-    )
+    origin = Origin { platter: at, parent: none, start, gesture: :split, drift: 0 }
+    climb.add(meal.trunks[at], patch, origin, edit rng)
   }
 
   climb
@@ -135,8 +131,10 @@ fn Bounds.spans_door(self) -> Bool {
 }
 
 // Where a branch ends: at its perch, or at a fork from which its shares can reach their patch.
-fn Climb.goal(self, branch: Branch, patch: [Perch], from: Point) -> Point {
+fn Climb.goal(self, branch: Branch, patch: [Perch], origin: Origin) -> Point {
   gesture = branch.load.gesture else return patch[0].at
+  from = origin.start.at
+  width = @width_of(branch.load)
   bounds = Bounds(patch)
 
   // Forks are spaced evenly along the climb, but a fan or a spray holds off to open more widely.
@@ -150,37 +148,36 @@ fn Climb.goal(self, branch: Branch, patch: [Perch], from: Point) -> Point {
 
   var y = mix(even, max(even, late), patience)
 
-  // Shares that are bound for both sides of a doorway or a gap have to part before they reach it.
+  // Shares that are bound for both sides of a doorway or a gap have to part before they reach it,
+  // and a branch that has yet to get to its tower has to stay below the sky.
   if bounds.spans_door() {
     y = min(y, mix(from.y, 0, 0.4))
-  } else if bounds.spans_towers() {
+  } else if bounds.spans_towers() or @temple.rib_at(from).tower != bounds.left.tower {
     y = min(y, mix(from.y, 120, 0.4))
   } else if bounds.spans_middle() {
     y = max(y, min(@temple.door_top(bounds.left.tower) + 30, bounds.low.y - 30))
   }
 
-  y = max(y, from.y + 1)
+  // A zigzag needs room for its corners. Any other branch just mustn't come down.
+  zigzag_top = min(from.y + F64(branch.load.handoffs) * width, mix(from.y, bounds.low.y, 0.7))
+  y = max(y, max(zigzag_top, from.y + 0.01))
 
   // A thick branch can't turn sharply, so it leaves some of the way across to its shares.
   below_patch = patch.sum(perch => @temple.on_rib(perch.rib, y).x) / F64(patch.size)
   rise = y - from.y
-  sidestep = rise * min(rise / (F64(branch.load.mouthfuls) * @mouthful_width) * 0.5, 2.4)
-  point(below_patch.clamp(from.x - sidestep, from.x + sidestep), y)
+  sidestep = rise * min(rise / width * 0.5, 2.4)
+  point((below_patch + origin.drift).clamp(from.x - sidestep, from.x + sidestep), y)
 }
 
-data Origin { platter: Size, parent: Size?, start: Joint, gesture: Gesture }
+// `drift` holds a branch to one side, so that shares bound the same way run beside each other and
+// don't hide each other's width.
+data Origin { platter: Size, parent: Size?, start: Joint, gesture: Gesture, drift: F64 }
 
-fn Climb.add(
-  edit self,
-  branch: Branch,
-  take patch: List<Perch>,
-  origin: Origin,
-  goal: Point,
-  edit rng: Rng,
-) {
+fn Climb.add(edit self, branch: Branch, take patch: List<Perch>, origin: Origin, edit rng: Rng) {
   load = branch.load
+  goal = @goal(branch, patch, origin)
   knots = if load.handoffs > 0 {
-    routes.zigzag(@temple, origin.start, goal, load.handoffs, edit rng)
+    routes.zigzag(@temple, origin.start, goal, load.handoffs, @width_of(load), edit rng)
   } else {
     routes.sweep(@temple, origin.start, goal, origin.gesture, branch.is_tip())
   }
@@ -190,25 +187,16 @@ fn Climb.add(
   @limbs.push(Limb { platter: origin.platter, parent: origin.parent, load, knots })
   gesture = load.gesture else return
   patches = deal(branch.shares.map(share => share.monkeys()), patch, edit rng)
-  goals = List.filled_by(patches.size, at => @goal(branch.shares[at], patches[at], goal))
 
-  // The shares leave side by side across the end of this branch, in an order that doesn't cross.
-  rightward = point(onward.y, -onward.x)
-  lanes = List.filled_by(goals.size, at => at).sorted_by(at => {
-    (goals[at] - goal).dot(rightward).atan2((goals[at] - goal).dot(onward))
-  })
-
+  // The shares leave side by side across the end of this branch, in the order of their patches.
+  bearings = patches.map(it => it.sum(perch => perch.rib.order()) / F64(it.size))
   var edge = -F64(load.mouthfuls) / 2
-  for at in lanes {
-    width = F64(branch.shares[at].load.mouthfuls)
-    start = Joint { at: goal + rightward * ((edge + width / 2) * @mouthful_width), heading: onward }
-    @add(
-      branch.shares[at],
-      patches[at],
-      Origin { ..origin, parent, start, gesture },
-      goals[at],
-      edit rng,
-    )
-    edge += width
+  for at in List.filled_by(patches.size, nth => nth).sorted_by(nth => bearings[nth]) {
+    share = branch.shares[at]
+    aside = (edge + F64(share.load.mouthfuls) / 2) * @mouthful_width
+    start = Joint { at: goal + point(onward.y, -onward.x) * aside, heading: onward }
+    drift = origin.drift * 0.6 + aside * 1.3
+    @add(share, patches[at], Origin { ..origin, parent, start, gesture, drift }, edit rng)
+    edge += F64(share.load.mouthfuls)
   }
 }

@@ -91,3 +91,9 @@ test "the routes alone make three towers, and leave the sky between them empty" 
 
   expect not marks.any(mark => 420 < mark.x.abs() < 490 and mark.y > 600)
 }
+
+test "a trunk that's nibbled away one mouthful at a time doesn't creep into the sky" {
+  rules = "fruit loaf 990 tan oval\nloaf -> split loaf:1000000 nibble\nnibble -> eat"
+  marks = chalk_marks(plan(banquet_of("loaf", 1, rules), 1))
+  expect not marks.any(mark => 420 < mark.x.abs() < 490 and mark.y > 600)
+}

@@ -61,7 +61,7 @@ fn highlight(plan: Climb, mouthful: Int) -> Html {
   var marks = List<Html>()
   for limb in plan.limbs {
     if not limb.load.carries(mouthful) { continue }
-    width = svg.number(max(F64(limb.load.mouthfuls) * plan.mouthful_width, 5))
+    width = svg.number(max(plan.width_of(limb.load), 5))
     marks.push("<path stroke-width=\"{width}\" d=\"{svg.course(limb.knots)}\"/>\n")
   }
 

@@ -92,11 +92,15 @@ pub fn zigzag(
   start: Joint,
   goal: Point,
   handoffs: Size,
+  width: F64,
   edit rng: Rng,
 ) -> List<Knot> {
   var knots: List<Knot> = [Knot { at: start.at }]
   stride = (goal - start.at).length() / F64(handoffs + 1)
   knots.push(Knot { at: start.at + start.heading * (stride * 0.4) })
+
+  // A thick zigzag with sharp corners would close up into a blot.
+  widest = stride * min(stride / width * 0.6, 3)
   var side = if rng.chance(0.5) { 1.0 } else { -1.0 }
   for handoff in 1..=handoffs {
     y = mix(start.at.y, goal.y, (F64(handoff) + wobble(edit rng, 0.12)) / F64(handoffs + 1))
@@ -104,11 +108,12 @@ pub fn zigzag(
     middle = point(mix(start.at.x, goal.x, ramp), y)
     tower = temple.rib_at(middle).tower
     room = temple.on_rib(Rib { tower, across: 1 }, y).x - tower.middle
-    swing = min(min(room, stride * 3), temple.spacing * 0.4 + stride * 0.3)
+    swing = min(min(room, widest), temple.spacing * 0.4 + stride * 0.3)
     knots.push(Knot { at: middle + point(side * swing, 0) })
     side = -side
   }
 
+  knots.push(Knot { at: goal - up * (stride * 0.25) })
   knots.push(Knot { at: goal })
   knots
 }

@@ -51,8 +51,9 @@ pub fn paw_prints(plan: Climb) -> Html {
   var prints = List<Html>()
   for limb in plan.limbs {
     for corner in routes.corners(limb.knots, limb.load.handoffs) {
+      edge = corner.at + corner.heading * (plan.width_of(limb.load) / 2)
       place =
-        "translate({pair(corner.at)}) scale({number(size * corner.heading.x, 2)} {number(size, 2)})"
+        "translate({pair(edge)}) scale({number(size * corner.heading.x, 2)} {number(size, 2)})"
       prints.push("<use href=\"#sore-paw\" transform=\"{place}\"/>")
     }
   }

@@ -77,7 +77,7 @@ fn leftovers(served: Platter, place: Place, radius: F64, edit rng: Rng) -> Html 
 
 // The fruit's name, on the cloth. It's left out if it would be too small to read.
 fn label(served: Platter, place: Place, edit rng: Rng) -> Html {
-  height = min(place.width * 0.8 / lettering.width(served.fruit), min(place.width * 0.13, 36))
+  height = min(place.width * 0.74 / lettering.width(served.fruit), min(place.width * 0.13, 36))
   if height < 5 { return "" }
   baseline = point(place.at.x, table_top - (cloth_drop + height) / 2)
   name = lettering.write(served.fruit, baseline, height, edit rng)
