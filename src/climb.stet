@@ -40,7 +40,7 @@ pub fn plan(meal: Banquet, seed: Int) -> Climb {
   mouthful_width = min(min(1450 / F64(meal.mouthfuls), 130 / F64(stoutest)), 0.6)
   var climb = Climb { temple, mouthful_width, places, limbs: [] }
   perches = temple.perches(edit rng).map(at => Perch { at, rib: temple.rib_at(at) })
-  for at, patch in deal_to_trunks(meal.trunks, perches, temple, edit rng) {
+  for at, patch in climb.deal_to_trunks(meal.trunks, perches, edit rng) {
     start = Joint { at: places[at].at, heading: up }
     origin = Origin { platter: at, parent: none, start, gesture: :split, drift: 0 }
     climb.add(meal.trunks[at], patch, origin, edit rng)
@@ -64,13 +64,17 @@ fn set_places(meal: Banquet) -> List<Place> {
 }
 
 // A fruit that's never shared has only one route to show for itself, so it gets a top perch.
-fn deal_to_trunks(
+fn Climb.deal_to_trunks(
+  self,
   trunks: [Branch],
   take perches: List<Perch>,
-  temple: Temple,
   edit rng: Rng,
 ) -> List<List<Perch>> {
-  perches.sort_by(perch => perch.at.y / temple.height(perch.rib.tower))
+  // The three summits tie, and the one nearest to the first whole fruit's platter wins.
+  home = if trunks.find_where(trunk => trunk.is_tip()) is some(at) { @places[at].at.x } else { 0 }
+  perches.sort_by(
+    perch => (perch.at.y / @temple.height(perch.rib.tower), -(perch.at.x - home).abs())
+  )
   var for_whole = perches.split_off(perches.size - trunks.count(trunk => trunk.is_tip()))
   for_whole.sort_by(perch => -perch.at.x)
   shared = trunks.filter_map(trunk => if trunk.is_tip() { none } else { trunk.monkeys() })

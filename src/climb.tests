@@ -63,6 +63,14 @@ test "three durians take the three summits" {
     == temple.Tower.all.map(tower => climb.temple.summit(tower))
 }
 
+test "a lone durian takes the nearest summit" {
+  (menu, tower) =
+    each(("durian banana mango", 0), ("banana durian mango", 1), ("banana mango durian", 2))
+  climb = plan(banquet_of(menu), 1)
+  expect climb.limbs.filter(limb => limb.load.piece == "durian").map(limb => limb.end())
+    == [climb.temple.summit(temple.Tower.all[tower])]
+}
+
 // Points all along the routes.
 fn chalk_marks(climb: Climb) -> List<Point> {
   var marks = List<Point>()
