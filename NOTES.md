@@ -14,3 +14,15 @@
 4. There's a monkey eating at every tip, in a place of its own, and nobody gets an empty share.
 5. The towers are never outlined. The routes and the monkeys alone show them, even for a modest meal.
 6. The same banquet, rules and seed always give the same drawing.
+
+## Other rules
+- `FRUIT:N` lays N platters, each with one trunk. They're spread along the tables among the others.
+- A fruit may be named with capitals, or with `s` or `es` after it.
+- Mouthfuls are numbered from 1, platter by platter, from left to right.
+- Numbers in rules and orders run from 1 to 1,000,000. Names have only a to z and hyphens, which are
+  the letters that the chalk can write. A banquet's size is limited only by memory.
+- Rules that make a route of more than 1,000 branches are refused.
+- If a fork would leave fewer than two monkeys with a mouthful, the one who has the food eats it all.
+- A fruit that's never shared gets one of the highest perches.
+- A platter's label is left out when it would be too small to read.
+- `--out` may not name the file of rules.
