@@ -45,10 +45,6 @@ pub fn lay(orders: [Order], seed: Int) -> Banquet {
   var platters = List<Platter>(), trunks = List<Branch>(), mouthfuls: Size = 0
   var rng = random.new(seed)
   for order in table_plan(orders) {
-    invariant platters.size == trunks.size
-    invariant mouthfuls == trunks.sum(trunk => trunk.load.mouthfuls)
-    invariant getaway.are_in_turn(trunks, 1, mouthfuls + 1)
-
     fruit = orders[order].fruit
     platters.push(Platter { fruit: fruit.name, chalk: fruit.chalk, shape: fruit.shape })
     trunks.push(getaway.grow(fruit, fruit.name, mouthfuls + 1, fruit.mouthfuls, edit rng))

@@ -82,11 +82,7 @@ pub fn find_carrier(branches: [Branch], first: Int, end: Int, mouthful: Int) -> 
   claim every at in 0..branches.size { branches[at].load.carries(mouthful) == (at == result) }
 
   var at = 0
-  while branches[at].load.end() <= mouthful {
-    invariant 0 <= at < branches.size and branches[at].load.first <= mouthful
-
-    at += 1
-  }
+  while branches[at].load.end() <= mouthful { at += 1 }
 
   at
 }

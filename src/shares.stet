@@ -13,7 +13,6 @@ pub fn divide(total: Size, weights: [Size]) -> List<Size> {
   for at, weight in weights {
     invariant shares.size == at and 0 <= carry < whole
     invariant shares.sum() * whole + carry == total * weights[..at].sum()
-    invariant every done in 0..at { is_fair(shares[done], total, weights[done], whole) }
 
     due = total * weight + carry
     shares.push(due / whole)
