@@ -5,6 +5,10 @@
   alone climbs one tower, and it takes three to mark all three.
 - Does "as thick as the food" mean the same scale in every picture? We take it to mean one scale
   within a picture. A feast draws each mouthful thinner, so that its trunks fit on the tables.
+- Does a rule make no sense if the fruit is just too small for it? We refuse such a rule, so
+  shrinking a fruit can mean deleting an `over` rule. But we only work out the most that each piece
+  can hold, with shares rounded up. A rule for less than that is accepted, even if the amounts happen
+  to skip it, as they do the second of `fig over 8 -> eat` and `fig -> eat` for a fig of 12.
 
 ## Rules that must always hold
 1. The widths at every fork add up: no food appears or goes missing on the way up.
@@ -21,6 +25,8 @@
 - Mouthfuls are numbered from 1, platter by platter, from left to right.
 - Numbers in rules and orders run from 1 to 1,000,000. Names have only a to z and hyphens, which are
   the letters that the chalk can write. A banquet's size is limited only by memory.
+- A rule that can never be used is refused: one above it always applies first, nothing leads from
+  the fruit to its piece, or its piece never has more than its `over`.
 - Rules that make a route of more than 1,000 branches are refused.
 - If a fork would leave fewer than two monkeys with a mouthful, the one who has the food eats it all.
 - A fruit that's never shared gets one of the highest perches.

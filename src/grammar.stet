@@ -65,13 +65,18 @@ pub fn parse(source: [u8]) -> List<Fruit> {
     for rule in fruit.rules {
       for piece in rule.pieces_grabbed() { require_rule(fruit, piece, rule.line) }
     }
+
+    require_none_hidden(fruit)
+    require_all_reached(fruit)
   }
 
   fruits
 }
 
+fn Rule.forks(self) -> List<Fork> { @moves.filter_map(move => move.fork) }
+
 fn Rule.pieces_grabbed(self) -> List<Text> {
-  @moves.filter_map(move => move.fork).flat_map(fork => fork.grabs.map(grab => grab.piece))
+  @forks().flat_map(fork => fork.grabs.map(grab => grab.piece))
 }
 
 // A piece with no rule could simply be eaten, but then a misspelled name would go unnoticed.
@@ -79,6 +84,59 @@ fn require_rule(fruit: Fruit, piece: Str, line: Int) {
   if not fruit.rules.any(rule => rule.piece == piece) {
     fail BadRules { line, problem: "{fruit.name} has no rule for {piece}" }
   }
+}
+
+// A rule is hidden if one above it takes all the food that it would.
+fn require_none_hidden(fruit: Fruit) {
+  for at, rule in fruit.rules {
+    above = fruit.rules[..at].first_where(it => it.piece == rule.piece and it.over <= rule.over)
+    if above is some(earlier) {
+      fail never_used(rule, "line {earlier.line} always applies first")
+    }
+  }
+}
+
+fn require_all_reached(fruit: Fruit) {
+  largest = fruit.largest_pieces()
+  for rule in fruit.rules {
+    most = largest.get(rule.piece)
+      else fail never_used(rule, "nothing leads from {fruit.name} to {rule.piece}")
+
+    if most <= rule.over {
+      limit = most.with_noun("mouthful", "mouthfuls")
+      fail never_used(rule, "{rule.piece} has at most {limit}")
+    }
+  }
+}
+
+fn never_used(rule: Rule, reason: Str) -> BadRules {
+  BadRules { line: rule.line, problem: "this rule can never be used, as {reason}" }
+}
+
+// The pieces that this fruit's rules lead to, each with a number of mouthfuls that it can't exceed.
+// Shares are rounded up, so that a rule which some seed would use is never refused.
+fn Fruit.largest_pieces(self) -> Map<Text, Int> {
+  var largest = Map<Text, Int>(), waiting = Heap<(Int, Text)>()
+  waiting.push((@mouthfuls, @name), (a, b) => a > b)
+
+  // No share is larger than what it's taken from, so a piece is first met at its largest.
+  while waiting.pop((a, b) => a > b) is some((most, piece)) {
+    if largest.has(piece) { continue }
+    largest[piece] = most
+    var mouthfuls = most
+    while @rule_for(piece, mouthfuls) is some(rule) {
+      for fork in rule.forks() {
+        whole = fork.grabs.sum(grab => Int(grab.weight))
+        for grab in fork.grabs {
+          waiting.push(((mouthfuls * grab.weight).ceil_div(whole), grab.piece), (a, b) => a > b)
+        }
+      }
+
+      mouthfuls = rule.over  // This is the most that gets past it, to the rules below.
+    }
+  }
+
+  largest
 }
 
 fn add_line(edit fruits: List<Fruit>, text: Str, line: Int) {

@@ -1,3 +1,7 @@
+import random
+import ./samples
+import ./shares { divide }
+
 const fig = "fruit fig 12 violet round\n"
 
 fn refusal(source: Str) -> Text {
@@ -46,6 +50,91 @@ test "rules that make no sense are refused with their line" {
   expect refusal("fruit fig 1 puce round").starts_with("1: `puce` isn't one of white, pink")
   expect refusal("fruit fig 1 red cube").starts_with("1: `cube` isn't one of wedge, crescent")
   expect refusal("fruit fig").starts_with("1: expected `fruit NAME")
+}
+
+// Says which of a fig's rules can never be used, and why. The first of them is on line 2.
+fn unused(rules: Str) -> Text {
+  refusal(fig + rules).replace("this rule can never be used, as ", "")
+}
+
+test "a rule that's hidden by one above it is refused" {
+  expect refusal(fig + "fig -> split 2*fig\nfig over 4 -> fan 3*fig")
+    == "3: this rule can never be used, as line 2 always applies first"
+  expect unused("fig -> eat\n\nfig -> eat") == "4: line 2 always applies first"
+  expect unused("fig over 8 -> eat\nfig over 4 -> eat\nfig over 4 -> eat")
+    == "4: line 3 always applies first"
+  expect unused("fig over 5 -> split 2*fig\nfig over 4 -> fan 3*fig\nfig -> eat") == "accepted"
+}
+
+test "a rule for a piece that nothing leads to is refused" {
+  expect unused("fig -> split 2*fig\nfgi -> fan 3*fig") == "3: nothing leads from fig to fgi"
+  expect unused("fig -> eat\nfgi -> fan 3*fgi") == "3: nothing leads from fig to fgi"
+  expect unused("a -> fan 2*b\nb -> fan 2*a\nfig -> eat") == "2: nothing leads from fig to a"
+  expect unused("b -> eat\na -> eat | fan 2*b\nfig -> eat | eat | split fig a") == "accepted"
+
+  // Each fruit has pieces of its own.
+  expect unused("fig -> eat\nfruit date 9 tan oval\ndate -> eat\nfig -> eat")
+    == "5: nothing leads from date to fig"
+}
+
+test "a rule for more food than its piece ever has is refused" {
+  expect unused("fig over 12 -> eat") == "2: fig has at most 12 mouthfuls"
+  expect unused("fig over 11 -> eat") == "accepted"
+  expect unused("fig -> fan 5*bit\nbit over 3 -> eat") == "3: bit has at most 3 mouthfuls"
+  expect unused("fig -> fan 5*bit\nbit over 2 -> eat") == "accepted"
+  expect unused("fig -> fan 6*bit | split bit bit:3\nbit over 8 -> eat") == "accepted"
+  expect unused("fig over 6 -> split 2*fig\nfig -> split 2*bit\nbit over 3 -> eat")
+    == "4: bit has at most 3 mouthfuls"
+}
+
+// The lines of the rules that some seed uses, found by making every move.
+fn lines_used(fruit: Fruit) -> Set<Int> {
+  var lines = Set<Int>(), seen = Set<(Text, Size)>()
+  var waiting: List<(Text, Size)> = [(fruit.name, fruit.mouthfuls)]
+  while waiting.pop() is some((piece, mouthfuls)) {
+    if seen.has((piece, mouthfuls)) { continue }
+    seen.add((piece, mouthfuls))
+    rule = fruit.rules.first_where(it => it.piece == piece and mouthfuls > it.over) else continue
+    lines.add(rule.line)
+    for move in rule.moves {
+      fork = move.fork else continue
+      amounts = divide(mouthfuls, fork.grabs.map(grab => grab.weight))
+      if amounts.count(amount => amount > 0) < 2 { continue }
+      for at, amount in amounts { waiting.push((fork.grabs[at].piece, amount)) }
+    }
+  }
+
+  lines
+}
+
+fn written(fruit: Fruit) -> Text {
+  var source = "fruit {fruit.name} {fruit.mouthfuls} {fruit.chalk.name} {fruit.shape.name}"
+  for rule in fruit.rules {
+    over: Text = if rule.over > 0 { " over {rule.over}" } else { "" }
+    source.add("\n{rule.piece}{over} -> {rule.moves.map(move => written_move(move)).join(" | ")}")
+  }
+
+  source
+}
+
+fn written_move(move: Move) -> Text {
+  zigzag: Text = if move.handoffs > 0 { "zigzag {move.handoffs} " } else { "" }
+  fork = move.fork else return zigzag + "eat"
+  "{zigzag}{fork.gesture.name} {fork.grabs.map(grab => "{grab.piece}:{grab.weight}").join(" ")}"
+}
+
+test "any fruit is read as written, or is refused at a rule that no seed would use" (seed: Int) {
+  var rng = random.new(seed)
+  for _ in 0..20 {
+    fruit = samples.any_fruit("fig", 200, edit rng)
+    fruits = parse(written(fruit)) catch e {
+      expect e.problem.starts_with("this rule can never be used")
+      expect not lines_used(fruit).has(e.line)
+      continue
+    }
+
+    expect fruits == [fruit]
+  }
 }
 
 test "a rewritten fruit replaces the house's, and the others stay" {

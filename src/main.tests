@@ -44,6 +44,7 @@ test "the house rules can be printed, rewritten and used" with scenarios {
 test "mistakes are refused, and nothing is drawn" with scenarios {
   with_tool(() => {
     write_file("typo", "fruit fig 9 red round\nfig -> fan 3*fgi")
+    write_file("stray", "fruit fig 10 red round\nfig -> split 2*fig\nfgi -> fan 3*fig")
     write_file("deep", "fruit fig 5000 red round\nfig -> split fig:1000000 pip\npip -> eat")
     menu = "watermelon, banana, longan, durian, mango, rambutan, mangosteen"
     expect run_command("fig") == refused("there's no rule for `fig`, only for {menu}")
@@ -52,6 +53,8 @@ test "mistakes are refused, and nothing is drawn" with scenarios {
     expect run_command("durian --trace 29") == refused("--trace needs a mouthful from 1 to 28")
     expect run_command("--rules lost") == refused("\"lost\": no such file or folder")
     expect run_command("--rules typo") == refused("typo, line 2: fig has no rule for fgi")
+    expect run_command("fig --rules stray")
+      == refused("stray, line 3: this rule can never be used, as nothing leads from fig to fgi")
     expect run_command("--rules typo -o ./typo") == refused("--out would overwrite the rules")
     expect run_command("fig --rules deep")
       == refused("the rules make a route that's more than 1,000 branches long")

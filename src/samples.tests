@@ -1,10 +1,41 @@
 // Banquets for other modules' tests.
+import random { Rng }
 import ./banquet { Banquet, Order }
-import ./grammar
+import ./grammar { Chalk, Fork, Fruit, Gesture, Grab, Move, Rule, Shape }
 
 pub fn banquet_of(menu: Str, seed: Int = 1, rules: Str = "") -> Banquet {
   fruits = grammar.rewrite(grammar.house_fruits(), grammar.parse(rules))
   var orders = List<Order>()
   for word in menu.words() { orders.push(banquet.read_order(word, fruits)) }
   banquet.lay(orders, seed)
+}
+
+fn one_of<T: Copy>(choices: [T], edit rng: Rng) -> T { choices[rng.below(choices.size)] }
+
+// A fruit with made-up rules, numbered as if they followed its line. Some may never be used.
+pub fn any_fruit(name: Str, max_mouthfuls: Int, edit rng: Rng) -> Fruit {
+  mouthfuls = rng.between(1, max_mouthfuls)
+  all_pieces: List<Text> = [name, "flesh", "pip"]
+  pieces = all_pieces[..rng.between(1, 3)]
+  var rules = List<Rule>()
+  for piece in pieces {
+    for rules_below in reverse 0..rng.between(1, 2) {
+      over = if rules_below > 0 or rng.chance(0.2) { rng.below(mouthfuls / 3 + 1) } else { 0 }
+      moves = List.filled_by(rng.between(1, 3), _ => any_move(pieces, edit rng))
+      rules.push(Rule { piece, over, moves, line: rules.size + 2 })
+    }
+  }
+
+  chalk = one_of(Chalk.all, edit rng)
+  Fruit { name, mouthfuls, chalk, shape: one_of(Shape.all, edit rng), rules }
+}
+
+fn any_move(pieces: [Text], edit rng: Rng) -> Move {
+  handoffs = one_of([0, 0, 0, 0, 1, 2, 3, 15], edit rng)
+  if rng.chance(0.15) { return Move { handoffs } }
+  grabs = List.filled_by(one_of([2, 2, 3, 5, 13], edit rng), _ => {
+    Grab { piece: one_of(pieces, edit rng), weight: one_of([1, 1, 1, 2, 7, 40], edit rng) }
+  })
+
+  Move { handoffs, fork: Fork { gesture: one_of(Gesture.all, edit rng), grabs } }
 }
