@@ -1,7 +1,7 @@
 // The tree that grows when a fruit's rules are applied, before it's given a place on the slate.
 import random { Rng }
-import ./grammar { Fruit, Gesture }
-import ./shares { divide }
+import ./grammar { Fruit, Gesture, Grab, Move }
+import ./shares { divide, portions }
 
 // The food on one branch. A banquet's mouthfuls are numbered, and a branch carries a run of them.
 pub data Load {
@@ -46,8 +46,10 @@ pub fn grow(fruit: Fruit, piece: Str, first: Size, mouthfuls: Size, edit rng: Rn
   max_depth 1000
   require mouthfuls >= 1
   claim if succeeds {
-    result.load.first == first and result.load.mouthfuls == mouthfuls
+    result.load.piece == piece and result.load.first == first and result.load.mouthfuls == mouthfuls
   }
+
+  claim if succeeds { obeys(result, fruit) }
 
   plain = Load { piece, first, mouthfuls, handoffs: 0, gesture: none }
   rule = fruit.rule_for(piece, mouthfuls) else return Branch { load: plain, shares: [] }
@@ -66,6 +68,8 @@ pub fn grow(fruit: Fruit, piece: Str, first: Size, mouthfuls: Size, edit rng: Rn
     invariant next == first + amounts[..at].sum() and are_in_turn(shares, first, next)
     invariant shares.sum(share => share.load.mouthfuls) == amounts[..at].sum()
     invariant shares.size == amounts[..at].count(done => done > 0)
+    invariant are_grabbed(shares, fork.grabs, amounts[..at])
+    invariant every share in shares { obeys(share, fruit) }
 
     if amount == 0 { continue }
     shares.push(grow(fruit, fork.grabs[at].piece, next, amount, edit rng))
@@ -73,6 +77,40 @@ pub fn grow(fruit: Fruit, piece: Str, first: Size, mouthfuls: Size, edit rng: Rn
   }
 
   Branch { load: Load { ..eaten, gesture: fork.gesture }, shares }
+}
+
+// This branch, and each one above it, makes one of the moves of the first rule that applies to it.
+// If none applies, its food is eaten with no handoffs.
+pub spec fn obeys(branch: Branch, fruit: Fruit) -> Bool {
+  load = branch.load
+  rule = fruit.rules.first_where(it => it.piece == load.piece and load.mouthfuls > it.over)
+    else return load.handoffs == 0 and branch.shares.is_empty()
+
+  (any move in rule.moves { makes(branch, move) })
+    and every share in branch.shares { obeys(share, fruit) }
+}
+
+// The branch has the move's handoffs. It forks as the move says, unless there isn't a mouthful for
+// two monkeys.
+spec fn makes(branch: Branch, move: Move) -> Bool {
+  if branch.load.handoffs != move.handoffs { return false }
+  fork = move.fork else return branch.shares.is_empty()
+  if branch.load.mouthfuls == 1 { return branch.shares.is_empty() }
+  amounts = portions(branch.load.mouthfuls, fork.grabs.map(grab => grab.weight))
+  if amounts.count(amount => amount > 0) < 2 { return branch.shares.is_empty() }
+  branch.load.gesture == fork.gesture and are_grabbed(branch.shares, fork.grabs, amounts)
+}
+
+// There's a share for each amount that isn't 0, in order, and it's the piece that was grabbed.
+spec fn are_grabbed(shares: [Branch], grabs: [Grab], amounts: [Int]) -> Bool {
+  if amounts.size == 0 { return shares.size == 0 }
+  last = amounts.size - 1
+  if amounts[last] == 0 { return are_grabbed(shares, grabs, amounts[..last]) }
+  if shares.size == 0 or grabs.size <= last { return false }
+  load = shares[shares.size - 1].load
+  load.piece == grabs[last].piece
+    and load.mouthfuls == amounts[last]
+    and are_grabbed(shares[..shares.size - 1], grabs, amounts[..last])
 }
 
 // Finds the one branch that carries a mouthful.

@@ -50,13 +50,37 @@ test "rewritten rules are followed" {
   expect sketch(fig(6, "fig -> fan 3*bit\nbit -> eat")) == "6(2 2 2)"
 }
 
+test "food that's handed on keeps its handoffs, whether it forks or is eaten" {
+  trunk = fig(3, "fig -> zigzag 3 fan bit:2 bit\nbit -> zigzag 2 spray 2*pip\npip -> zigzag 1 eat")
+  expect sketch(trunk) == "3(2(1 1) 1)"
+  expect loads(trunk).map(load => load.handoffs) == [3, 2, 1, 1, 2]
+  expect loads(trunk).map(load => load.gesture) == [:fan, :spray, none, none, none]
+}
+
+test "the seed chooses each of a rule's moves about as often, and anew each time" {
+  choices = each(2, 3, 4, 7)
+  moves = List.filled_by(choices, nth => "zigzag {nth + 1} eat").join(" | ")
+  bits = fig(choices * 200, "fig -> spray {choices * 200}*bit\nbit -> {moves}").shares
+  for handoffs in 1..=choices {
+    expect 150 < bits.count(bit => bit.load.handoffs == handoffs) < 250
+  }
+}
+
+test "another seed makes other choices" {
+  longans = List.filled_by(5, seed => sketch(grown(house("longan"), seed)))
+  expect Set.of(longans).size == 5
+}
+
 test "with too little to go around, nobody grabs an empty share" {
   expect sketch(fig(3, "fig -> spray 9*fig")) == "3(1 1 1)"
   expect sketch(fig(5, "fig -> split fig fig:100")) == "5"
 }
 
 test "rules that fork more than 1,000 deep are refused" {
-  expect fig(5000, "fig -> split fig:1000000 nibble\nnibble -> eat") fails TooDeep {}
+  rules = "fig -> split fig:1000000 nibble\nnibble -> eat"
+  expect fig(1000, rules).route(1).size == 1000
+  expect fig(1001, rules) fails TooDeep {}
+  expect fig(5000, rules) fails TooDeep {}
 }
 
 test "a route is every branch that carries the mouthful, and has just one tip" (seed: Int) {

@@ -7,19 +7,36 @@ pub fn divide(total: Size, weights: [Size]) -> List<Size> {
   claim result.size == weights.size
   claim result.sum() == total
   claim every at in 0..weights.size { is_fair(result[at], total, weights[at], weights.sum()) }
+  claim result == portions(total, weights)
 
   whole = weights.sum()
   var shares = List<Size>(), carry = 0
   for at, weight in weights {
     invariant shares.size == at and 0 <= carry < whole
     invariant shares.sum() * whole + carry == total * weights[..at].sum()
+    invariant shares.sum() == cut(total, weights, at)
+    invariant every done in 0..at {
+      shares[done] == cut(total, weights, done + 1) - cut(total, weights, done)
+    }
 
     due = total * weight + carry
     shares.push(due / whole)
     carry = due % whole
+    prove shares.sum() * whole + carry == total * weights[..at + 1].sum()
+    prove shares.sum() == cut(total, weights, at + 1)
   }
 
   shares
+}
+
+// Cuts the total at each weight's exact place, rounded down.
+pub spec fn portions(total: Int, weights: [Int]) -> [Int] {
+  range_list(0, weights.size).map(at => cut(total, weights, at + 1) - cut(total, weights, at))
+}
+
+spec fn cut(total: Int, weights: [Int], at: Int) -> Int {
+  if weights.sum() <= 0 or not (0 <= at <= weights.size) { return 0 }
+  total * weights[..at].sum() / weights.sum()
 }
 
 // A share is less than one away from its exact fraction, total * weight / whole.
