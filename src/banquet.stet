@@ -42,9 +42,20 @@ pub type Banquet {
   claim getaway.are_in_turn(@trunks, 1, @mouthfuls + 1)
 
 pub fn lay(orders: [Order], seed: Int) -> Banquet {
+  claim if succeeds { result.platters.size == orders.sum(order => order.platters) }
+  claim if succeeds {
+    every at, order in table_plan(orders) {
+      serves(result.platters[at], result.trunks[at], orders[order].fruit)
+    }
+  }
+
   var platters = List<Platter>(), trunks = List<Branch>(), mouthfuls: Size = 0
   var rng = random.new(seed)
-  for order in table_plan(orders) {
+  plan = table_plan(orders)
+  for done, order in plan {
+    invariant platters.size == done and trunks.size == done
+    invariant every at in 0..done { serves(platters[at], trunks[at], orders[plan[at]].fruit) }
+
     fruit = orders[order].fruit
     platters.push(Platter { fruit: fruit.name, chalk: fruit.chalk, shape: fruit.shape })
     trunks.push(getaway.grow(fruit, fruit.name, mouthfuls + 1, fruit.mouthfuls, edit rng))
@@ -54,12 +65,37 @@ pub fn lay(orders: [Order], seed: Int) -> Banquet {
   Banquet { platters, trunks, mouthfuls }
 }
 
+// The platter shows this fruit, and its trunk carries off all of it, by that fruit's own rules.
+spec fn serves(platter: Platter, trunk: Branch, fruit: Fruit) -> Bool {
+  platter == Platter { fruit: fruit.name, chalk: fruit.chalk, shape: fruit.shape }
+    and trunk.load.piece == fruit.name
+    and trunk.load.mouthfuls == fruit.mouthfuls
+    and getaway.obeys(trunk, fruit)
+}
+
 // Says which order each platter is from, left to right. An order's platters are spread evenly along
 // the tables, so that the colors mingle.
 fn table_plan(orders: [Order]) -> List<Int> {
+  claim result.size == orders.sum(order => order.platters)
+  claim every order in result { 0 <= order < orders.size }
+  claim every at, order in orders { result.count_of(at) == order.platters }
+
   var places = List<(F64, Int)>()
   for at, order in orders {
-    for nth in 0..order.platters { places.push(((F64(nth) + 0.5) / F64(order.platters), at)) }
+    invariant every place in places { 0 <= place.1 < at }
+    invariant every done in 0..at {
+      places.count(place => place.1 == done) == orders[done].platters
+    }
+
+    for nth in 0..order.platters {
+      invariant every place in places { 0 <= place.1 <= at }
+      invariant places.count(place => place.1 == at) == nth
+      invariant every done in 0..at {
+        places.count(place => place.1 == done) == orders[done].platters
+      }
+
+      places.push(((F64(nth) + 0.5) / F64(order.platters), at))
+    }
   }
 
   places.sorted_by(place => place.0).map(place => place.1)

@@ -47,10 +47,25 @@ pub fn Fruit.rule_for(self, piece: Str, mouthfuls: Int) -> read Rule? {
 
 // Adds the new fruits. Each takes the place of any fruit that has its name.
 pub fn rewrite(fruits: [Fruit], rewritten: [Fruit]) -> List<Fruit> {
+  claim every fruit in rewritten { result.has(fruit) }
+  claim every fruit in fruits {
+    result.has(fruit) or any other in rewritten { other.name == fruit.name }
+  }
+
+  // Nothing else goes by a rewritten fruit's name.
+  claim every fruit in result {
+    rewritten.has(fruit)
+      or (fruits.has(fruit) and every other in rewritten { other.name != fruit.name })
+  }
+
   fruits.filter(fruit => not rewritten.any(other => other.name == fruit.name)) + rewritten
 }
 
 pub fn parse(source: [u8]) -> List<Fruit> {
+  claim if succeeds {
+    every fruit in result { has_no_hidden_rule(fruit) }
+  }
+
   var fruits = List<Fruit>(), first_lines = List<Int>(), line = 0
   for raw in (source.strip_prefix("\u{feff}") else source).split('\n') {
     line += 1
@@ -88,11 +103,20 @@ fn require_rule(fruit: Fruit, piece: Str, line: Int) {
 
 // A rule is hidden if one above it takes all the food that it would.
 fn require_none_hidden(fruit: Fruit) {
+  claim succeeds == has_no_hidden_rule(fruit)
+
   for at, rule in fruit.rules {
     above = fruit.rules[..at].first_where(it => it.piece == rule.piece and it.over <= rule.over)
     if above is some(earlier) {
       fail never_used(rule, "line {earlier.line} always applies first")
     }
+  }
+}
+
+// Each rule is the first that applies to some amount of its piece, namely the least that it takes.
+spec fn has_no_hidden_rule(fruit: Fruit) -> Bool {
+  every at, rule in fruit.rules {
+    fruit.rules.find_where(it => it.piece == rule.piece and rule.over + 1 > it.over) == at
   }
 }
 
