@@ -30,5 +30,7 @@
 - Rules that make a route of more than 1,000 branches are refused.
 - If a fork would leave fewer than two monkeys with a mouthful, the one who has the food eats it all.
 - A fruit that's never shared gets one of the highest perches.
+- A zigzag near the edge of a tower swings inward. Food that's bound for another tower crosses over
+  low down, even if that squeezes its zigzag.
 - A platter's label is left out when it would be too small to read.
 - `--out` may not name the file of rules.

@@ -6,7 +6,7 @@ import ./getaway { Branch, Load }
 import ./grammar { Gesture }
 import ./plane { Point, mix, point, up }
 import ./routes { Joint, Knot }
-import ./temple { Rib, Temple }
+import ./temple { Rib, Temple, crossing_height }
 
 pub const table_top = -310.0
 
@@ -154,23 +154,33 @@ fn Climb.goal(self, branch: Branch, patch: [Perch], origin: Origin) -> Point {
 
   // Shares that are bound for both sides of a doorway or a gap have to part before they reach it,
   // and a branch that has yet to get to its tower has to stay below the sky.
+  has_to_cross = bounds.spans_towers() or @temple.rib_at(from).tower != bounds.left.tower
   if bounds.spans_door() {
     y = min(y, mix(from.y, 0, 0.4))
-  } else if bounds.spans_towers() or @temple.rib_at(from).tower != bounds.left.tower {
-    y = min(y, mix(from.y, 120, 0.4))
+  } else if has_to_cross {
+    y = min(y, mix(from.y, crossing_height, 0.4))
   } else if bounds.spans_middle() {
     y = max(y, min(@temple.door_top(bounds.left.tower) + 30, bounds.low.y - 30))
   }
 
-  // A zigzag needs room for its corners. Any other branch just mustn't come down.
-  zigzag_top = min(from.y + F64(branch.load.handoffs) * width, mix(from.y, bounds.low.y, 0.7))
+  // A zigzag needs room for its corners, but not the sky. Any other branch just mustn't come down.
+  ceiling = if has_to_cross { min(bounds.low.y, crossing_height) } else { bounds.low.y }
+  zigzag_top = min(from.y + F64(branch.load.handoffs) * width, mix(from.y, ceiling, 0.7))
   y = max(y, max(zigzag_top, from.y + 0.01))
 
-  // A thick branch can't turn sharply, so it leaves some of the way across to its shares.
+  // Where there's sky beside a tower, drift takes a branch no farther out than a cornice goes.
   below_patch = patch.sum(perch => @temple.on_rib(perch.rib, y).x) / F64(patch.size)
+  var aim = below_patch + origin.drift
+  if y > crossing_height {
+    left = @temple.on_rib(Rib { ..bounds.left, across: min(bounds.left.across, -1.2) }, y)
+    right = @temple.on_rib(Rib { ..bounds.right, across: max(bounds.right.across, 1.2) }, y)
+    aim = aim.clamp(left.x, right.x)
+  }
+
+  // A thick branch can't turn sharply, so it leaves some of the way across to its shares.
   rise = y - from.y
   sidestep = rise * min(rise / width * 0.5, 2.4)
-  point((below_patch + origin.drift).clamp(from.x - sidestep, from.x + sidestep), y)
+  point(aim.clamp(from.x - sidestep, from.x + sidestep), y)
 }
 
 // `drift` holds a branch to one side, so that shares bound the same way run beside each other and

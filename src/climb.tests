@@ -1,4 +1,4 @@
-import ./samples { banquet_of }
+import ./samples { any_banquet, banquet_of }
 
 const odd_rules = """
   fruit fig 90 violet round
@@ -9,15 +9,19 @@ const odd_rules = """
     crumb -> split 2*crumb
   """
 
-table Menu | text: Str {
+table Menu | text: Str? {
   crumb    | "crumb"
   whole    | "durian:5"
   one      | "watermelon"
   modest   | "watermelon banana longan durian"
   odd      | "fig:3 crumb:4 mango rambutan mangosteen"
+  made_up  | none
 }
 
-fn climb_of(menu: Menu, seed: Int) -> Climb { plan(banquet_of(menu.text, seed, odd_rules), seed) }
+fn climb_of(menu: Menu, seed: Int) -> Climb {
+  text = menu.text else return plan(any_banquet(seed), seed)
+  plan(banquet_of(text, seed, odd_rules), seed)
+}
 
 test "the tips are exactly the temple's perches" (menu: Menu, seed: Int) {
   climb = climb_of(menu, seed)
@@ -89,6 +93,15 @@ fn chalk_marks(climb: Climb) -> List<Point> {
   marks
 }
 
+// Between the towers, outside them, or beside their summits. These numbers are read off the
+// picture, so that they don't move with the temple's.
+fn is_sky(mark: Point) -> Bool {
+  across = mark.x.abs()
+  (mark.y > 500 and (420 < across < 490 or across > 1250))
+    or (mark.y > 1250 and (350 < across < 620 or across > 1120))
+    or (mark.y > 1500 and across > 250)
+}
+
 test "the routes alone make three towers, and leave the sky between them empty" (seed: u8) {
   menu =
     each("banana", "mango", "durian:3", "watermelon banana longan durian", "longan:3 rambutan:4")
@@ -97,11 +110,55 @@ test "the routes alone make three towers, and leave the sky between them empty" 
     expect marks.any(mark => (mark.x - middle).abs() < 200 and mark.y > 1050)
   }
 
-  expect not marks.any(mark => 420 < mark.x.abs() < 490 and mark.y > 600)
+  expect not marks.any(is_sky)
 }
 
 test "a trunk that's nibbled away one mouthful at a time doesn't creep into the sky" {
   rules = "fruit loaf 990 tan oval\nloaf -> split loaf:1000000 nibble\nnibble -> eat"
   marks = chalk_marks(plan(banquet_of("loaf", 1, rules), 1))
-  expect not marks.any(mark => 420 < mark.x.abs() < 490 and mark.y > 600)
+  expect not marks.any(is_sky)
+}
+
+fn marks_in_the_sky(meal: Banquet, seed: Int) -> List<Point> {
+  chalk_marks(plan(meal, seed)).filter(is_sky)
+}
+
+test "a zigzag at a tower's edge swings inward" {
+  rules = "fruit durian 600 blue round\ndurian -> zigzag 2 fan durian durian:7"
+  seed = each(1..=4)
+  expect marks_in_the_sky(banquet_of("durian watermelon:5", seed, rules), seed) == []
+}
+
+test "a thick zigzag forks under the sky if its shares are bound for two towers" {
+  rules = "fruit fig 366 blue round\nfig -> zigzag 15 fan 2*half\nhalf -> eat"
+  expect marks_in_the_sky(banquet_of("durian fig:2", 1, rules), 1) == []
+}
+
+test "a zigzag with one corner gets to its tower under the sky" {
+  rules = "fruit fig 600 blue round\nfig -> zigzag 2 fan bit bit:7\nbit -> zigzag 1 split 2*bit"
+  expect marks_in_the_sky(banquet_of("fig:2 banana", 0, rules), 0) == []
+}
+
+test "a thin share of a thick branch doesn't drift into the sky" {
+  rules = """
+    fruit fig 600 blue round
+      fig -> zigzag 1 spray bit bit:40
+      bit -> zigzag 1 spray fig:40 3*bit
+    """
+  expect marks_in_the_sky(banquet_of("fig watermelon:5", 4, rules), 4) == []
+}
+
+test "a zigzag from a fork that faces the sky turns back in time" (seed: Int) {
+  var rng = random.new(seed)
+  start = Joint { at: each(point(300, 500), point(375, 697)), heading: point(0.8, 0.6) }
+  knots = routes.zigzag(Temple(500), start, point(0, 1450), 1, 1, edit rng)
+  expect not knots.any(knot => is_sky(knot.at))
+}
+
+test "a zigzag doesn't run off the end of a cornice" {
+  expect marks_in_the_sky(any_banquet(3312570827081441), 3312570827081441) == []
+}
+
+test "no rules send a route into the sky" (seed: Int) {
+  expect marks_in_the_sky(any_banquet(seed), seed) == []
 }

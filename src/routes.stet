@@ -2,7 +2,7 @@
 import random { Rng }
 import ./grammar { Gesture }
 import ./plane { Point, ease, heading, mix, point, up, wobble }
-import ./temple { Rib, Temple }
+import ./temple { Rib, Temple, crossing_height }
 
 pub data Joint { at: Point, heading: Point }
 
@@ -97,25 +97,45 @@ pub fn zigzag(
 ) -> List<Knot> {
   var knots: List<Knot> = [Knot { at: start.at }]
   stride = (goal - start.at).length() / F64(handoffs + 1)
-  knots.push(Knot { at: start.at + start.heading * (stride * 0.4) })
+
+  // It runs straight on from its fork, but not far, least of all sideways, where the sky may be.
+  run_up = min(stride * 0.4, 20 / max(start.heading.x.abs(), 1.0 / 3))
+  knots.push(Knot { at: start.at + start.heading * run_up })
 
   // A thick zigzag with sharp corners would close up into a blot.
   widest = stride * min(stride / width * 0.6, 3)
+  has_to_cross = temple.rib_at(start.at).tower != temple.rib_at(goal).tower
   var side = if rng.chance(0.5) { 1.0 } else { -1.0 }
   for handoff in 1..=handoffs {
-    y = mix(start.at.y, goal.y, (F64(handoff) + wobble(edit rng, 0.12)) / F64(handoffs + 1))
+    var y = mix(start.at.y, goal.y, (F64(handoff) + wobble(edit rng, 0.12)) / F64(handoffs + 1))
+
+    // The way to another tower is along the galleries, however few corners there are to spare.
+    if handoff == 1 and has_to_cross { y = min(y, max(start.at.y + 1, crossing_height)) }
+
     ramp = ease(start.at.y, min(goal.y, max(start.at.y + 1, 60)), y)
     middle = point(mix(start.at.x, goal.x, ramp), y)
-    tower = temple.rib_at(middle).tower
-    room = temple.on_rib(Rib { tower, across: 1 }, y).x - tower.middle
-    swing = min(min(room, widest), temple.spacing * 0.4 + stride * 0.3)
-    knots.push(Knot { at: middle + point(side * swing, 0) })
+    usual_swing = min(widest, temple.spacing * 0.4 + stride * 0.3)
+    knots.push(Knot { at: swing(temple, middle, side * usual_swing) })
     side = -side
   }
 
   knots.push(Knot { at: goal - up * (stride * 0.25) })
   knots.push(Knot { at: goal })
   knots
+}
+
+// The corner that's a step to one side of a zigzag's middle. Near the edge of a tower, both sides'
+// corners move inward, so that the zigzag is as wide as ever and stays out of the sky.
+fn swing(temple: Temple, middle: Point, step: F64) -> Point {
+  tower = temple.rib_at(middle).tower
+  room = temple.on_rib(Rib { tower, across: 1 }, middle.y).x - tower.middle
+  fitted = step.clamp(-room, room)
+  if middle.y < 0 { return middle + point(fitted, 0) }  // There's no sky in front of the temple.
+
+  // A gallery or a cornice sticks out beyond the last rib.
+  aside = middle.x - tower.middle
+  slack = max(room, aside.abs()) - fitted.abs()
+  point(tower.middle + aside.clamp(-slack, slack) + fitted, middle.y)
 }
 
 // The corners of a zigzag at which the food changes paws. Each heads left or right, away from it.

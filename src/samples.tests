@@ -39,3 +39,14 @@ fn any_move(pieces: [Text], edit rng: Rng) -> Move {
 
   Move { handoffs, fork: Fork { gesture: one_of(Gesture.all, edit rng), grabs } }
 }
+
+// One or two made-up fruits, among up to two of the house's.
+pub fn any_banquet(seed: Int) -> Banquet {
+  var rng = random.new(seed), fruits = rng.sample(grammar.house_fruits(), rng.below(3))
+  for name in ["fig", "date"].first_items(rng.between(1, 2)) {
+    fruits.push(any_fruit(name, one_of([10, 60, 600, 600], edit rng), edit rng))
+  }
+
+  rng.shuffle(edit fruits)
+  banquet.lay(fruits.map(fruit => Order { fruit, platters: one_of([1, 1, 2, 4], edit rng) }), seed)
+}

@@ -36,6 +36,9 @@ const storeys: List<Storey> = [
   storey(0.915, 0.975, 0.29, 0.10, 1.20),  // the lotus bud
 ]
 
+// A route that's bound for another tower sets out below this, so as to pass under the sky.
+pub const crossing_height = 120.0
+
 const door_shoulder = 0.21
 const door_apex = 0.325
 const door_half = 0.29
