@@ -75,18 +75,98 @@ test "a lone durian takes the nearest summit" {
     == [climb.temple.summit(temple.Tower.all[tower])]
 }
 
+// The point that's a fraction `t` of the way along the curve between two knots.
+fn along(from: Knot, to: Knot, t: F64) -> Point {
+  middle = (from.at + from.ahead).mix(to.at + to.back, t)
+  first = from.at.mix(from.at + from.ahead, t).mix(middle, t)
+  first.mix(middle.mix((to.at + to.back).mix(to.at, t), t), t)
+}
+
+// The shares that slant away, in one curve, from upright forks of this kind. A share that went
+// straight on would look the same for every kind.
+fn slanting_shares(climb: Climb, gesture: Gesture) -> List<Limb> {
+  climb.limbs.filter(limb => {
+    parent = climb.limbs[limb.parent else return false]
+    chord = limb.end() - limb.start()
+    parent.load.gesture == gesture
+      and routes.final_heading(parent.knots).y > 0.98
+      and limb.knots.size == 2
+      and chord.x.abs() > chord.y / 2
+  })
+}
+
+// How far each share is above the straight line between its ends, as a fraction of that line's
+// length, from the least to the most.
+fn bows(shares: [Limb], t: F64) -> List<F64> {
+  shares
+    .map(share => {
+      chord = share.end() - share.start()
+      step = along(share.knots[0], share.knots[1], t) - share.start()
+      to_the_left = (chord.x * step.y - chord.y * step.x) / chord.dot(chord)
+      if chord.x < 0 { -to_the_left } else { to_the_left }
+    })
+    .sorted_by(it => it)
+}
+
+fn median(sorted: [F64]) -> F64 { sorted[sorted.size / 2] }
+
+test "a split bends away like a bough, a fan goes out and then up, and a spray is straight" {
+  seed = each(1..=4)
+  gesture = each(Gesture.all)
+  climb = plan(banquet_of("watermelon banana longan mango rambutan mangosteen", seed), seed)
+  shares = slanting_shares(climb, gesture)
+  expect shares.size >= 6
+  (early, late) = (bows(shares, 0.2), bows(shares, 0.7))
+  match gesture {
+    :split => { expect early[0] > 0.025 and median(late).abs() < 0.03 }
+    :fan => { expect median(early) < 0 and median(late) < -0.08 }
+    :spray => { expect (early + late).all(bow => bow.abs() < 0.02) }
+  }
+}
+
+// How far a zigzag goes to the right, from each of its corners above this height to the next.
+fn swings(limb: Limb, above: F64) -> List<F64> {
+  corners = routes.corners(limb.knots, limb.load.handoffs).filter(it => it.at.y > above)
+  List.filled_by(corners.size - 1, at => corners[at + 1].at.x - corners[at].at.x)
+}
+
+fn is_zigzag(swings: [F64], least: F64) -> Bool {
+  swings.all(swing => swing.abs() > least)
+    and List.filled_by(swings.size - 1, at => swings[at] * swings[at + 1]).all(it => it < 0)
+}
+
+test "a durian zigzags upward, by several times its own width" (seed: u8) {
+  menu = each("durian", "durian:5", "watermelon banana longan durian", "durian:3 banana:12")
+  climb = plan(banquet_of(menu, seed), seed)
+  for durian in climb.limbs.filter(limb => limb.load.piece == "durian") {
+    on_the_tower = swings(durian, above: 100)
+    expect on_the_tower.size >= 9
+    expect is_zigzag(on_the_tower, least: max(3 * climb.width_of(durian.load), 60))
+    expect durian.knots.map(knot => knot.at.y).is_sorted()
+  }
+}
+
+test "a durian with the temple to itself spans its tower" (seed: u8) {
+  durian = plan(banquet_of("durian", seed), seed).limbs[0]
+  expect swings(durian, above: 100).any(swing => swing.abs() > 500)
+}
+
+test "food zigzags before it forks, and its shares zigzag even at a tower's edge" (seed: u8) {
+  rules = "fruit fig 60 red round\nfig -> zigzag 3 fan 60*bit\nbit -> zigzag 8 eat"
+  climb = plan(banquet_of("fig", seed, rules), seed)
+  expect is_zigzag(swings(climb.limbs[0], above: table_top), least: 10)
+  high = climb.limbs.filter(limb => limb.end().y > 600)
+  expect high.size > 20
+  expect high.all(limb => is_zigzag(swings(limb, above: 100), least: 60))
+}
+
 // Points all along the routes.
 fn chalk_marks(climb: Climb) -> List<Point> {
   var marks = List<Point>()
   for limb in climb.limbs {
     for at in 1..limb.knots.size {
       (from, to) = (limb.knots[at - 1], limb.knots[at])
-      for step in 0..8 {
-        t = F64(step) / 8
-        middle = (from.at + from.ahead).mix(to.at + to.back, t)
-        first = from.at.mix(from.at + from.ahead, t).mix(middle, t)
-        marks.push(first.mix(middle.mix((to.at + to.back).mix(to.at, t), t), t))
-      }
+      for step in 0..8 { marks.push(along(from, to, F64(step) / 8)) }
     }
   }
 
