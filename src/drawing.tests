@@ -41,3 +41,14 @@ test "each branch is drawn once, as wide as its mouthfuls" {
   expect stroke_widths(tree_in(picture)).sorted_by(it => it)
     == meal.trunks.flat_map(trunk => widths_of(trunk)).sorted().map(it => F64(it))
 }
+
+test "each platter's branches are drawn as planned, in its own fruit's chalk" {
+  meal = banquet_of("watermelon durian banana")
+  plan = climb.plan(meal, 1)
+  getaways = tree_in(draw(meal, 1)).split_text("<g stroke=\"").list()[1..]
+  expect getaways.map(it => it.cut('"').0) == [Chalk.pink, :green, :yellow].map(it => it.color)
+  for limb in plan.limbs {
+    path = svg.course(limb.knots, plan.mouthful_width)
+    expect getaways[limb.platter].contains("\"{limb.load.mouthfuls}\" d=\"{path}\"")
+  }
+}

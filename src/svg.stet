@@ -26,3 +26,13 @@ pub fn course(knots: [Knot], unit: F64 = 1) -> Text {
 }
 
 expect [number(2), number(100), number(-0.26), number(0.125, 3)].join(" ") == "2 100 -0.3 0.125"
+
+test "a course curves where it has handles, and goes straight between corners" {
+  knots: List<Knot> = [
+    Knot { at: plane.point(0, 2), ahead: plane.point(2, 4) },
+    Knot { at: plane.point(10, 20), back: plane.point(-2, -6) },
+    Knot { at: plane.point(-8, 30) },
+  ]
+
+  expect course(knots, unit: 2) == "M0 -1C1 -3 4 -7 5 -10L-4 -15"
+}
