@@ -1,0 +1,190 @@
+#!/usr/bin/env python3
+"""Checks that nothing outlines the towers, by finding a reason for every mark in the picture.
+
+picture.py checks that the branches join up, and that the monkeys sit at their tips.
+"""
+import cmath
+import math
+import os
+import re
+import subprocess
+import xml.etree.ElementTree as ElementTree
+from collections import namedtuple
+
+# `points` are complex numbers, with y running down. `style` has what the mark inherits too.
+Mark = namedtuple("Mark", "tag points style within")
+
+NUMBER = r"-?(?:\d+\.?\d*|\.\d+)(?:e-?\d+)?"
+SLATE = [complex(-1500, -1850), complex(1500, 550)]
+FILTER_STEPS = {
+    "feTurbulence", "feColorMatrix", "feComposite", "feDisplacementMap", "feGaussianBlur",
+    "feComponentTransfer", "feFuncA", "feMerge", "feMergeNode",
+}
+
+
+def numbers(text):
+    return [float(word) for word in re.findall(NUMBER, text)]
+
+
+def tag_of(element):
+    return element.tag.partition("}")[2]
+
+
+def path_points(course):
+    """A path's ends and handles, which enclose it. An arc gives only its end."""
+    points, at, start = [], 0j, 0j
+    for command, rest in re.findall(r"([A-DF-Za-df-z])([^A-DF-Za-df-z]*)", course):
+        kind, values = command.upper(), numbers(rest)
+        if kind == "Z":
+            at = start
+            continue
+        size = {"H": 1, "V": 1, "M": 2, "L": 2, "Q": 4, "S": 4, "C": 6, "A": 7}[kind]
+        for first in range(0, len(values), size):
+            step, origin = values[first:first + size], at if command.islower() else 0j
+            if kind == "H":
+                points.append(complex(origin.real + step[0], at.imag))
+            elif kind == "V":
+                points.append(complex(at.real, origin.imag + step[0]))
+            else:
+                step = step[-2:] if kind == "A" else step
+                points += [origin + complex(x, y) for x, y in zip(step[::2], step[1::2])]
+            at = points[-1]
+            if kind == "M" and first == 0:
+                start = at
+    return points
+
+
+def own_points(element):
+    size = lambda name: float(element.get(name, 0))
+    tag, corner = tag_of(element), complex(size("x"), size("y"))
+    if tag == "path":
+        return path_points(element.get("d"))
+    if tag == "rect":
+        return [corner, corner + complex(size("width"), size("height"))]
+    if tag in ("circle", "ellipse"):
+        middle, reach = complex(size("cx"), size("cy")), max(size("r"), size("rx"), size("ry"))
+        return [middle + reach * way for way in (1, -1, 1j, -1j)]
+    assert tag == "use", f"what's a <{tag}> for?"
+    return [corner]
+
+
+def transformed(point, transform):
+    for kind, rest in reversed(re.findall(r"(\w+)\((.*?)\)", transform)):
+        values = numbers(rest)
+        if kind == "translate":
+            point += complex(*values)
+        elif kind == "scale":
+            point = complex(point.real * values[0], point.imag * values[-1])
+        else:
+            assert kind == "rotate"
+            pivot = complex(*values[1:])
+            point = pivot + (point - pivot) * cmath.rect(1, math.radians(values[0]))
+    return point
+
+
+def marks_in(element, style={}, transform="", within=()):
+    style = {**style, **element.attrib}
+    transform += element.get("transform", "")
+    within += (element.get("id"),)
+    if tag_of(element) in ("svg", "g"):
+        for child in element:
+            yield from marks_in(child, style, transform, within)
+    elif tag_of(element) not in ("title", "defs"):
+        points = [transformed(point, transform) for point in own_points(element)]
+        yield Mark(tag_of(element), points, {**style, "transform": transform}, within)
+
+
+def check_definitions(definitions):
+    """Every figure is small, and a filter only roughens what's there."""
+    for definition in definitions:
+        if tag_of(definition) == "g":
+            assert all(abs(point) < 110 for mark in marks_in(definition) for point in mark.points)
+        elif tag_of(definition) == "filter":
+            assert {tag_of(step) for step in definition.iter()} - {"filter"} <= FILTER_STEPS
+        else:
+            assert tag_of(definition) in ("radialGradient", "style")
+
+
+def is_small(figure):
+    size = transformed(1, figure.style["transform"]) - transformed(0, figure.style["transform"])
+    return figure.tag == "use" and abs(size) <= 2.51
+
+
+def is_near(point, others, reach):
+    return any(abs(point - other) <= reach for other in others)
+
+
+def is_off_the_temple(mark):
+    """It's down at the tables, or up in one of the two corners that have the captions."""
+    return (mark.tag == "path" or is_small(mark)) and (
+        all(point.imag > 250 for point in mark.points)
+        or all(point.imag < -1520 and point.real < -450 for point in mark.points)
+        or all(point.imag < -1520 and point.real > 450 for point in mark.points)
+    )
+
+
+def is_wipe(mark):
+    """One broad and faint sweep of a rag."""
+    return (
+        len(mark.points) == 3
+        and float(mark.style.get("stroke-width", 1)) >= 90
+        and float(mark.style.get("stroke-opacity", 1)) <= 0.03
+        and mark.style.get("fill") == "none"
+    )
+
+
+def is_dust(mark, tips):
+    """A short smudge where each monkey sits, or a crumb somewhere below each."""
+    if not re.fullmatch(f"(M{NUMBER} {NUMBER}h{NUMBER}){{{len(tips)}}}", mark.style.get("d", "")):
+        return False
+    dashes = list(zip(mark.points[::2], mark.points[1::2], tips))
+    are_smudges = all(abs(b - a) < 100 and abs((a + b) / 2 - tip) < 0.5 for a, b, tip in dashes)
+    are_crumbs = all(abs(b - a) < 0.2 and a.imag > tip.imag - 0.5 for a, b, tip in dashes)
+    return are_smudges or are_crumbs
+
+
+def check(*arguments):
+    run = subprocess.run([os.environ["PROGRAM"], *arguments], capture_output=True, check=True)
+    picture = ElementTree.fromstring(run.stdout)
+    for definitions in picture.findall(".//{*}defs"):
+        check_definitions(definitions)
+
+    marks = list(marks_in(picture))
+    branches = [mark for mark in marks if "tree" in mark.within]
+    width = lambda mark: int(mark.style["stroke-width"])
+
+    # A branch that forks is followed by a thinner one that starts on its end.
+    [scale] = numbers(branches[0].style["transform"])
+    forks = lambda branch, after: (
+        width(after) < width(branch)
+        and abs(after.points[0] - branch.points[-1]) < width(branch) * scale / 2 + 0.1
+    )
+    tips = [it.points[-1] for it, after in zip(branches, branches[1:]) if not forks(it, after)]
+    tips.append(branches[-1].points[-1])
+    corners = [
+        (corner, width(branch) * scale / 2)
+        for branch in branches if "C" not in branch.style["d"]
+        for corner in branch.points[2:-2]
+    ]
+
+    def has_a_reason(mark):
+        if "tree" in mark.within or "route" in mark.within:
+            return mark.tag == "path" and mark.style["fill"] == "none"
+        if "troop" in mark.within:
+            return is_small(mark) and is_near(transformed(0, mark.style["transform"]), tips, 0.5)
+        if "paws" in mark.within:
+            at = mark.points[0]
+            return is_small(mark) and any(abs(at - it) < half + 0.5 for it, half in corners)
+        is_slate = mark.tag == "rect" and mark.points == SLATE
+        return is_slate or is_off_the_temple(mark) or is_wipe(mark) or is_dust(mark, tips)
+
+    for mark in marks:
+        assert has_a_reason(mark), f"a stray mark: {mark}"[:600]
+    assert sum("paws" in mark.within for mark in marks) == len(corners), "a paw at each corner"
+    assert sum(is_wipe(mark) for mark in marks) < 12, "so many wipes could add up to a shape"
+
+
+check()
+check("durian")
+check("banana")
+check("watermelon", "banana", "longan", "durian", "--seed", "7", "--trace", "300")
