@@ -41,7 +41,7 @@ pub type Banquet {
   claim @mouthfuls == @trunks.sum(trunk => trunk.load.mouthfuls)
   claim getaway.are_in_turn(@trunks, 1, @mouthfuls + 1)
 
-pub fn lay(orders: [Order], seed: Int) -> Banquet {
+pub fn lay(orders: [Order], seed: Int) -> Banquet uses nothing {
   claim if succeeds { result.platters.size == orders.sum(order => order.platters) }
   claim if succeeds {
     every at, order in table_plan(orders) {

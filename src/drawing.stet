@@ -10,7 +10,7 @@ import ./svg
 import ./tables
 
 // If a mouthful is traced, the tree is dimmed and that one route is gone over in white.
-pub fn draw(meal: Banquet, seed: Int, traced: Int? = none) -> Text {
+pub fn draw(meal: Banquet, seed: Int, traced: Int? = none) -> Text uses nothing {
   plan = climb.plan(meal, seed)
   var rng = random.stream(seed, 2)
   route: Html = if traced is some(mouthful) { highlight(plan, mouthful) } else { "" }

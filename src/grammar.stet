@@ -61,7 +61,7 @@ pub fn rewrite(fruits: [Fruit], rewritten: [Fruit]) -> List<Fruit> {
   fruits.filter(fruit => not rewritten.any(other => other.name == fruit.name)) + rewritten
 }
 
-pub fn parse(source: [u8]) -> List<Fruit> {
+pub fn parse(source: [u8]) -> List<Fruit> uses nothing {
   claim if succeeds {
     every fruit in result { has_no_hidden_rule(fruit) }
   }

@@ -1,5 +1,6 @@
 // These tests run the real main on a simulated machine.
 import server/scenarios { CommandResult, read_file, run_command, write_file }
+import ./samples { banquet_of }
 
 fn with_tool(scene: fn()) { scenarios.run(main, autostart: false, scene) }
 
@@ -14,6 +15,12 @@ test "the same banquet and seed give the same picture, printed or saved" with sc
     expect run_command("longan durian -o meal.svg").stdout == ""
     expect read_file("meal.svg") == picture
     expect run_command("longan durian --seed 2").stdout != picture
+  })
+}
+
+test "the seed decides both how the fruit is shared and how it's drawn" with scenarios {
+  with_tool(() => {
+    expect run_command("longan --seed 7").stdout == drawing.draw(banquet_of("longan", 7), 7)
   })
 }
 

@@ -6,6 +6,10 @@ set -eu
 grep -qxF '3 platters, 484 mouthfuls, 229 satisfied monkeys' story
 grep -qxF 'stolen from platter 2 (banana)' story
 
+# Another run, in another setting, gives the same bytes.
+TZ=Asia/Bangkok LC_ALL=C "$PROGRAM" watermelon banana durian --trace 300 -o again.svg 2> story
+cmp meal.svg again.svg
+
 code=0
 "$PROGRAM" turnip 2> refusal || code=$?
 test "$code" = 2
