@@ -83,7 +83,9 @@ def transformed(point, transform):
 
 
 def marks_in(element, style={}, transform="", within=()):
+    opacity = style.get("opacity", 1) * float(element.get("opacity", 1))
     style = {**style, **element.attrib}
+    style["opacity"] = opacity
     transform += element.get("transform", "")
     within += (element.get("id"),)
     if tag_of(element) in ("svg", "g"):
@@ -180,6 +182,10 @@ def check(*arguments):
 
     for mark in marks:
         assert has_a_reason(mark), f"a stray mark: {mark}"[:600]
+
+    # The towers have only these to show them. A trace dims them, so that its own route stands out.
+    shown = [mark.style["opacity"] for mark in marks if {"tree", "troop"} & set(mark.within)]
+    assert min(shown) >= (0.4 if "--trace" in arguments else 0.9), "a route or a monkey is faint"
     assert sum("paws" in mark.within for mark in marks) == len(corners), "a paw at each corner"
     assert sum(is_wipe(mark) for mark in marks) < 12, "so many wipes could add up to a shape"
 
