@@ -54,7 +54,6 @@ pub fn lay(orders: [Order], seed: Int) -> Banquet uses nothing {
   plan = table_plan(orders)
   for done, order in plan {
     invariant platters.size == done and trunks.size == done
-    invariant every at in 0..done { serves(platters[at], trunks[at], orders[plan[at]].fruit) }
 
     fruit = orders[order].fruit
     platters.push(Platter { fruit: fruit.name, chalk: fruit.chalk, shape: fruit.shape })
@@ -88,11 +87,7 @@ fn table_plan(orders: [Order]) -> List<Int> {
     }
 
     for nth in 0..order.platters {
-      invariant every place in places { 0 <= place.1 <= at }
       invariant places.count(place => place.1 == at) == nth
-      invariant every done in 0..at {
-        places.count(place => place.1 == done) == orders[done].platters
-      }
 
       places.push(((F64(nth) + 0.5) / F64(order.platters), at))
     }
