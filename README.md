@@ -18,7 +18,8 @@ standard error. The house has watermelon, banana, longan, durian, mango, rambuta
 ## Rewriting the rules
 
 `./getaway --show-rules` prints [the house rules](src/house.rules), which begin with the notation.
-A fruit in your own file replaces the house's fruit of that name, or joins the menu.
+A fruit in your own file replaces the house's fruit of that name, or joins the menu. A rule
+that can never be used, such as one for a misspelled piece, is refused with its line.
 
     cat > mine.rules <<'END'
     fruit pomelo 210 blue round            # 210 mouthfuls, in blue chalk
@@ -33,18 +34,34 @@ Half a million monkeys take about 4 seconds and 800 MB, and make a 250 MB file.
 
 ## What's proved, and what's tested
 
-Proved, of the tree that any rules grow:
+Proved, of every banquet that's laid, whatever its rules:
+- Each order gets its number of platters, and each platter's trunk carries all of its own fruit.
+- Every branch makes one of the moves of the first rule that applies to it, with that move's
+  handoffs, kind of fork, pieces and weights. It's eaten whole only if the move says so, no rule
+  applies, or the weights would feed fewer than two monkeys.
 - At every fork the shares' mouthfuls add up to their branch's, and the trunks' add up to the
   banquet's. A fork has at least two shares, and no branch is empty.
 - Every mouthful is on exactly one trunk, and on exactly one share at each fork it reaches. Tracing
   it gives an unbroken route from that trunk to a tip.
 - Dividing by weights leaves each share less than one mouthful from its exact fraction.
 
-Only tested:
-- That rules are read and followed as written, and that a trunk carries all of its own platter.
-- The drawing: each branch is as wide as its mouthfuls, shares lie edge to edge at a fork, each tip
-  has its monkey, and the routes make three towers with sky between them. test/picture.py checks the
-  forks and the monkeys from the SVG's own geometry.
-- That the same banquet, rules and seed give the same picture.
+Also proved: a rewritten fruit replaces the house's fruit of that name and no other, and no rule
+that's accepted is hidden by one above it. The compiler checks that reading rules, laying a banquet
+and drawing it use nothing but their arguments, so no clock or chance gets in.
 
-That nothing outlines the towers, and that it looks like chalk, were checked by eye, in Chromium.
+The proofs begin with rules and orders that have been read, and stop before a branch is given its
+place on the slate. These are only tested:
+- That rules and orders are read as written. That a rule is refused if nothing leads to its piece,
+  or its piece is always too small, and that none is refused which some seed would use.
+- That the seed picks each of a rule's moves about equally often.
+- The drawing: each branch is as wide as its mouthfuls and in its platter's chalk, shares lie edge to
+  edge at a fork, each tip has its own monkey, and a trace marks the right route. test/picture.py
+  checks these from the SVG's own geometry.
+- That splits, fans, sprays and zigzags each have their own shape.
+- That the routes make three towers, and that made-up rules send none into the sky around them. This
+  measures a branch's middle line, and not its edges.
+- That nothing outlines the towers. test/outline.py wants a reason for every mark in the picture.
+- That the command gives the same picture for the same banquet, rules and seed.
+
+The limit of 1,000 branches on a route is checked as the tree grows. That the picture looks like
+chalk was checked by eye, in Chromium. The two Python scripts need Python 3.10 or later.
