@@ -18,6 +18,17 @@ test "a durian leaves a print at each sore paw" {
   expect draw(banquet_of("durian:2 banana"), 1).count("href=\"#sore-paw\"") == 30
 }
 
+test "the prints of 200 durians are smaller than their branches are wide" {
+  meal = banquet_of("durian:200")
+  paws = (draw(meal, 1).cut_text("<g id=\"paws\"").1 else panic("no paws")).cut_text("</g>").0
+  sizes = paws.split_text("scale(").filter_map(it => it.cut(' ').0.to_float())
+  expect sizes.size == 3000
+
+  // A paw is 24 across, from its thumb to its last finger.
+  width = climb.plan(meal, 1).width_of(meal.trunks[0].load)
+  expect sizes.all(size => 0 < 24 * size.abs() < width)
+}
+
 test "each platter is labeled, and the banquet is counted" {
   picture = draw(banquet_of("durian:2 banana"), 1)
   labels = ["durian", "banana", "3 platters", "256 mouthfuls", "102 satisfied monkeys"]
