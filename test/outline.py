@@ -1,11 +1,13 @@
 #!/usr/bin/env python3
-"""Checks that nothing outlines the towers, by finding a reason for every mark in the picture.
+"""Checks that nothing outlines the towers, by finding a reason for every mark in the picture, and
+that what's drawn over the routes leaves them to be seen.
 
 picture.py checks that the branches join up, and that the monkeys sit at their tips.
 """
 import cmath
 import math
 import os
+import random
 import re
 import subprocess
 import xml.etree.ElementTree as ElementTree
@@ -16,6 +18,7 @@ Mark = namedtuple("Mark", "tag points style within")
 
 NUMBER = r"-?(?:\d+\.?\d*|\.\d+)(?:e-?\d+)?"
 SLATE = [complex(-1500, -1850), complex(1500, 550)]
+TEMPLE_AREA = 2_400_000  # This is read off the picture.
 FILTER_STEPS = {
     "feTurbulence", "feColorMatrix", "feComposite", "feDisplacementMap", "feGaussianBlur",
     "feComponentTransfer", "feFuncA", "feMerge", "feMergeNode",
@@ -107,9 +110,12 @@ def check_definitions(definitions):
             assert tag_of(definition) in ("radialGradient", "style")
 
 
+def scale_of(mark):
+    return abs(transformed(1, mark.style["transform"]) - transformed(0, mark.style["transform"]))
+
+
 def is_small(figure):
-    size = transformed(1, figure.style["transform"]) - transformed(0, figure.style["transform"])
-    return figure.tag == "use" and abs(size) <= 2.51
+    return figure.tag == "use" and scale_of(figure) <= 2.51
 
 
 def is_near(point, others, reach):
@@ -143,6 +149,30 @@ def is_dust(mark, tips):
     are_smudges = all(abs(b - a) < 100 and abs((a + b) / 2 - tip) < 0.5 for a, b, tip in dashes)
     are_crumbs = all(abs(b - a) < 0.2 and a.imag > tip.imag - 0.5 for a, b, tip in dashes)
     return are_smudges or are_crumbs
+
+
+def box_area(points):
+    across, down = [point.real for point in points], [point.imag for point in points]
+    return (max(across) - min(across)) * (max(down) - min(down))
+
+
+def check_cover(picture, marks):
+    """Monkeys aside, all that's drawn over the routes could hide no more than a tenth of them."""
+    figures = {
+        "#" + figure.get("id"): box_area([at for mark in marks_in(figure) for at in mark.points])
+        for figure in picture.findall("{*}defs/{*}g")
+    }
+    last_branch = max(at for at, mark in enumerate(marks) if "tree" in mark.within)
+    areas = [
+        figures[mark.style["href"]] * scale_of(mark) ** 2 if mark.tag == "use"
+        else box_area(mark.points)
+        for mark in marks[last_branch + 1:]
+        if not {"troop", "route"} & set(mark.within)
+        and not is_off_the_temple(mark)
+        and not (mark.points == SLATE and mark.style["fill"] == "none")
+    ]
+    assert all(areas), "a mark has shrunk to nothing"
+    assert sum(areas) < TEMPLE_AREA / 10, f"{sum(areas) / TEMPLE_AREA:.0%} of the temple is covered"
 
 
 def check(*arguments):
@@ -188,9 +218,23 @@ def check(*arguments):
     assert min(shown) >= (0.4 if "--trace" in arguments else 0.9), "a route or a monkey is faint"
     assert sum("paws" in mark.within for mark in marks) == len(corners), "a paw at each corner"
     assert sum(is_wipe(mark) for mark in marks) < 12, "so many wipes could add up to a shape"
+    check_cover(picture, marks)
 
 
 check()
 check("durian")
 check("banana")
 check("watermelon", "banana", "longan", "durian", "--seed", "7", "--trace", "300")
+
+# Zigzags by the handful and by the hundred, on trunks, boughs and twigs.
+draw = random.Random(1)
+for _ in range(12):
+    trunk, bough, twig = (draw.choice([1, 3, 15]) for _ in range(3))
+    with open("zigzag.rules", "w") as file:
+        file.write(f"""
+            fruit fig {draw.choice([12, 40, 120])} blue round
+              fig -> zigzag {trunk} fan 4*bit
+              bit over 2 -> zigzag {bough} split 2*bit
+              bit -> zigzag {twig} eat
+        """)
+    check("fig", f"durian:{draw.choice([1, 8, 60])}", "--rules", "zigzag.rules")
