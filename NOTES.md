@@ -32,5 +32,7 @@
 - A fruit that's never shared gets one of the highest perches.
 - A zigzag near the edge of a tower swings inward. Food that's bound for another tower crosses over
   low down, even if that squeezes its zigzag.
+- There's a paw print at every handoff. The more there are, the smaller they get, so that they never
+  bury the routes.
 - A platter's label is left out when it would be too small to read.
 - `--out` may not name the file of rules.

@@ -45,15 +45,19 @@ pub fn dust(plan: Climb, edit rng: Rng) -> Html {
     """
 }
 
-// A sore paw's print at each corner of a zigzag.
+// The routes can still be followed under this many paw prints of size 1.
+const room_for_paws = 80.0
+
+// A sore paw's print at each corner of a zigzag. The more there are, the smaller they're made.
 pub fn paw_prints(plan: Climb) -> Html {
-  size = (plan.temple.spacing / 60).clamp(0.75, 1.3)
+  paws = plan.limbs.sum(limb => limb.load.handoffs)
+  size = min((plan.temple.spacing / 60).clamp(0.75, 1.3), (room_for_paws / F64(paws)).sqrt())
   var prints = List<Html>()
   for limb in plan.limbs {
     for corner in routes.corners(limb.knots, limb.load.handoffs) {
       edge = corner.at + corner.heading * (plan.width_of(limb.load) / 2)
       place =
-        "translate({pair(edge)}) scale({number(size * corner.heading.x, 2)} {number(size, 2)})"
+        "translate({pair(edge)}) scale({number(size * corner.heading.x, 4)} {number(size, 4)})"
       prints.push("<use href=\"#sore-paw\" transform=\"{place}\"/>")
     }
   }
