@@ -26,3 +26,13 @@ END
 "$PROGRAM" watermelon:500 wide deep --rules extreme.rules -o vast.svg 2> story
 grep -qxF '502 platters, 229,000 mouthfuls, 165,000 satisfied monkeys' story
 test "$(grep -c 'href="#pose-' vast.svg)" = 165000
+
+# Two mouthfuls are offered to a million monkeys, again and again.
+cat > burst.rules <<'END'
+fruit fig 20000 blue round
+  fig -> spray 10000*bit
+  bit -> spray 1000000*pip
+  pip -> eat
+END
+timeout 30 "$PROGRAM" fig --rules burst.rules -o burst.svg 2> story
+grep -qxF '1 platter, 20,000 mouthfuls, 20,000 satisfied monkeys' story
