@@ -1,7 +1,7 @@
 // The tree that grows when a fruit's rules are applied, before it's given a place on the slate.
 import random { Rng }
-import ./grammar { Fruit, Gesture, Grab, Move }
-import ./shares { divide, portions }
+import ./grammar { Fruit, Gesture, Move }
+import ./shares { Portion, due_from, share_out }
 
 // The food on one branch. A banquet's mouthfuls are numbered, and a branch carries a run of them.
 pub data Load {
@@ -55,25 +55,19 @@ pub fn grow(fruit: Fruit, piece: Str, first: Size, mouthfuls: Size, edit rng: Rn
   rule = fruit.rule_for(piece, mouthfuls) else return Branch { load: plain, shares: [] }
   move = rule.moves[rng.below(rule.moves.size)]
   eaten = Load { ..plain, handoffs: move.handoffs }
-
-  // A last mouthful isn't offered around, which would take long in a spray of thousands.
-  if mouthfuls == 1 { return Branch { load: eaten, shares: [] } }
-
   fork = move.fork else return Branch { load: eaten, shares: [] }
-  amounts = divide(mouthfuls, fork.grabs.map(grab => grab.weight))
-  if amounts.count(amount => amount > 0) < 2 { return Branch { load: eaten, shares: [] } }
+  portions = share_out(fork, mouthfuls)
+  if portions.size < 2 { return Branch { load: eaten, shares: [] } }
 
   var shares = List<Branch>(), next = first
-  for at, amount in amounts {
-    invariant next == first + amounts[..at].sum() and are_in_turn(shares, first, next)
-    invariant shares.sum(share => share.load.mouthfuls) == amounts[..at].sum()
-    invariant shares.size == amounts[..at].count(done => done > 0)
-    invariant are_grabbed(shares, fork.grabs, amounts[..at])
-    invariant every share in shares { obeys(share, fruit) }
+  for done, portion in portions {
+    invariant shares.size == done and are_in_turn(shares, first, next)
+    invariant next == first + portions[..done].sum(it => it.mouthfuls)
+    invariant next == first + shares.sum(share => share.load.mouthfuls)
+    invariant every at, share in shares { holds(share, portions[at]) and obeys(share, fruit) }
 
-    if amount == 0 { continue }
-    shares.push(grow(fruit, fork.grabs[at].piece, next, amount, edit rng))
-    next += amount
+    shares.push(grow(fruit, portion.piece, next, portion.mouthfuls, edit rng))
+    next += portion.mouthfuls
   }
 
   Branch { load: Load { ..eaten, gesture: fork.gesture }, shares }
@@ -95,22 +89,15 @@ pub spec fn obeys(branch: Branch, fruit: Fruit) -> Bool {
 spec fn makes(branch: Branch, move: Move) -> Bool {
   if branch.load.handoffs != move.handoffs { return false }
   fork = move.fork else return branch.shares.is_empty()
-  if branch.load.mouthfuls == 1 { return branch.shares.is_empty() }
-  amounts = portions(branch.load.mouthfuls, fork.grabs.map(grab => grab.weight))
-  if amounts.count(amount => amount > 0) < 2 { return branch.shares.is_empty() }
-  branch.load.gesture == fork.gesture and are_grabbed(branch.shares, fork.grabs, amounts)
+  due = due_from(fork.grabs, branch.load.mouthfuls, fork.grabs.size)
+  if due.size < 2 { return branch.shares.is_empty() }
+  branch.load.gesture == fork.gesture
+    and branch.shares.size == due.size
+    and every at, share in branch.shares { holds(share, due[at]) }
 }
 
-// There's a share for each amount that isn't 0, in order, and it's the piece that was grabbed.
-spec fn are_grabbed(shares: [Branch], grabs: [Grab], amounts: [Int]) -> Bool {
-  if amounts.size == 0 { return shares.size == 0 }
-  last = amounts.size - 1
-  if amounts[last] == 0 { return are_grabbed(shares, grabs, amounts[..last]) }
-  if shares.size == 0 or grabs.size <= last { return false }
-  load = shares[shares.size - 1].load
-  load.piece == grabs[last].piece
-    and load.mouthfuls == amounts[last]
-    and are_grabbed(shares[..shares.size - 1], grabs, amounts[..last])
+spec fn holds(branch: Branch, portion: Portion) -> Bool {
+  branch.load.piece == portion.piece and branch.load.mouthfuls == portion.mouthfuls
 }
 
 // Finds the one branch that carries a mouthful.

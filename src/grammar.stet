@@ -20,8 +20,11 @@ pub type Shape = wedge | crescent | cluster | spiky | oval | round
 // How the branches leave a fork.
 pub type Gesture = split | fan | spray
 
-pub data Grab { piece: Text, weight: Count = 1 }
+// `copies` monkeys each grab this piece, with this weight.
+pub data Grab { piece: Text, weight: Count = 1, copies: Count = 1 }
 pub data Fork { gesture: Gesture, grabs: List<Grab> }
+
+pub fn Fork.whole_weight(self) -> Int { @grabs.sum(grab => grab.copies * grab.weight) }
 
 // What happens to a piece: it's handed on whole some number of times, and then forks or is eaten.
 pub data Move { handoffs: Size = 0, fork: Fork? = none }
@@ -150,7 +153,7 @@ fn Fruit.largest_pieces(self) -> Map<Text, Int> {
     var mouthfuls = most
     while @rule_for(piece, mouthfuls) is some(rule) {
       for fork in rule.forks() {
-        whole = fork.grabs.sum(grab => Int(grab.weight))
+        whole = fork.whole_weight()
         for grab in fork.grabs {
           waiting.push(((mouthfuls * grab.weight).ceil_div(whole), grab.piece), (a, b) => a > b)
         }
@@ -226,12 +229,8 @@ fn parse_ending(words: [Str]) -> Fork? {
   }
 
   var grabs = List<Grab>()
-  for word in words[1..] {
-    (copies, grab) = parse_share(word)
-    grabs.grow_by(copies, grab)
-  }
-
-  if grabs.size < 2 {
+  for word in words[1..] { grabs.push(parse_grab(word)) }
+  if grabs.sum(grab => Int(grab.copies)) < 2 {
     fail BadLine { problem: "a {gesture.name} needs at least two shares" }
   }
 
@@ -239,11 +238,11 @@ fn parse_ending(words: [Str]) -> Fork? {
 }
 
 // Reads `[COPIES*]PIECE[:WEIGHT]`.
-fn parse_share(word: Str) -> (Count, Grab) {
+fn parse_grab(word: Str) -> Grab {
   (first, after_star) = word.cut('*')
   copies: Count = if after_star is none { 1 } else { parse_count(first) }
   (piece, weight) = (after_star else first).cut(':')
-  (copies, Grab { piece: parse_name(piece), weight: parse_count(weight else "1") })
+  Grab { piece: parse_name(piece), weight: parse_count(weight else "1"), copies }
 }
 
 fn parse_name(word: Str) -> Text {

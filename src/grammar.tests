@@ -1,6 +1,6 @@
 import random
 import ./samples
-import ./shares { divide }
+import ./shares { share_out }
 
 const fig = "fruit fig 12 violet round\n"
 
@@ -12,11 +12,7 @@ fn refusal(source: Str) -> Text {
 test "every part of the notation is read" {
   [fruit] = parse(fig + "fig over 4 -> zigzag 3 fan 2*fig seed:5 | eat  # a note\r\nseed->eat")
     else panic("expected one fruit")
-  grabs: List<Grab> = [
-    Grab { piece: "fig" },
-    Grab { piece: "fig" },
-    Grab { piece: "seed", weight: 5 },
-  ]
+  grabs: List<Grab> = [Grab { piece: "fig", copies: 2 }, Grab { piece: "seed", weight: 5 }]
   fan = Move { handoffs: 3, fork: Fork { gesture: :fan, grabs } }
   expect fruit == Fruit {
     name: "fig",
@@ -98,9 +94,9 @@ fn lines_used(fruit: Fruit) -> Set<Int> {
     lines.add(rule.line)
     for move in rule.moves {
       fork = move.fork else continue
-      amounts = divide(mouthfuls, fork.grabs.map(grab => grab.weight))
-      if amounts.count(amount => amount > 0) < 2 { continue }
-      for at, amount in amounts { waiting.push((fork.grabs[at].piece, amount)) }
+      portions = share_out(fork, mouthfuls)
+      if portions.size < 2 { continue }
+      for portion in portions { waiting.push((portion.piece, portion.mouthfuls)) }
     }
   }
 
@@ -120,13 +116,24 @@ fn written(fruit: Fruit) -> Text {
 fn written_move(move: Move) -> Text {
   zigzag: Text = if move.handoffs > 0 { "zigzag {move.handoffs} " } else { "" }
   fork = move.fork else return zigzag + "eat"
-  "{zigzag}{fork.gesture.name} {fork.grabs.map(grab => "{grab.piece}:{grab.weight}").join(" ")}"
+  grabs = fork.grabs.map(grab => "{grab.copies}*{grab.piece}:{grab.weight}")
+  "{zigzag}{fork.gesture.name} {grabs.join(" ")}"
+}
+
+fn add_copies(edit fruit: Fruit, edit rng: random.Rng) {
+  for edit rule in fruit.rules {
+    for edit move in rule.moves {
+      edit fork = move.fork else continue
+      for edit grab in fork.grabs { grab.copies = [1, 1, 2, 5, 1000][rng.below(5)] }
+    }
+  }
 }
 
 test "any fruit is read as written, or is refused at a rule that no seed would use" (seed: Int) {
   var rng = random.new(seed)
   for _ in 0..20 {
-    fruit = samples.any_fruit("fig", 200, edit rng)
+    var fruit = samples.any_fruit("fig", 200, edit rng)
+    if rng.chance(0.5) { add_copies(edit fruit, edit rng) }
     fruits = parse(written(fruit)) catch e {
       expect e.problem.starts_with("this rule can never be used")
       expect not lines_used(fruit).has(e.line)

@@ -1,4 +1,5 @@
 // Dividing whole things in proportion, with nothing left over.
+import ./grammar { Fork, Grab }
 
 // Divides `total` in proportion to the weights. What rounding takes from one share is carried to
 // the next, so a share may be empty if there's too little to go around.
@@ -7,36 +8,108 @@ pub fn divide(total: Size, weights: [Size]) -> List<Size> {
   claim result.size == weights.size
   claim result.sum() == total
   claim every at in 0..weights.size { is_fair(result[at], total, weights[at], weights.sum()) }
-  claim result == portions(total, weights)
 
   whole = weights.sum()
   var shares = List<Size>(), carry = 0
   for at, weight in weights {
     invariant shares.size == at and 0 <= carry < whole
     invariant shares.sum() * whole + carry == total * weights[..at].sum()
-    invariant shares.sum() == cut(total, weights, at)
-    invariant every done in 0..at {
-      shares[done] == cut(total, weights, done + 1) - cut(total, weights, done)
-    }
 
     due = total * weight + carry
     shares.push(due / whole)
     carry = due % whole
-    prove shares.sum() * whole + carry == total * weights[..at + 1].sum()
-    prove shares.sum() == cut(total, weights, at + 1)
   }
 
   shares
 }
 
-// Cuts the total at each weight's exact place, rounded down.
-pub spec fn portions(total: Int, weights: [Int]) -> [Int] {
-  range_list(0, weights.size).map(at => cut(total, weights, at + 1) - cut(total, weights, at))
+pub data Portion { piece: Text, mouthfuls: Size }
+
+// What the monkeys at a fork get, in order, leaving out those who get nothing. It takes no longer
+// if there are a million of those.
+pub fn share_out(fork: Fork, total: Size) -> List<Portion> {
+  require not fork.grabs.is_empty()
+  claim result == due_from(fork.grabs, total, fork.grabs.size)
+  claim result.sum(portion => portion.mouthfuls) == total
+  claim every portion in result { portion.mouthfuls >= 1 }
+
+  whole = fork.whole_weight()
+  var portions = List<Portion>(), before = 0, given = 0
+  for at, grab in fork.grabs {
+    invariant before == weight_of(fork.grabs[..at]) and given == total * before / whole
+    invariant portions == due_from(fork.grabs, total, at)
+    invariant portions.sum(portion => portion.mouthfuls) == given
+    invariant every portion in portions { portion.mouthfuls >= 1 }
+
+    if total * grab.weight < whole {
+      // Each copy gets one mouthful or none, so it's enough to count those who get one.
+      proof crumbs(grab, total, whole, before, grab.copies)
+      upto = cut(total, before + grab.copies * grab.weight, whole)
+      portions.grow_by(upto - given, Portion { piece: grab.piece, mouthfuls: 1 })
+      given = upto
+    } else {
+      for done in 0..grab.copies {
+        invariant given == total * (before + done * grab.weight) / whole
+        invariant portions
+          == due_from(fork.grabs, total, at) + due_to_copies(grab, total, whole, before, done)
+        invariant portions.sum(portion => portion.mouthfuls) == given
+        invariant every portion in portions { portion.mouthfuls >= 1 }
+
+        upto = cut(total, before + (done + 1) * grab.weight, whole)
+        portions.push(Portion { piece: grab.piece, mouthfuls: upto - given })
+        given = upto
+      }
+    }
+
+    before += grab.copies * grab.weight
+  }
+
+  portions
 }
 
-spec fn cut(total: Int, weights: [Int], at: Int) -> Int {
-  if weights.sum() <= 0 or not (0 <= at <= weights.size) { return 0 }
-  total * weights[..at].sum() / weights.sum()
+fn cut(total: Size, weight: Int, whole: Int) -> Int {
+  total.mul_div(weight, whole, :floor) else panic("a weight is no more than the whole")
+}
+
+spec fn weight_of(grabs: [Grab]) -> Int { grabs.sum(grab => grab.copies * grab.weight) }
+
+// What's due to the first `count` of the grabs.
+pub spec fn due_from(grabs: [Grab], total: Size, count: Int) -> [Portion] {
+  if not (1 <= count <= grabs.size) { return [] }
+  (last, before) = (grabs[count - 1], weight_of(grabs[..count - 1]))
+  due_from(grabs, total, count - 1)
+    + due_to_copies(last, total, weight_of(grabs), before, last.copies)
+}
+
+// What's due to the first `count` copies of a grab, which has this much weight before it.
+spec fn due_to_copies(grab: Grab, total: Size, whole: Int, before: Int, count: Int) -> [Portion] {
+  if count <= 0 or whole <= 0 or before < 0 { return [] }
+  earlier = due_to_copies(grab, total, whole, before, count - 1)
+  mouthfuls = due(total, whole, before + (count - 1) * grab.weight, grab.weight)
+  if 1 <= mouthfuls <= total {
+    earlier + [Portion { piece: grab.piece, mouthfuls }]
+  } else {
+    earlier
+  }
+}
+
+// The total is cut at each end of a weight's exact place, rounded down.
+spec fn due(total: Int, whole: Int, before: Int, weight: Int) -> Int {
+  require total >= 0 and whole > 0 and before >= 0 and weight > 0
+  claim is_fair(result, total, weight, whole)
+
+  total * (before + weight) / whole - total * before / whole
+}
+
+proof fn crumbs(grab: Grab, total: Size, whole: Int, before: Int, count: Int) {
+  require total * grab.weight < whole and before >= 0 and count >= 0
+  claim due_to_copies(grab, total, whole, before, count).size
+    == total * (before + count * grab.weight) / whole - total * before / whole
+  claim every portion in due_to_copies(grab, total, whole, before, count) {
+    portion == Portion { piece: grab.piece, mouthfuls: 1 }
+  }
+
+  if count > 0 { crumbs(grab, total, whole, before, count - 1) }
 }
 
 // A share is less than one away from its exact fraction, total * weight / whole.
