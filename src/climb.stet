@@ -26,7 +26,8 @@ pub data Climb { temple: Temple, mouthful_width: F64, places: List<Place>, limbs
 
 pub fn Climb.width_of(self, load: Load) -> F64 { F64(load.mouthfuls) * @mouthful_width }
 
-data Perch { at: Point, rib: Rib }
+// A perch is dealt to one monkey, so it can't be copied.
+unique type Perch { at: Point, rib: Rib }
 
 pub fn plan(meal: Banquet, seed: Int) -> Climb {
   require not meal.trunks.is_empty()
