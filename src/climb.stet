@@ -29,6 +29,9 @@ pub fn Climb.width_of(self, load: Load) -> F64 { F64(load.mouthfuls) * @mouthful
 // A perch is dealt to one monkey, so it can't be copied.
 unique type Perch { at: Point, rib: Rib }
 
+// Where one branch's patch is, in a list of perches.
+data Span { first: Int, end: Int }
+
 pub fn plan(meal: Banquet, seed: Int) -> Climb {
   require not meal.trunks.is_empty()
 
@@ -40,11 +43,11 @@ pub fn plan(meal: Banquet, seed: Int) -> Climb {
   stoutest = meal.trunks.map(trunk => trunk.load.mouthfuls).max() else panic("there's a trunk")
   mouthful_width = min(min(1450 / F64(meal.mouthfuls), 130 / F64(stoutest)), 0.6)
   var climb = Climb { temple, mouthful_width, places, limbs: [] }
-  perches = temple.perches(edit rng).map(at => Perch { at, rib: temple.rib_at(at) })
-  for at, patch in climb.deal_to_trunks(meal.trunks, perches, edit rng) {
+  var perches = temple.perches(edit rng).map(at => Perch { at, rib: temple.rib_at(at) })
+  for at, patch in climb.deal_to_trunks(meal.trunks, edit perches, edit rng) {
     start = Joint { at: places[at].at, heading: up }
     origin = Origin { platter: at, parent: none, start, gesture: :split, drift: 0 }
-    climb.add(meal.trunks[at], patch, origin, edit rng)
+    climb.add(meal.trunks[at], edit perches[patch.first..patch.end], origin, edit rng)
   }
 
   climb
@@ -68,35 +71,33 @@ fn set_places(meal: Banquet) -> List<Place> {
 fn Climb.deal_to_trunks(
   self,
   trunks: [Branch],
-  take perches: List<Perch>,
+  edit perches: [Perch],
   edit rng: Rng,
-) -> List<List<Perch>> {
+) -> List<Span> {
   // The three summits tie, and the one nearest to the first whole fruit's platter wins.
   home = if trunks.find_where(trunk => trunk.is_tip()) is some(at) { @places[at].at.x } else { 0 }
   perches.sort_by(
     perch => (perch.at.y / @temple.height(perch.rib.tower), -(perch.at.x - home).abs())
   )
-  var for_whole = perches.split_off(perches.size - trunks.count(trunk => trunk.is_tip()))
-  for_whole.sort_by(perch => -perch.at.x)
+  first_whole = perches.size - trunks.count(trunk => trunk.is_tip())
+  perches[first_whole..].sort_by(perch => -perch.at.x)
   shared = trunks.filter_map(trunk => if trunk.is_tip() { none } else { trunk.monkeys() })
-  var for_shared = deal(shared, perches, edit rng).reversed(), patches = List<List<Perch>>()
-  for trunk in trunks {
-    patches.push(
-      if trunk.is_tip() {
-        [for_whole.pop() else panic("each whole fruit was counted")]
-      } else {
-        for_shared.pop() else panic("each shared fruit was counted")
-      }
-    )
-  }
+  deal(shared, edit perches[..first_whole], edit rng)
+  var for_shared = spans_of(shared).reversed(), end = perches.size
+  trunks.map(trunk => {
+    if not trunk.is_tip() {
+      return for_shared.pop() else panic("each shared fruit was counted")
+    }
 
-  patches
+    end -= 1
+    Span { first: end, end: end + 1 }
+  })
 }
 
-// Cuts the perches into compact patches of the given sizes, by halving again and again.
-fn deal(sizes: [Size], take perches: List<Perch>, edit rng: Rng) -> List<List<Perch>> {
-  if sizes.is_empty() { return [] }
-  if sizes.size == 1 { return [perches] }
+// Puts the perches in an order where runs of the given sizes are compact patches, by halving again
+// and again.
+fn deal(sizes: [Size], edit perches: [Perch], edit rng: Rng) {
+  if sizes.size < 2 { return }
   patch = Bounds(perches)
   if patch.spans_towers() or patch.spans_door() or patch.height() < 1.15 * patch.width() {
     perches.sort_by(perch => perch.rib.order())
@@ -106,10 +107,22 @@ fn deal(sizes: [Size], take perches: List<Perch>, edit rng: Rng) -> List<List<Pe
   }
 
   half = sizes.size / 2
-  rest = perches.split_off(sizes[..half].sum())
-  first = deal(sizes[..half], perches, edit rng)
-  first + deal(sizes[half..], rest, edit rng)
+  middle = sizes[..half].sum()
+  deal(sizes[..half], edit perches[..middle], edit rng)
+  deal(sizes[half..], edit perches[middle..], edit rng)
 }
+
+// Runs of the given sizes, one after another.
+fn spans_of(sizes: [Size]) -> List<Span> {
+  var end = 0
+  sizes.map(size => {
+    end += size
+    Span { first: end - size, end }
+  })
+}
+
+// How far to the right a patch is, on the whole.
+fn bearing(patch: [Perch]) -> F64 { patch.sum(perch => perch.rib.order()) / F64(patch.size) }
 
 data Bounds { low: Point, high: Point, left: Rib, right: Rib }
 
@@ -188,7 +201,7 @@ fn Climb.goal(self, branch: Branch, patch: [Perch], origin: Origin) -> Point {
 // don't hide each other's width.
 data Origin { platter: Size, parent: Size?, start: Joint, gesture: Gesture, drift: F64 }
 
-fn Climb.add(edit self, branch: Branch, take patch: List<Perch>, origin: Origin, edit rng: Rng) {
+fn Climb.add(edit self, branch: Branch, edit patch: [Perch], origin: Origin, edit rng: Rng) {
   load = branch.load
   goal = @goal(branch, patch, origin)
   knots = if load.handoffs > 0 {
@@ -201,17 +214,20 @@ fn Climb.add(edit self, branch: Branch, take patch: List<Perch>, origin: Origin,
   onward = routes.final_heading(knots)
   @limbs.push(Limb { platter: origin.platter, parent: origin.parent, load, knots })
   gesture = load.gesture else return
-  patches = deal(branch.shares.map(share => share.monkeys()), patch, edit rng)
+  sizes = branch.shares.map(share => share.monkeys())
+  deal(sizes, edit patch, edit rng)
+  spans = spans_of(sizes)
 
   // The shares leave side by side across the end of this branch, in the order of their patches.
-  bearings = patches.map(it => it.sum(perch => perch.rib.order()) / F64(it.size))
+  bearings = spans.map(span => bearing(patch[span.first..span.end]))
   var edge = -F64(load.mouthfuls) / 2
-  for at in List.filled_by(patches.size, nth => nth).sorted_by(nth => bearings[nth]) {
-    share = branch.shares[at]
+  for at in List.filled_by(spans.size, nth => nth).sorted_by(nth => bearings[nth]) {
+    (share, span) = (branch.shares[at], spans[at])
     aside = (edge + F64(share.load.mouthfuls) / 2) * @mouthful_width
     start = Joint { at: goal + point(onward.y, -onward.x) * aside, heading: onward }
     drift = origin.drift * 0.6 + aside * 1.3
-    @add(share, patches[at], Origin { ..origin, parent, start, gesture, drift }, edit rng)
+    fork = Origin { ..origin, parent, start, gesture, drift }
+    @add(share, edit patch[span.first..span.end], fork, edit rng)
     edge += F64(share.load.mouthfuls)
   }
 }
