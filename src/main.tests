@@ -64,6 +64,6 @@ test "mistakes are refused, and nothing is drawn" with scenarios {
       == refused("stray, line 3: this rule can never be used, as nothing leads from fig to fgi")
     expect run_command("--rules typo -o ./typo") == refused("--out would overwrite the rules")
     expect run_command("fig --rules deep")
-      == refused("the rules make a route that's more than 1,000 branches long")
+      == refused("deep, line 2: this rule takes a route past 1,000 branches")
   })
 }
