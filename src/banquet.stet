@@ -1,7 +1,7 @@
 // The platters on the tables, each with the getaway that grows from it.
 import random
 import ./getaway { Branch, Load }
-import ./grammar { Chalk, Count, Fruit, Shape }
+import ./grammar { BadRules, Chalk, Count, Fruit, Shape }
 
 pub data Order { fruit: Fruit, platters: Count }
 pub data BadOrder { problem: Text }
@@ -41,7 +41,14 @@ pub type Banquet {
   claim @mouthfuls == @trunks.sum(trunk => trunk.load.mouthfuls)
   claim getaway.are_in_turn(@trunks, 1, @mouthfuls + 1)
 
-pub fn lay(orders: [Order], seed: Int) -> Banquet uses nothing {
+pub fn lay(orders: [Order], seed: Int) -> Banquet fails BadRules uses nothing {
+  // Only a fruit with more mouthfuls than a route may have branches is refused, at one of its rules.
+  claim if fails BadRules { line, .. } {
+    any order in orders {
+      order.fruit.mouthfuls > 1000 and any rule in order.fruit.rules { rule.line == line }
+    }
+  }
+
   claim if succeeds { result.platters.size == orders.sum(order => order.platters) }
   claim if succeeds {
     every at, order in table_plan(orders) {
