@@ -27,7 +27,8 @@
   the letters that the chalk can write. A banquet's size is limited only by memory.
 - A rule that can never be used is refused: one above it always applies first, nothing leads from
   the fruit to its piece, or its piece never has more than its `over`.
-- Rules that make a route of more than 1,000 branches are refused.
+- A route may have 1,000 branches. The rule that would add another is refused, but only when a
+  banquet and its seed get that far.
 - If a fork would leave fewer than two monkeys with a mouthful, the one who has the food eats it all.
 - A fruit that's never shared gets one of the highest perches.
 - A zigzag near the edge of a tower swings inward. Food that's bound for another tower crosses over

@@ -42,7 +42,8 @@ pub type Banquet {
   claim getaway.are_in_turn(@trunks, 1, @mouthfuls + 1)
 
 pub fn lay(orders: [Order], seed: Int) -> Banquet fails BadRules uses nothing {
-  // Only a fruit with more mouthfuls than a route may have branches is refused, at one of its rules.
+  // Only a fruit with more mouthfuls than a route may have branches is refused, at one of its
+  // rules.
   claim if fails BadRules { line, .. } {
     any order in orders {
       order.fruit.mouthfuls > 1000 and any rule in order.fruit.rules { rule.line == line }

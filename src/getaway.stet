@@ -1,6 +1,6 @@
 // The tree that grows when a fruit's rules are applied, before it's given a place on the slate.
 import random { Rng }
-import ./grammar { Fruit, Gesture, Move }
+import ./grammar { BadRules, Fruit, Gesture, Move }
 import ./shares { Portion, due_from, share_out }
 
 // The food on one branch. A banquet's mouthfuls are numbered, and a branch carries a run of them.
@@ -40,11 +40,22 @@ pub fn Branch.forks_ahead(self) -> Size {
   @shares.map(share => share.forks_ahead() + 1).max() else 0
 }
 
-// Grows the getaway of a piece of fruit. Every share is smaller than what it was taken from, so
-// any rules come to an end.
-pub fn grow(fruit: Fruit, piece: Str, first: Size, mouthfuls: Size, edit rng: Rng) -> Branch {
-  max_depth 1000
-  require mouthfuls >= 1
+const longest_route = 1000
+
+// Grows the getaway of a piece of fruit, whose routes have `room` for this many more branches.
+pub fn grow(
+  fruit: Fruit,
+  piece: Str,
+  first: Size,
+  mouthfuls: Size,
+  edit rng: Rng,
+  room: Size = longest_route,
+) -> Branch {
+  require mouthfuls >= 1 and room >= 1
+  claim if fails BadRules { line, .. } {
+    mouthfuls > room and any rule in fruit.rules { rule.line == line }
+  }
+
   claim if succeeds {
     result.load.piece == piece and result.load.first == first and result.load.mouthfuls == mouthfuls
   }
@@ -58,6 +69,10 @@ pub fn grow(fruit: Fruit, piece: Str, first: Size, mouthfuls: Size, edit rng: Rn
   fork = move.fork else return Branch { load: eaten, shares: [] }
   portions = share_out(fork, mouthfuls)
   if portions.size < 2 { return Branch { load: eaten, shares: [] } }
+  if room == 1 {
+    problem = "this rule takes a route past {longest_route.with_commas()} branches"
+    fail BadRules { line: rule.line, problem }
+  }
 
   var shares = List<Branch>(), next = first
   for done, portion in portions {
@@ -66,7 +81,7 @@ pub fn grow(fruit: Fruit, piece: Str, first: Size, mouthfuls: Size, edit rng: Rn
     invariant next == first + shares.sum(share => share.load.mouthfuls)
     invariant every at, share in shares { holds(share, portions[at]) and obeys(share, fruit) }
 
-    shares.push(grow(fruit, portion.piece, next, portion.mouthfuls, edit rng))
+    shares.push(grow(fruit, portion.piece, next, portion.mouthfuls, edit rng, room - 1))
     next += portion.mouthfuls
   }
 

@@ -79,8 +79,8 @@ test "with too little to go around, nobody grabs an empty share" {
 test "rules that fork more than 1,000 deep are refused" {
   rules = "fig -> split fig:1000000 nibble\nnibble -> eat"
   expect fig(1000, rules).route(1).size == 1000
-  expect fig(1001, rules) fails TooDeep {}
-  expect fig(5000, rules) fails TooDeep {}
+  expect fig(1001, rules) fails BadRules { line: 2, .. }
+  expect fig(5000, rules) fails BadRules { line: 2, .. }
 }
 
 test "a route is every branch that carries the mouthful, and has just one tip" (seed: Int) {

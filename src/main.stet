@@ -4,7 +4,7 @@ import io
 import system
 import ./banquet { Banquet, Order }
 import ./drawing
-import ./grammar { Fruit }
+import ./grammar { BadRules, Fruit }
 
 // Draws, in chalk, how the monkeys of Lopburi stole a banquet.
 data Options {
@@ -22,25 +22,27 @@ Options is cli.Cli {
 
 type Failure = bad_input(Text) | write_failed(Text)
 
+fn bad_rules(file: Path, mistake: BadRules) -> Failure {
+  :bad_input("{file}, line {mistake.line}: {mistake.problem}")
+}
+
 fn read_fruits(rules: Path?) -> List<Fruit> {
   file = rules else return grammar.house_fruits()
   source = io.read(file) catch e { fail Failure.bad_input("{e}") }
-  rewritten = grammar.parse(source) catch e {
-    fail Failure.bad_input("{file}, line {e.line}: {e.problem}")
-  }
-
+  rewritten = grammar.parse(source) catch e { fail bad_rules(file, e) }
   grammar.rewrite(grammar.house_fruits(), rewritten)
 }
 
 fn lay_banquet(options: Options) -> Banquet {
-  fruits = read_fruits(options.rules?.path())
+  rules = options.rules?.path()
+  fruits = read_fruits(rules)
   var orders = List<Order>()
   for word in if options.fruits.is_empty() { banquet.house_feast } else { options.fruits } {
     orders.push(banquet.read_order(word, fruits) catch e { fail Failure.bad_input(e.problem) })
   }
 
-  banquet.lay(orders, options.seed) catch _ {
-    fail Failure.bad_input("the rules make a route that's more than 1,000 branches long")
+  banquet.lay(orders, options.seed) catch e {
+    fail bad_rules(rules else panic("the house's fruits are too small to be refused"), e)
   }
 }
 
