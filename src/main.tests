@@ -28,6 +28,13 @@ test "a picture that can't be saved is reported" with scenarios {
   with_tool(() => { expect run_command("durian -o lost/meal.svg").exit_code == 3 })
 }
 
+test "a name that's too long to save isn't blamed on the rules" with scenarios {
+  with_tool(() => {
+    write_file("mine", "")
+    expect run_command("durian --rules mine -o {"a".repeat(300)}").exit_code == 3
+  })
+}
+
 test "a mouthful's story is told" with scenarios {
   with_tool(() => {
     expect run_command("banana durian --trace 228").stderr == """
