@@ -1,5 +1,5 @@
 // These tests run the real main on a simulated machine.
-import server/scenarios { CommandResult, read_file, run_command, write_file }
+import server/scenarios { CommandResult, main_host, read_file, run_command, write_file }
 import ./samples { banquet_of }
 
 fn with_tool(scene: fn()) { scenarios.run(main, autostart: false, scene) }
@@ -32,6 +32,24 @@ test "a name that's too long to save isn't blamed on the rules" with scenarios {
   with_tool(() => {
     write_file("mine", "")
     expect run_command("durian --rules mine -o {"a".repeat(300)}").exit_code == 3
+  })
+}
+
+test "whatever is wrong with a path, the exit code says which option had it" with scenarios {
+  with_tool(() => {
+    write_file("mine", "")
+    write_file("locked", "")
+    main_host().edit_disk(disk => disk.denied = ["locked"])
+    too_long = "a".repeat(300)
+    for path in ["lost/x", "mine/x", ".", "locked", too_long, "{too_long}/x"] {
+      for others in ["", "--rules mine", "--show-rules", "--show-rules --rules mine"] {
+        expect run_command("durian -o {path} {others}").exit_code == 3
+      }
+
+      for others in ["", "-o new.svg", "-o mine"] {
+        expect run_command("durian --rules {path} {others}").exit_code == 2
+      }
+    }
   })
 }
 
