@@ -52,6 +52,9 @@ fn write(out: Path?, contents: [u8]) {
 
 fn refuse_to_overwrite_rules(options: Options) {
   (some(out), some(rules)) = (options.out, options.rules) else return
+
+  // The output is looked at first, so that any failure to compare them is down to the rules.
+  _ = io.stat(out.path()) catch e { fail Failure.write_failed("{e}") }
   is_same = io.is_same_file(out.path(), rules.path()) catch e { fail Failure.bad_input("{e}") }
   if is_same { fail Failure.bad_input("--out would overwrite the rules") }
 }
