@@ -26,6 +26,10 @@ test "every part of the notation is read" {
   }
 }
 
+test "a comment ends at a lone carriage return" {
+  expect parse("# mine\rfruit banana 12 red round\rbanana -> eat\r").map(it => it.mouthfuls) == [12]
+}
+
 test "the first rule that applies is used" {
   fruit = parse(fig + "fig over 8 -> eat\nfig over 4 -> eat")[0]
   expect [9, 8, 5, 4].map(mouthfuls => fruit.rule_for("fig", mouthfuls)?.line) == [2, 3, 3, none]
