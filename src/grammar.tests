@@ -148,6 +148,25 @@ test "any fruit is read as written, or is refused at a rule that no seed would u
   }
 }
 
+// What's read from some rules, or the mistake that's found in them.
+fn reading(source: Str) -> (List<Fruit>, BadRules?) {
+  fruits = parse(source) catch e { return ([], e) }
+  (fruits, none)
+}
+
+test "line endings, spaces and comments change neither what's read nor its line" (seed: Int) {
+  var rng = random.new(seed), plain = "", dressed: Text = each("", "\u{feff}")
+  for line in "\n{written(samples.any_fruit("fig", 200, edit rng))}".lines() {
+    plain.add("{line}\n")
+    space = [" ", "\t", "   "][rng.below(3)]
+    comment = ["", "#", " # fig -> eat | ทุเรียน"][rng.below(3)]
+    ending = ["\n", "\r\n", "\r"][rng.below(3)]
+    dressed.add("{space}{line.replace(" ", space)}{comment}{ending}")
+  }
+
+  expect reading(dressed) == reading(plain)
+}
+
 test "a rewritten fruit replaces the house's, and the others stay" {
   fruits = rewrite(house_fruits(), parse("fruit banana 9 blue oval\nbanana -> eat"))
   expect fruits.size == house_fruits().size
