@@ -22,6 +22,7 @@
 ## Other rules
 - `FRUIT:N` lays N platters, each with one trunk. They're spread along the tables among the others.
 - A fruit may be named with capitals, or with `s` or `es` after it.
+- A line of rules may end in LF, CR LF or CR.
 - Mouthfuls are numbered from 1, platter by platter, from left to right.
 - Numbers in rules and orders run from 1 to 1,000,000. Names have only a to z and hyphens, which are
   the letters that the chalk can write. A banquet's size is limited only by memory.

@@ -70,7 +70,8 @@ pub fn parse(source: [u8]) -> List<Fruit> uses nothing {
   }
 
   var fruits = List<Fruit>(), first_lines = List<Int>(), line = 0
-  for raw in (source.strip_prefix("\u{feff}") else source).split('\n') {
+  lines = (source.strip_prefix("\u{feff}") else source).replace("\r\n", "\n").replace("\r", "\n")
+  for raw in lines.split('\n') {
     line += 1
     text = raw.cut('#').0.utf8() else fail BadRules { line, problem: "this isn't UTF-8" }
     if text.is_blank() { continue }
