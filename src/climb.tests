@@ -239,6 +239,16 @@ test "a zigzag doesn't run off the end of a cornice" {
   expect marks_in_the_sky(any_banquet(3312570827081441), 3312570827081441) == []
 }
 
+test "a thick trunk that climbs in short steps turns in above the galleries" {
+  rules = "fruit fig 728 blue round\nfig over 556 -> split fig:1000 pip\npip -> zigzag 3 eat"
+  expect marks_in_the_sky(banquet_of("banana:6 watermelon:5 fig:8", 1120, rules), 1120) == []
+}
+
+test "a twig that sets out from a gallery gets to its tower under the sky" {
+  rules = "fruit fig 512 blue round\nfig over 400 -> zigzag 15 spray fig:400 5*pip\npip -> eat"
+  expect marks_in_the_sky(banquet_of("fig:2 longan:3", 1068, rules), 1068) == []
+}
+
 test "no rules send a route into the sky" (seed: Int) {
   expect marks_in_the_sky(any_banquet(seed), seed) == []
 }
