@@ -1,4 +1,4 @@
-import ./samples { any_banquet, banquet_of }
+import ./samples { any_banquet, any_nibbled_banquet, banquet_of }
 
 const odd_rules = """
   fruit fig 90 violet round
@@ -251,4 +251,12 @@ test "a twig that sets out from a gallery gets to its tower under the sky" {
 
 test "no rules send a route into the sky" (seed: Int) {
   expect marks_in_the_sky(any_banquet(seed), seed) == []
+}
+
+// Few of these have a trunk at the end of a gallery, so this tries more than a generated test
+// would.
+test "no nibbling sends a route into the sky" {
+  set_time_limit(120s)
+  seed = each(0..500)
+  expect marks_in_the_sky(any_nibbled_banquet(seed), seed) == []
 }

@@ -50,3 +50,25 @@ pub fn any_banquet(seed: Int) -> Banquet {
   rng.shuffle(edit fruits)
   banquet.lay(fruits.map(fruit => Order { fruit, platters: one_of([1, 1, 2, 4], edit rng) }), seed)
 }
+
+// A fig that loses a mouthful or a few at each fork, so that its trunk is long, thick and made of
+// short steps. It's among up to two of the house's fruits.
+pub fn any_nibbled_banquet(seed: Int) -> Banquet {
+  var rng = random.new(seed), orders = List<Text>()
+  for fruit in rng.sample(grammar.house_fruits(), rng.below(3)) {
+    orders.push("{fruit.name}:{rng.between(1, 6)}")
+  }
+
+  orders.push("fig:{rng.between(1, 12)}")
+  rng.shuffle(edit orders)
+  zigzags: List<Text> = ["", "", "zigzag 1", "zigzag 3", "zigzag 15"]
+  ways = List.filled_by(2, _ => one_of(zigzags, edit rng))
+  forks: List<Text> = ["fig:1000 pip", "fig:100 pip", "pip fig:200 pip", "fig:400 5*pip"]
+  kept = one_of([1, 100, 400, 900], edit rng)
+  rules = """
+    fruit fig {kept + rng.between(40, 120)} blue round
+      fig over {kept} -> {ways[0]} {one_of(Gesture.all, edit rng).name} {one_of(forks, edit rng)}
+      pip -> {ways[1]} eat
+    """
+  banquet_of(orders.join(" "), seed, rules)
+}
