@@ -6,7 +6,7 @@ import ./getaway { Branch, Load }
 import ./grammar { Gesture }
 import ./plane { Point, mix, point, up }
 import ./routes { Joint, Knot }
-import ./temple { Rib, Temple, crossing_height }
+import ./temple { Rib, Temple, cornice_rib, crossing_height }
 
 pub const table_top = -310.0
 
@@ -186,15 +186,16 @@ fn Climb.goal(self, branch: Branch, patch: [Perch], origin: Origin) -> Point {
   below_patch = patch.sum(perch => @temple.on_rib(perch.rib, y).x) / F64(patch.size)
   var aim = below_patch + origin.drift
   if y > crossing_height {
-    left = @temple.on_rib(Rib { ..bounds.left, across: min(bounds.left.across, -1.2) }, y)
-    right = @temple.on_rib(Rib { ..bounds.right, across: max(bounds.right.across, 1.2) }, y)
+    left = @temple.on_rib(Rib { ..bounds.left, across: min(bounds.left.across, -cornice_rib) }, y)
+    right = @temple.on_rib(Rib { ..bounds.right, across: max(bounds.right.across, cornice_rib) }, y)
     aim = aim.clamp(left.x, right.x)
   }
 
-  // A thick branch can't turn sharply, so it leaves some of the way across to its shares.
+  // A thick branch can't turn sharply, so it leaves some of the way across to its shares. But it
+  // has to turn before it gets to the sky.
   rise = y - from.y
   sidestep = rise * min(rise / width * 0.5, 2.4)
-  point(aim.clamp(from.x - sidestep, from.x + sidestep), y)
+  @temple.draw_in(point(aim.clamp(from.x - sidestep, from.x + sidestep), y), width)
 }
 
 // `drift` holds a branch to one side, so that shares bound the same way run beside each other and

@@ -82,7 +82,7 @@ fn on_the_way(temple: Temple, from: Point, goal: Point, y: F64) -> Point {
     last.across
   }
 
-  temple.on_rib(Rib { ..last, across }, y)
+  temple.draw_in(temple.on_rib(Rib { ..last, across }, y))
 }
 
 // A course with a corner at each handoff. The fewer monkeys there are, the wider it swings, and

@@ -39,6 +39,14 @@ const storeys: List<Storey> = [
 // A route that's bound for another tower sets out below this, so as to pass under the sky.
 pub const crossing_height = 120.0
 
+// Where there's sky beside a tower, no route needs a rib that's farther out than this.
+pub const cornice_rib = 1.2
+
+// Up to this height, a route may be this far from the middle of a tower, which is past halfway to
+// the next.
+const galleries_top = 250.0
+const galleries_reach = 450.0
+
 const door_shoulder = 0.21
 const door_apex = 0.325
 const door_half = 0.29
@@ -88,6 +96,16 @@ pub fn Temple.rib_at(self, at: Point) -> Rib {
   // A point in the doorway belongs to the nearer doorpost, so this stays above 0 to keep its side.
   out = max(((at.x - tower.middle).abs() - door) / (girth(tower, level) - door), 0.001)
   Rib { tower, across: if at.x < tower.middle { -out } else { out } }
+}
+
+// Moves a point inward, if need be, so that a branch of this width is on its tower and not in the
+// sky. Above the galleries, the room narrows little by little to that of a cornice.
+pub fn Temple.draw_in(self, at: Point, width: F64 = 0) -> Point {
+  if at.y < galleries_top { return at }
+  tower = @rib_at(at).tower
+  on_tower = max(cornice_rib * girth(tower, at.y / @height(tower)) - width / 2, 0)
+  room = mix(galleries_reach, on_tower, ease(galleries_top, galleries_top + 200, at.y))
+  point(at.x.clamp(tower.middle - room, tower.middle + room), at.y)
 }
 
 // The heights at which ribs bend.
