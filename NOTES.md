@@ -4,11 +4,16 @@
 - Can every meal suggest three towers? A durian goes up whole, so it makes one route. One durian
   alone climbs one tower, and it takes three to mark all three.
 - Does "as thick as the food" mean the same scale in every picture? We take it to mean one scale
-  within a picture. A feast draws each mouthful thinner, so that its trunks fit on the tables.
+  within a picture. A feast draws each mouthful thinner, so that its trunks fit on the tables. So
+  beside a fruit of 100,000 mouthfuls, a banana's routes are too thin to see without `--trace`.
 - Does a rule make no sense if the fruit is just too small for it? We refuse such a rule, so
   shrinking a fruit can mean deleting an `over` rule. But we only work out the most that each piece
   can hold, with shares rounded up. A rule for less than that is accepted, even if the amounts happen
   to skip it, as they do the second of `fig over 8 -> eat` and `fig -> eat` for a fig of 12.
+  Refusing those too would catch more mistakes, but would refuse a last rule that's only a fallback.
+- Who gets a mouthful that won't divide? We round toward the later shares. So for a fig of 500,
+  `split pip fig:1000` feeds only one monkey, who eats it whole, while `split fig:1000 pip` forks.
+  We could give every share a mouthful first, but the weights would then be followed less closely.
 
 ## Rules that must always hold
 1. The widths at every fork add up: no food appears or goes missing on the way up.
@@ -26,8 +31,6 @@
 - Mouthfuls are numbered from 1, platter by platter, from left to right.
 - Numbers in rules and orders run from 1 to 1,000,000. Names have only a to z and hyphens, which are
   the letters that the chalk can write. A banquet's size is limited only by memory.
-- A rule that can never be used is refused: one above it always applies first, nothing leads from
-  the fruit to its piece, or its piece never has more than its `over`.
 - A route may have 1,000 branches. The rule that would add another is refused, but only when a
   banquet and its seed get that far.
 - If a fork would leave fewer than two monkeys with a mouthful, the one who has the food eats it all.

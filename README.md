@@ -18,8 +18,9 @@ standard error. The house has watermelon, banana, longan, durian, mango, rambuta
 ## Rewriting the rules
 
 `./getaway --show-rules` prints [the house rules](src/house.rules), which begin with the notation.
-A fruit in your own file replaces the house's fruit of that name, or joins the menu. A rule
-that can never be used, such as one for a misspelled piece, is refused with its line.
+A fruit in your own file replaces the house's fruit of that name, or joins the menu. A rule is
+refused, with its line, if one above it always applies first, if nothing leads to its piece (as when
+it's misspelled), or if its piece is always too small for it.
 
     cat > mine.rules <<'END'
     fruit pomelo 210 blue round            # 210 mouthfuls, in blue chalk
@@ -30,7 +31,8 @@ that can never be used, such as one for a misspelled piece, is refused with its 
     ./getaway pomelo:4 banana:3 --rules mine.rules -o pomelo.svg
 
 The exit code is 2 for a mistake in the command or the rules, and 3 if the picture can't be written.
-Half a million monkeys take about 4 seconds and 800 MB, and make a 250 MB file.
+Half a million monkeys take about 4 seconds and 800 MB, and make a 250 MB file. Rules that make
+every route hundreds of forks long take about ten times as long.
 
 ## What's proved, and what's tested
 
@@ -45,23 +47,28 @@ Proved, of every banquet that's laid, whatever its rules:
   it gives an unbroken route from that trunk to a tip.
 - Dividing by weights leaves each share less than one mouthful from its exact fraction.
 
-Also proved: a rewritten fruit replaces the house's fruit of that name and no other, and no rule
-that's accepted is hidden by one above it. The compiler checks that reading rules, laying a banquet
-and drawing it use nothing but their arguments, so no clock or chance gets in.
+Also proved: a banquet can only be refused for a fruit of more than 1,000 mouthfuls, and then at a
+line of that fruit's rules. A rewritten fruit replaces the house's fruit of that name and no other,
+and no rule that's accepted is hidden by one above it. The compiler checks that reading rules, laying
+a banquet and drawing it use nothing but their arguments, so no clock or chance gets in.
 
 The proofs begin with rules and orders that have been read, and stop before a branch is given its
 place on the slate. These are only tested:
 - That rules and orders are read as written. That a rule is refused if nothing leads to its piece,
   or its piece is always too small, and that none is refused which some seed would use.
+- That the story told by `--trace` and the monkeys' titles put the proved route into the right words.
 - That the seed picks each of a rule's moves about equally often.
 - The drawing: each branch is as wide as its mouthfuls and in its platter's chalk, shares lie edge to
   edge at a fork, each tip has its own monkey, and a trace marks the right route. test/picture.py
   checks these from the SVG's own geometry.
 - That splits, fans, sprays and zigzags each have their own shape.
 - That the routes make three towers, and that made-up rules send none into the sky around them. This
-  measures a branch's middle line, and not its edges.
-- That nothing outlines the towers. test/outline.py wants a reason for every mark in the picture.
+  measures a branch's middle line. The edge of a thick one can overhang its tower.
+- That nothing outlines the towers. test/outline.py wants a reason for every mark in the picture, and
+  lets decorations cover only a tenth of the temple.
 - That the command gives the same picture for the same banquet, rules and seed.
+- That huge numbers in a rule don't make a picture slow (test/effort.py), and that long routes don't
+  make it take more memory (slow/memory.py, which is run by hand).
 
 The limit of 1,000 branches on a route is checked as the tree grows. That the picture looks like
-chalk was checked by eye, in Chromium. The two Python scripts need Python 3.10 or later.
+chalk was checked by eye, in Chromium. The Python scripts need Python 3.10 or later.

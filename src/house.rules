@@ -5,8 +5,9 @@
 #   PIECE over N -> MOVE                 the same, but only for more than N mouthfuls
 #   PIECE -> MOVE | MOVE                 lets the seed choose, each time
 #
-# The first rule that applies is used. If none does, the monkey sits down and eats. A rule that can
-# never be used is refused, so put a piece's rules in order of their N, largest first. A MOVE is:
+# The first rule that applies is used. If none does, the monkey sits down and eats. A rule that's
+# hidden by one above is refused, so put a piece's rules in order of their N, largest first. So is
+# a rule for a piece that nothing leads to, or that's always too small for it. A MOVE is:
 #
 #   eat                                  the route ends here
 #   split SHARE SHARE ...                it forks, like the boughs of a tree
