@@ -20,7 +20,7 @@ standard error. The house has watermelon, banana, longan, durian, mango, rambuta
 `./getaway --show-rules` prints [the house rules](src/house.rules), which begin with the notation.
 A fruit in your own file replaces the house's fruit of that name, or joins the menu. A rule is
 refused, with its line, if one above it always applies first, if nothing leads to its piece (as when
-it's misspelled), or if its piece is always too small for it.
+it's misspelled), or if its piece is too small for it even with every share rounded up.
 
     cat > mine.rules <<'END'
     fruit pomelo 210 blue round            # 210 mouthfuls, in blue chalk
@@ -47,8 +47,8 @@ Proved, of every banquet that's laid, whatever its rules:
   it gives an unbroken route from that trunk to a tip.
 - Dividing by weights leaves each share less than one mouthful from its exact fraction.
 
-Also proved: a banquet can only be refused for a fruit of more than 1,000 mouthfuls, and then at a
-line of that fruit's rules. A rewritten fruit replaces the house's fruit of that name and no other,
+Also proved: laying a banquet can only fail for a fruit of more than 1,000 mouthfuls, and then names
+a line of that fruit's rules. A rewritten fruit replaces the house's fruit of that name and no other,
 and no rule that's accepted is hidden by one above it. The compiler checks that reading rules, laying
 a banquet and drawing it use nothing but their arguments, so no clock or chance gets in.
 
