@@ -73,6 +73,14 @@ test "the house rules can be printed, rewritten and used" with scenarios {
   })
 }
 
+test "a fruit can be shrunk without spoiling its file of rules" with scenarios {
+  with_tool(() => {
+    write_file("mine", run_command("--show-rules").stdout.replace("longan 240", "longan 60"))
+    expect run_command("banana --rules mine") == run_command("banana")
+    expect run_command("longan --rules mine").exit_code == 0
+  })
+}
+
 test "mistakes are refused, and nothing is drawn" with scenarios {
   with_tool(() => {
     write_file("typo", "fruit fig 9 red round\nfig -> fan 3*fgi")
