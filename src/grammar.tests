@@ -154,6 +154,16 @@ fn reading(source: Str) -> (List<Fruit>, BadRules?) {
   (fruits, none)
 }
 
+test "a fruit's size has no say in whether its rules are refused, or why" (seed: Int) {
+  var rng = random.new(seed)
+  for _ in 0..20 {
+    fruit = samples.any_fruit("fig", 200, edit rng)
+    for mouthfuls in [1, rng.between(2, 200), rng.between(201, 999_999), 1_000_000] {
+      expect refusal(written(Fruit { ..fruit, mouthfuls })) == refusal(written(fruit))
+    }
+  }
+}
+
 test "line endings, spaces and comments change neither what's read nor its line" (seed: Int) {
   var rng = random.new(seed), plain = "", dressed: Text = each("", "\u{feff}")
   for line in "\n{written(samples.any_fruit("fig", 200, edit rng))}".lines() {
