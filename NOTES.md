@@ -6,11 +6,10 @@
 - Does "as thick as the food" mean the same scale in every picture? We take it to mean one scale
   within a picture. A feast draws each mouthful thinner, so that its trunks fit on the tables. So
   beside a fruit of 100,000 mouthfuls, a banana's routes are too thin to see without `--trace`.
-- Does a rule make no sense if the fruit is just too small for it? We refuse such a rule, so
-  shrinking a fruit can mean deleting an `over` rule. But we only work out the most that each piece
-  can hold, with shares rounded up. A rule for less than that is accepted, even if the amounts happen
-  to skip it, as they do the second of `fig over 8 -> eat` and `fig -> eat` for a fig of 12.
-  Refusing those too would catch more mistakes, but would refuse a last rule that's only a fallback.
+- Is a piece refused if only unused rules lead to it, and no size of fruit would change that? Take
+  `fig over 12 -> eat`, `fig -> fan 2*bit`, `bit over 6 -> fan 2*pip` and `pip -> eat`. Only a rule
+  whose piece is too small leads to pip, which is to be accepted. But no fig gets there, however
+  large, which is to be refused. We accept it with a warning, since pip isn't misspelled.
 - Who gets a mouthful that won't divide? We round toward the later shares. So for a fig of 500,
   `split pip fig:1000` feeds only one monkey, who eats it whole, while `split fig:1000 pip` forks.
   We could give every share a mouthful first, but the weights would then be followed less closely.
@@ -23,6 +22,8 @@
 4. There's a monkey eating at every tip, in a place of its own, and nobody gets an empty share.
 5. The towers are never outlined. The routes and the monkeys alone show them, even for a modest meal.
 6. The same banquet, rules and seed always give the same drawing.
+7. Changing only a fruit's number of mouthfuls never gets its rules refused as unusable.
+8. A warning never names a rule that some seed would use.
 
 ## Other rules
 - `FRUIT:N` lays N platters, each with one trunk. They're spread along the tables among the others.
@@ -31,6 +32,9 @@
 - Mouthfuls are numbered from 1, platter by platter, from left to right.
 - Numbers in rules and orders run from 1 to 1,000,000. Names have only a to z and hyphens, which are
   the letters that the chalk can write. A banquet's size is limited only by memory.
+- A rule that the exact amounts merely skip is accepted, with no warning, as the second of
+  `fig over 8 -> eat` and `fig -> eat` is for a fig of 12.
+- Warnings come with the summary, so a command that fails prints only its error.
 - A route may have 1,000 branches. The rule that would add another is refused, but only when a
   banquet and its seed get that far.
 - If a fork would leave fewer than two monkeys with a mouthful, the one who has the food eats it all.

@@ -19,8 +19,12 @@ standard error. The house has watermelon, banana, longan, durian, mango, rambuta
 
 `./getaway --show-rules` prints [the house rules](src/house.rules), which begin with the notation.
 A fruit in your own file replaces the house's fruit of that name, or joins the menu. A rule is
-refused, with its line, if one above it always applies first, if nothing leads to its piece (as when
-it's misspelled), or if its piece is too small for it even with every share rounded up.
+refused, with its line, if one above it always applies first, if it shares out a piece that has no
+rule, or if no rule leads from the fruit to its piece (as when it's misspelled).
+
+You can shrink a fruit and keep its rules. A rule goes unused if its piece is too small for it even
+with every share rounded up, or if only such rules lead to its piece. When the fruit is served, each
+of them gets one warning on standard error, before the summary, and the rest draw the picture.
 
     cat > mine.rules <<'END'
     fruit pomelo 210 blue round            # 210 mouthfuls, in blue chalk
@@ -55,7 +59,8 @@ a banquet and drawing it use nothing but their arguments, so no clock or chance 
 The proofs begin with rules and orders that have been read, and stop before a branch is given its
 place on the slate. These are only tested:
 - That rules and orders are read as written. That a rule is refused if nothing leads to its piece,
-  or its piece is always too small, and that none is refused which some seed would use.
+  that none is refused which some seed would use, and that a fruit's size has no say in it.
+- Which rules get a warning, and that each gets one, in order.
 - That the story told by `--trace` and the monkeys' titles put the proved route into the right words.
 - That the seed picks each of a rule's moves about equally often.
 - The drawing: each branch is as wide as its mouthfuls and in its platter's chalk, shares lie edge to

@@ -1,7 +1,7 @@
 // The platters on the tables, each with the getaway that grows from it.
 import random
 import ./getaway { Branch, Load }
-import ./grammar { BadRules, Chalk, Count, Fruit, Shape }
+import ./grammar { BadRules, Chalk, Count, Fruit, Shape, UnusedRule }
 
 pub data Order { fruit: Fruit, platters: Count }
 pub data BadOrder { problem: Text }
@@ -27,6 +27,18 @@ pub fn read_order(word: Str, fruits: [Fruit]) -> Order {
 fn find_fruit(name: Str, fruits: [Fruit]) -> read Fruit? {
   fruits.first_where(fruit => fruit.name == name)
     else fruits.first_where(fruit => name.strip_prefix(fruit.name) is some("s" | "es"))
+}
+
+// The rules that these orders' fruits are too small for, once each and in the order of their lines.
+pub fn unused_rules(orders: [Order]) -> List<UnusedRule> {
+  var served = Set<Text>(), unused = List<UnusedRule>()
+  for order in orders {
+    if served.has(order.fruit.name) { continue }
+    served.add(order.fruit.name)
+    unused.append(order.fruit.unused_rules())
+  }
+
+  unused.sorted_by(rule => rule.line)
 }
 
 pub data Platter { fruit: Text, chalk: Chalk, shape: Shape }

@@ -124,16 +124,21 @@ spec fn has_no_hidden_rule(fruit: Fruit) -> Bool {
   }
 }
 
+// Any rule may lead to a piece, whatever its `over`, so that the fruit's size has no say here.
 fn require_all_reached(fruit: Fruit) {
-  largest = fruit.largest_pieces()
+  var leads = Map<Text, List<Text>>()
   for rule in fruit.rules {
-    most = largest.get(rule.piece)
-      else fail never_used(rule, "nothing leads from {fruit.name} to {rule.piece}")
+    leads.get_or_insert(rule.piece, []).append(rule.pieces_grabbed())
+  }
 
-    if most <= rule.over {
-      limit = most.with_noun("mouthful", "mouthfuls")
-      fail never_used(rule, "{rule.piece} has at most {limit}")
-    }
+  // A piece's leads are taken out when it's reached, which leaves those of the pieces that aren't.
+  var waiting: List<Text> = [fruit.name]
+  while waiting.pop() is some(piece) {
+    if leads.swap_remove(piece) is some(pieces) { waiting.extend(pieces) }
+  }
+
+  if fruit.rules.first_where(rule => leads.has(rule.piece)) is some(stray) {
+    fail never_used(stray, "nothing leads from {fruit.name} to {stray.piece}")
   }
 }
 
@@ -141,8 +146,28 @@ fn never_used(rule: Rule, reason: Str) -> BadRules {
   BadRules { line: rule.line, problem: "this rule can never be used, as {reason}" }
 }
 
-// The pieces that this fruit's rules lead to, each with a number of mouthfuls that it can't exceed.
-// Shares are rounded up, so that a rule which some seed would use is never refused.
+// A rule that makes sense, but that its fruit is too small for.
+pub data UnusedRule { line: Int, reason: Text }
+
+pub fn Fruit.unused_rules(self) -> List<UnusedRule> {
+  largest = @largest_pieces()
+  var unused = List<UnusedRule>()
+  for rule in @rules {
+    reason: Text = match largest.get(rule.piece) {
+      none => "only unused rules lead to {rule.piece}"
+      some(most) if most <= rule.over =>
+        "{rule.piece} has at most {most.with_noun("mouthful", "mouthfuls")}"
+      else => continue
+    }
+
+    unused.push(UnusedRule { line: rule.line, reason })
+  }
+
+  unused
+}
+
+// The pieces that this much fruit leads to, each with a number of mouthfuls that it can't exceed.
+// Shares are rounded up, so that a rule which some seed would use is never called unused.
 fn Fruit.largest_pieces(self) -> Map<Text, Int> {
   var largest = Map<Text, Int>(), waiting = Heap<(Int, Text)>()
   waiting.push((@mouthfuls, @name), (a, b) => a > b)

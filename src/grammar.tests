@@ -77,14 +77,46 @@ test "a rule for a piece that nothing leads to is refused" {
     == "5: nothing leads from date to fig"
 }
 
-test "a rule for more food than its piece ever has is refused" {
-  expect unused("fig over 12 -> eat") == "2: fig has at most 12 mouthfuls"
-  expect unused("fig over 11 -> eat") == "accepted"
-  expect unused("fig -> fan 5*bit\nbit over 3 -> eat") == "3: bit has at most 3 mouthfuls"
-  expect unused("fig -> fan 5*bit\nbit over 2 -> eat") == "accepted"
-  expect unused("fig -> fan 6*bit | split bit bit:3\nbit over 8 -> eat") == "accepted"
-  expect unused("fig over 6 -> split 2*fig\nfig -> split 2*bit\nbit over 3 -> eat")
+test "a stray piece is refused even among rules that the fruit is too small for" {
+  expect unused("fig over 12 -> split 2*half\nhalf -> eat\nhlaf over 2 -> eat")
+    == "4: nothing leads from fig to hlaf"
+  expect unused("fig over 12 -> eat\nfig over 20 -> eat") == "3: line 2 always applies first"
+  expect unused("fig over 12 -> split 2*hlaf") == "2: fig has no rule for hlaf"
+}
+
+// Says which of a fig's rules it's too small for, and why. The first of them is on line 2.
+fn warnings(rules: Str) -> Text {
+  parse(fig + rules)[0].unused_rules().map(rule => "{rule.line}: {rule.reason}").join("; ")
+}
+
+test "a rule for more food than its piece ever has is accepted, and called unused" {
+  expect warnings("fig over 12 -> eat") == "2: fig has at most 12 mouthfuls"
+  expect warnings("fig over 11 -> eat") == ""
+  expect warnings("fig -> fan 5*bit\nbit over 3 -> eat") == "3: bit has at most 3 mouthfuls"
+  expect warnings("fig -> fan 5*bit\nbit over 2 -> eat") == ""
+  expect warnings("fig -> fan 6*bit | split bit bit:3\nbit over 8 -> eat") == ""
+  expect warnings("fig over 6 -> split 2*fig\nfig -> split 2*bit\nbit over 3 -> eat")
     == "4: bit has at most 3 mouthfuls"
+}
+
+test "so is a rule for a piece that only unused rules lead to" {
+  expect warnings("b -> eat\nfig over 12 -> split 2*a\na -> fan a b")
+    == "2: only unused rules lead to b; 3: fig has at most 12 mouthfuls; "
+      + "4: only unused rules lead to a"
+  expect warnings("fig over 12 -> split 2*a\nfig -> fan 3*a\na -> eat")
+    == "2: fig has at most 12 mouthfuls"
+
+  // No fig has a bit this large, since one of more than 12 is eaten whole.
+  expect warnings("fig over 12 -> eat\nfig -> fan 2*bit\nbit over 6 -> fan 2*pip\npip -> eat")
+    .ends_with("4: bit has at most 6 mouthfuls; 5: only unused rules lead to pip")
+}
+
+test "a rule that the exact amounts merely skip isn't called unused" {
+  expect warnings("fig over 8 -> eat\nfig -> eat") == ""
+}
+
+test "the house's fruits use all of their rules" {
+  expect house_fruits().all(fruit => fruit.unused_rules().is_empty())
 }
 
 // The lines of the rules that some seed uses, found by making every move.

@@ -7,7 +7,8 @@
 #
 # The first rule that applies is used. If none does, the monkey sits down and eats. A rule that's
 # hidden by one above is refused, so put a piece's rules in order of their N, largest first. So is
-# a rule for a piece that nothing leads to, or that's always too small for it. A MOVE is:
+# a rule for a piece that no rule leads to. One that its fruit is too small for only gets a warning,
+# when that fruit is served. A MOVE is:
 #
 #   eat                                  the route ends here
 #   split SHARE SHARE ...                it forks, like the boughs of a tree

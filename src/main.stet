@@ -33,16 +33,28 @@ fn read_fruits(rules: Path?) -> List<Fruit> {
   grammar.rewrite(grammar.house_fruits(), rewritten)
 }
 
-fn lay_banquet(options: Options) -> Banquet {
-  rules = options.rules?.path()
-  fruits = read_fruits(rules)
+fn read_orders(options: Options) -> List<Order> {
+  fruits = read_fruits(options.rules?.path())
   var orders = List<Order>()
   for word in if options.fruits.is_empty() { banquet.house_feast } else { options.fruits } {
     orders.push(banquet.read_order(word, fruits) catch e { fail Failure.bad_input(e.problem) })
   }
 
+  orders
+}
+
+fn lay_banquet(orders: [Order], options: Options) -> Banquet {
+  rules = options.rules?.path()
   banquet.lay(orders, options.seed) catch e {
     fail bad_rules(rules else panic("the house's fruits are too small to be refused"), e)
+  }
+}
+
+// The house's fruits use all of their rules, so any that's unused is in this file.
+fn warn_of_unused_rules(file: Path, orders: [Order]) {
+  for rule in banquet.unused_rules(orders) {
+    warning = "{file}, line {rule.line}: warning: this rule is never used, as {rule.reason}"
+    Log.line("getaway: {system.unquoted_line(warning)}")
   }
 }
 
@@ -62,7 +74,8 @@ fn refuse_to_overwrite_rules(options: Options) {
 fn run(options: Options) {
   refuse_to_overwrite_rules(options)
   if options.show_rules { return write(options.out?.path(), grammar.house_rules) }
-  meal = lay_banquet(options)
+  orders = read_orders(options)
+  meal = lay_banquet(orders, options)
   var report = meal.summary()
   if options.trace is some(mouthful) {
     trail = meal.follow(mouthful)
@@ -72,6 +85,7 @@ fn run(options: Options) {
   }
 
   write(options.out?.path(), drawing.draw(meal, options.seed, options.trace))
+  if options.rules is some(file) { warn_of_unused_rules(file.path(), orders) }
   io.print_error(report)
 }
 

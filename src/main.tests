@@ -81,6 +81,60 @@ test "a fruit can be shrunk without spoiling its file of rules" with scenarios {
   })
 }
 
+const shrunk = """
+  fruit longan 60 tan cluster
+    longan -> split bough:2 bough:3
+    bough over 40 -> split bough:2 bough:3 | split 3*bough
+    bough over 22 -> spray 13*berry
+    bough -> spray 9*berry | spray 7*berry
+    berry -> eat
+  fruit fig 12 blue round
+    fig over 12 -> split 2*half
+    fig -> fan 3*pip
+    half -> spray 5*pip
+    pip -> eat
+  """
+
+fn warning(line: Int, reason: Str) -> Text {
+  "getaway: mine.rules, line {line}: warning: this rule is never used, as {reason}\n"
+}
+
+test "a served fruit's unused rules get one warning each, in order of line" with scenarios {
+  with_tool(() => {
+    write_file("mine.rules", shrunk)
+    bough = warning(3, "bough has at most 36 mouthfuls")
+    halves =
+      warning(8, "fig has at most 12 mouthfuls") + warning(10, "only unused rules lead to half")
+    expect run_command("longan:2 banana --rules mine.rules -o meal.svg") == CommandResult {
+      exit_code: 0,
+      stderr: bough + "3 platters, 320 mouthfuls, 152 satisfied monkeys\n",
+    }
+
+    expect run_command("fig --rules mine.rules").stderr
+      == halves + "1 platter, 12 mouthfuls, 3 satisfied monkeys\n"
+    expect run_command("fig:2 longan Figs longan --rules mine.rules").stderr
+      .starts_with(bough + halves + "5 platters")
+    expect run_command("--rules mine.rules").stderr.starts_with(bough + "26 platters")
+    expect run_command("banana --rules mine.rules") == run_command("banana")
+  })
+}
+
+test "the rules that are used draw the same picture as they would alone" with scenarios {
+  with_tool(() => {
+    write_file("mine", shrunk)
+    is_used = [true, true, false, true, true, true, true, false, true, false, true]
+    var pruned = ""
+    for at, line in shrunk.lines() {
+      if is_used[at] { pruned.add("{line}\n") }
+    }
+
+    write_file("pruned", pruned)
+    picture = run_command("longan:2 fig --rules pruned").stdout
+    expect picture.starts_with("<svg")
+    expect run_command("longan:2 fig --rules mine").stdout == picture
+  })
+}
+
 test "mistakes are refused, and nothing is drawn" with scenarios {
   with_tool(() => {
     write_file("typo", "fruit fig 9 red round\nfig -> fan 3*fgi")
@@ -93,7 +147,7 @@ test "mistakes are refused, and nothing is drawn" with scenarios {
     expect run_command("durian --trace 29") == refused("--trace needs a mouthful from 1 to 28")
     expect run_command("--rules lost") == refused("\"lost\": no such file or folder")
     expect run_command("--rules typo") == refused("typo, line 2: fig has no rule for fgi")
-    expect run_command("fig --rules stray")
+    expect run_command("{each("fig", "banana")} --rules stray")
       == refused("stray, line 3: this rule can never be used, as nothing leads from fig to fgi")
     expect run_command("--rules typo -o ./typo") == refused("--out would overwrite the rules")
     expect run_command("fig --rules deep")
