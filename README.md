@@ -60,7 +60,7 @@ The proofs begin with rules and orders that have been read, and stop before a br
 place on the slate. These are only tested:
 - That rules and orders are read as written. That a rule is refused if nothing leads to its piece,
   that none is refused which some seed would use, and that a fruit's size has no say in it.
-- Which rules get a warning, and that each gets one, in order.
+- Which rules get a warning, that no seed would use one of them, and that each gets one, in order.
 - That the story told by `--trace` and the monkeys' titles put the proved route into the right words.
 - That the seed picks each of a rule's moves about equally often.
 - The drawing: each branch is as wide as its mouthfuls and in its platter's chalk, shares lie edge to

@@ -186,6 +186,66 @@ fn reading(source: Str) -> (List<Fruit>, BadRules?) {
   (fruits, none)
 }
 
+// The lines of the rules that would be used if every share were rounded up, and if a piece could
+// also be any smaller, so that no rule is skipped.
+fn lines_in_reach(fruit: Fruit) -> Set<Int> {
+  var lines = Set<Int>(), seen = Set<(Text, Int)>()
+  var waiting: List<(Text, Int)> = [(fruit.name, fruit.mouthfuls)]
+  while waiting.pop() is some((piece, mouthfuls)) {
+    if mouthfuls == 0 or seen.has((piece, mouthfuls)) { continue }
+    seen.add((piece, mouthfuls))
+    waiting.push((piece, mouthfuls - 1))
+    rule = fruit.rules.first_where(it => it.piece == piece and mouthfuls > it.over) else continue
+    lines.add(rule.line)
+    for move in rule.moves {
+      fork = move.fork else continue
+      whole = fork.grabs.sum(grab => grab.copies * grab.weight)
+      for grab in fork.grabs {
+        waiting.push((grab.piece, (mouthfuls * grab.weight + whole - 1) / whole))
+      }
+    }
+  }
+
+  lines
+}
+
+test "just the rules that are out of reach are called unused, and no seed uses one" (seed: Int) {
+  var rng = random.new(seed)
+  for _ in 0..20 {
+    var made_up = samples.any_fruit("fig", 200, edit rng)
+    if rng.chance(0.5) { add_copies(edit made_up, edit rng) }
+    made_up.mouthfuls = rng.between(1, [5, 40, 200][rng.below(3)])
+    fruit = (parse(written(made_up)) catch _ { continue })[0]
+    unused = fruit.unused_rules().map(rule => rule.line)
+    expect not lines_used(fruit).has_any(Set.of(unused))
+    in_reach = lines_in_reach(fruit)
+    expect unused == fruit.rules.map(rule => rule.line).filter(line => not in_reach.has(line))
+  }
+}
+
+// No rule is hidden, and a chain of rules leads from the fruit to each rule's piece.
+fn makes_sense(fruit: Fruit) -> Bool {
+  var pieces = Set<Text>()
+  pieces.add(fruit.name)
+  for _ in fruit.rules {
+    for rule in fruit.rules {
+      if pieces.has(rule.piece) { pieces.extend(rule.pieces_grabbed()) }
+    }
+  }
+
+  fruit.rules.all(rule => {
+    pieces.has(rule.piece) and fruit.rule_for(rule.piece, rule.over + 1)?.line == rule.line
+  })
+}
+
+test "rules are accepted just when none is hidden or stray" (seed: Int) {
+  var rng = random.new(seed)
+  for _ in 0..20 {
+    fruit = samples.any_fruit("fig", 200, edit rng)
+    expect (refusal(written(fruit)) == "accepted") == makes_sense(fruit)
+  }
+}
+
 test "a fruit's size has no say in whether its rules are refused, or why" (seed: Int) {
   var rng = random.new(seed)
   for _ in 0..20 {
