@@ -24,6 +24,14 @@ test "the seed decides both how the fruit is shared and how it's drawn" with sce
   })
 }
 
+test "an SVG isn't passed off as a PNG" with scenarios {
+  with_tool(() => {
+    run = run_command("banana -o meal.png")
+    expect run.exit_code == 2 and run.stderr.contains("the picture is SVG")
+    expect read_file("meal.png") is none
+  })
+}
+
 test "a picture that can't be saved is reported" with scenarios {
   with_tool(() => { expect run_command("durian -o lost/meal.svg").exit_code == 3 })
 }
