@@ -1,4 +1,5 @@
 // These tests run the real main on a simulated machine.
+import random
 import server/scenarios { CommandResult, main_host, read_file, run_command, write_file }
 import ./samples { banquet_of }
 
@@ -29,6 +30,42 @@ test "an SVG isn't passed off as a PNG" with scenarios {
     run = run_command("banana -o meal.png")
     expect run.exit_code == 2 and run.stderr.contains("the picture is SVG")
     expect read_file("meal.png") is none
+  })
+}
+
+fn with_any_capitals(name: Str, edit rng: random.Rng) -> Text {
+  name.char_list()
+    .map(letter => {
+      plain: Text = "{letter}"
+      if rng.chance(0.5) { plain.upper_ascii() } else { plain }
+    })
+    .join("")
+}
+
+test "a name that promises another format is refused, and any other is used" (seed: u8)
+    with scenarios {
+  var rng = random.new(Int(seed))
+  with_tool(() => {
+    picture = run_command("durian").stdout
+    for format in ["png", "jpg", "jpeg", "gif", "webp", "bmp", "ppm", "pdf"] {
+      stem = ["meal", "", "./meal.svg", "ทุเรียน"][rng.below(4)]
+      ending = with_any_capitals(format, edit rng)
+      name = "{stem}.{ending}"
+      before: Text? = if rng.chance(0.5) { "a photograph" } else { none }
+      if before is some(contents) { write_file(name, contents) }
+      run = run_command("durian -o {name}")
+      expect run.exit_code == 2 and run.stdout == "" and run.stderr.contains("the picture is SVG")
+      expect read_file(name) == before
+
+      // The rules aren't a picture, so they may have any name.
+      expect run_command("--show-rules -o {name}") == CommandResult { exit_code: 0 }
+      expect read_file(name)?.bytes == grammar.house_rules
+
+      for other in ["{name}.svg", "{name}s", "{stem}{ending}", "{stem}.a{ending}"] {
+        expect run_command("durian -o {other}").exit_code == 0
+        expect read_file(other) == picture
+      }
+    }
   })
 }
 
