@@ -15,6 +15,9 @@ Open the picture in a browser, and zoom in. Point at a monkey to see which mouth
 from which platter. `--trace` goes over one mouthful's route in white, and tells its story on
 standard error. The house has watermelon, banana, longan, durian, mango, rambutan and mangosteen.
 
+The picture is always SVG. A name for it that ends in .png, .jpg, .jpeg, .gif, .webp, .bmp, .ppm or
+.pdf, in any mix of capitals, is refused, and nothing is written.
+
 ## Rewriting the rules
 
 `./getaway --show-rules` prints [the house rules](src/house.rules), which begin with the notation.
@@ -71,6 +74,7 @@ place on the slate. These are only tested:
   measures a branch's middle line. The edge of a thick one can overhang its tower.
 - That nothing outlines the towers. test/outline.py wants a reason for every mark in the picture, and
   lets decorations cover only a tenth of the temple.
+- That a picture isn't saved under another format's name.
 - That the command gives the same picture for the same banquet, rules and seed.
 - That huge numbers in a rule don't make a picture slow (test/effort.py), and that long routes don't
   make it take more memory (slow/memory.py, which is run by hand).

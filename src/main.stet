@@ -71,7 +71,17 @@ fn refuse_to_overwrite_rules(options: Options) {
   if is_same { fail Failure.bad_input("--out would overwrite the rules") }
 }
 
+const other_formats: List<Text> = [".png", ".jpg", ".jpeg", ".gif", ".webp", ".bmp", ".ppm", ".pdf"]
+
+fn refuse_other_formats(out: cli.File) {
+  name = out.text().lower_ascii()
+  if other_formats.first_where(ending => name.ends_with(ending)) is some(ending) {
+    fail Failure.bad_input("the picture is SVG, so --out can't end in {ending}")
+  }
+}
+
 fn run(options: Options) {
+  if not options.show_rules and options.out is some(out) { refuse_other_formats(out) }
   refuse_to_overwrite_rules(options)
   if options.show_rules { return write(options.out?.path(), grammar.house_rules) }
   orders = read_orders(options)

@@ -69,6 +69,14 @@ test "a name that promises another format is refused, and any other is used" (se
   })
 }
 
+test "such a name is refused whether or not it could be saved" with scenarios {
+  with_tool(() => {
+    write_file("mine", "")
+    expect run_command("durian --rules mine -o {each("meal", "lost/x", "a".repeat(300))}.PNG")
+      == refused("the picture is SVG, so --out can't end in .png")
+  })
+}
+
 test "a picture that can't be saved is reported" with scenarios {
   with_tool(() => { expect run_command("durian -o lost/meal.svg").exit_code == 3 })
 }
