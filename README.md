@@ -69,7 +69,8 @@ place on the slate. These are only tested:
 - The drawing: each branch is as wide as its mouthfuls and in its platter's chalk, shares lie edge to
   edge at a fork, each tip has its own monkey, and a trace marks the right route. test/picture.py
   checks these from the SVG's own geometry.
-- That monkeys are neither specks nor piled up, from one of them to 10,000 (test/sizes.py).
+- That monkeys are neither specks nor piled up, from one of them to 10,000, and that paw prints
+  shrink only when there's no room for them (test/sizes.py).
 - That splits, fans, sprays and zigzags each have their own shape.
 - That the routes make three towers, and that made-up rules send none into the sky around them. This
   measures a branch's middle line. The edge of a thick one can overhang its tower.

@@ -1,5 +1,5 @@
 #!/usr/bin/env python3
-"""Checks how large the monkeys look, from a snack to a vast feast.
+"""Checks how large the monkeys and the paw prints look, from a snack to a vast feast.
 
 A size is measured on the slate, from the figure's own drawing and every transform around it.
 """
@@ -68,10 +68,26 @@ def check_monkeys(monkeys):
     assert 0.45 * room < usual < 0.85 * room, f"monkeys are {usual:.0f} high, with room for {room:.0f}"
 
 
+def check_paws(paws, monkeys):
+    """A print is full size, unless it has had to shrink to leave the routes showing.
+
+    outline.py checks that there's one at every handoff, and that they don't cover too much.
+    """
+    full_height = 44 if len(monkeys) < 350 else 25  # A feast is drawn more finely.
+    for paw in paws:
+        is_full_size = min(paw.width, paw.height) > full_height
+        has_no_room = cover([paw]) * len(paws) > 0.045
+        assert is_full_size or has_no_room, f"one of {len(paws)} prints has room to be larger: {paw}"
+        assert max(paw.width, paw.height) < 60, f"a print is as large as a monkey: {paw}"
+
+
 def check(*arguments):
     print("getaway", *arguments)
     picture = draw_picture(*arguments)
-    check_monkeys(figures_in(picture, "#pose-"))
+    monkeys, paws = figures_in(picture, "#pose-"), figures_in(picture, "#sore-paw")
+    assert paws, "each of these banquets has handoffs"
+    check_monkeys(monkeys)
+    check_paws(paws, monkeys)
 
 
 check()
