@@ -1,18 +1,10 @@
 # Notes
 
 ## Open questions about the spec
-- Can every meal suggest three towers? A durian goes up whole, so it makes one route. One durian
-  alone climbs one tower, and it takes three to mark all three.
-- Does "as thick as the food" mean the same scale in every picture? We take it to mean one scale
-  within a picture. A feast draws each mouthful thinner, so that its trunks fit on the tables. So
-  beside a fruit of 100,000 mouthfuls, a banana's routes are too thin to see without `--trace`.
 - Is a piece refused if only unused rules lead to it, and no size of fruit would change that? Take
   `fig over 12 -> eat`, `fig -> fan 2*bit`, `bit over 6 -> fan 2*pip` and `pip -> eat`. Only a rule
   whose piece is too small leads to pip, which is to be accepted. But no fig gets there, however
   large, which is to be refused. We accept it with a warning, since pip isn't misspelled.
-- Who gets a mouthful that won't divide? We round toward the later shares. So for a fig of 500,
-  `split pip fig:1000` feeds only one monkey, who eats it whole, while `split fig:1000 pip` forks.
-  We could give every share a mouthful first, but the weights would then be followed less closely.
 
 ## Rules that must always hold
 1. The widths at every fork add up: no food appears or goes missing on the way up.
@@ -21,6 +13,7 @@
    is refused, with its line.
 4. There's a monkey eating at every tip, in a place of its own, and nobody gets an empty share.
 5. The towers are never outlined. The routes and the monkeys alone show them, even for a modest meal.
+   But one or two durians needn't suggest three towers, as each makes only one route.
 6. The same banquet, rules and seed always give the same drawing.
 7. Changing only a fruit's number of mouthfuls never gets its rules refused as unusable.
 8. A warning never names a rule that some seed would use.
@@ -37,7 +30,10 @@
 - Warnings come with the summary, so a command that fails prints only its error.
 - A route may have 1,000 branches. The rule that would add another is refused, but only when a
   banquet and its seed get that far.
+- Rounding favors later shares.
 - If a fork would leave fewer than two monkeys with a mouthful, the one who has the food eats it all.
+- There's one scale within a picture, and no least width. A feast draws each mouthful thinner, and
+  beside a fruit of 100,000 mouthfuls, a banana's routes are too thin to see without `--trace`.
 - A fruit that's never shared gets one of the highest perches.
 - A zigzag near the edge of a tower swings inward. Food that's bound for another tower crosses over
   low down, even if that squeezes its zigzag.

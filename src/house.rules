@@ -18,6 +18,8 @@
 #
 # A SHARE is a piece, such as `half`. `5*finger` is five of them, and `flesh:3` weighs three times
 # as much as a plain share. Mouthfuls stay whole, and a share that comes to none isn't grabbed.
+# Rounding favors later shares, so their order matters. For a fig of 500 mouthfuls,
+# `fig -> split pip fig:1000` feeds one monkey, where `fig -> split fig:1000 pip` feeds 500.
 #
 #   CHALK: white pink red orange yellow tan green blue violet
 #   SHAPE: wedge crescent cluster spiky oval round

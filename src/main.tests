@@ -126,6 +126,17 @@ test "the house rules can be printed, rewritten and used" with scenarios {
   })
 }
 
+test "the notation says that rounding favors later shares, with a true example" with scenarios {
+  with_tool(() => {
+    notation = run_command("--show-rules").stdout
+    expect notation.contains("Rounding favors later shares")
+    for (rule, fed) in [("fig -> split pip fig:1000", 1), ("fig -> split fig:1000 pip", 500)] {
+      expect notation.contains(rule)
+      expect banquet_of("fig", 1, "fruit fig 500 blue round\n{rule}\npip -> eat").monkeys() == fed
+    }
+  })
+}
+
 test "a fruit can be shrunk without spoiling its file of rules" with scenarios {
   with_tool(() => {
     write_file("mine", run_command("--show-rules").stdout.replace("longan 240", "longan 60"))
