@@ -14,7 +14,8 @@
 4. There's a monkey eating at every tip, in a place of its own, and nobody gets an empty share.
 5. The towers are never outlined. The routes and the monkeys alone show them, even for a modest meal.
    But one or two durians needn't suggest three towers, as each makes only one route.
-6. The same banquet, rules and seed always give the same drawing.
+6. The same banquet, rules and seed always give the same drawing. Those that give a picture today
+   still give that picture, byte for byte, after a change to the program.
 7. Changing only a fruit's number of mouthfuls never gets its rules refused as unusable.
 8. A warning never names a rule that some seed would use.
 

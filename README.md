@@ -77,7 +77,8 @@ place on the slate. These are only tested:
 - That nothing outlines the towers. test/outline.py wants a reason for every mark in the picture, and
   lets decorations cover only a tenth of the temple.
 - That a picture isn't saved under another format's name.
-- That the command gives the same picture for the same banquet, rules and seed.
+- That the command gives the same picture for the same banquet, rules and seed. test/run.sh has the
+  checksums of three pictures, so that a change to them is noticed.
 - That huge numbers in a rule don't make a picture slow (test/effort.py), and that long routes don't
   make it take more memory (slow/memory.py, which is run by hand).
 

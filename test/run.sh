@@ -10,6 +10,17 @@ grep -qxF 'stolen from platter 2 (banana)' story
 TZ=Asia/Bangkok LC_ALL=C "$PROGRAM" watermelon banana durian --trace 300 -o again.svg 2> story
 cmp meal.svg again.svg
 
+# So does a later version of the program.
+cat > pomelo.rules <<'END'
+fruit pomelo 210 blue round
+  pomelo -> split half:2 half
+  half -> zigzag 3 fan 5*segment
+  segment over 3 -> split 2*segment | spray 4*segment
+END
+test "$(cksum < meal.svg)" = '2570370795 119723'
+test "$("$PROGRAM" | cksum)" = '2589633069 946018'
+test "$("$PROGRAM" pomelo:4 banana:3 --rules pomelo.rules --seed 7 | cksum)" = '2060305343 325132'
+
 code=0
 "$PROGRAM" turnip 2> refusal || code=$?
 test "$code" = 2
