@@ -25,10 +25,6 @@ A fruit in your own file replaces the house's fruit of that name, or joins the m
 refused, with its line, if one above it always applies first, if it shares out a piece that has no
 rule, or if no rule leads from the fruit to its piece (as when it's misspelled).
 
-You can shrink a fruit and keep its rules. A rule goes unused if its piece is too small for it even
-with every share rounded up, or if only such rules lead to its piece. When the fruit is served, each
-of them gets one warning on standard error, before the summary, and the rest draw the picture.
-
     cat > mine.rules <<'END'
     fruit pomelo 210 blue round            # 210 mouthfuls, in blue chalk
       pomelo -> split half:2 half          # one monkey gets twice as much
@@ -36,6 +32,10 @@ of them gets one warning on standard error, before the summary, and the rest dra
       segment over 3 -> split 2*segment | spray 4*segment
     END
     ./getaway pomelo:4 banana:3 --rules mine.rules -o pomelo.svg
+
+You can shrink a fruit and keep its rules. A rule goes unused if its piece is too small for it even
+with every share rounded up, or if only such rules lead to its piece. When the fruit is served, each
+of them gets one warning on standard error, before the summary, and the rest draw the picture.
 
 The exit code is 2 for a mistake in the command or the rules, and 3 if the picture can't be written.
 Half a million monkeys take about 4 seconds and 800 MB, and make a 250 MB file. Rules that make
