@@ -1,10 +1,7 @@
 # Notes
 
 ## Open questions about the spec
-- Is a piece refused if only unused rules lead to it, and no size of fruit would change that? Take
-  `fig over 12 -> eat`, `fig -> fan 2*bit`, `bit over 6 -> fan 2*pip` and `pip -> eat`. Only a rule
-  whose piece is too small leads to pip, which is to be accepted. But no fig gets there, however
-  large, which is to be refused. We accept it with a warning, since pip isn't misspelled.
+None.
 
 ## Rules that must always hold
 1. The widths at every fork add up: no food appears or goes missing on the way up.
@@ -13,11 +10,15 @@
    is refused, with its line.
 4. There's a monkey eating at every tip, in a place of its own, and nobody gets an empty share.
 5. The towers are never outlined. The routes and the monkeys alone show them, even for a modest meal.
-   But one or two durians needn't suggest three towers, as each makes only one route.
+   But one or two durians needn't suggest three towers, as each makes only one route. A study has none.
 6. The same banquet, rules and seed always give the same drawing. Those that give a picture today
    still give that picture, byte for byte, after a change to the program.
 7. Changing only a fruit's number of mouthfuls never gets its rules refused as unusable.
 8. A warning never names a rule that some seed would use.
+9. A study and its tally show the very getaway that the platter has in the temple, for the same
+   banquet, rules and seed: the same forks, handoffs and numbered mouthfuls.
+10. In a study of up to 500 monkeys, no branch's middle line crosses another's, and no monkey hides
+    another. A larger one is still drawn whole, within the frame.
 
 ## Other rules
 - `FRUIT:N` lays N platters, each with one trunk. They're spread along the tables among the others.
@@ -28,6 +29,9 @@
   the letters that the chalk can write. A banquet's size is limited only by memory.
 - A rule that the exact amounts merely skip is accepted, with no warning, as the second of
   `fig over 8 -> eat` and `fig -> eat` is for a fig of 12.
+- A piece that only unused rules lead to is accepted with a warning, even if no size of fruit would
+  get there, as pip is in `fig over 12 -> eat`, `fig -> fan 2*bit`, `bit over 6 -> fan 2*pip` and
+  `pip -> eat`.
 - Warnings come with the summary, so a command that fails prints only its error.
 - A route may have 1,000 branches. The rule that would add another is refused, but only when a
   banquet and its seed get that far.
@@ -42,3 +46,14 @@
   bury the routes.
 - A platter's label is left out when it would be too small to read.
 - `--out` may not name the file of rules.
+
+## Other rules, for a study
+- `--study` takes a platter's number, or a fruit for its leftmost platter. A fruit that isn't served
+  is refused by name, and anything else with the number of platters. So is `banana:2`.
+- `--trace` refuses another platter's mouthful, and names that platter.
+- The tally counts each branch once, for the first rule that applies to it or under "no rule", even
+  if that rule's fork would feed only one monkey. Handoffs make no new branches.
+- Splits, fans and sprays can be told apart, at the twigs too.
+- With up to 20 handoffs on a route, its zigzags are open enough to count.
+- A house fruit's monkeys are at least twice as tall as in the house feast.
+- Each kind of piece is named once, beside a branch that carries it, if there's room to read it.
