@@ -3,6 +3,9 @@ import random { Rng }
 import ./grammar { BadRules, Fruit, Gesture, Move }
 import ./shares { Portion, due_from, share_out }
 
+// The rule that a branch follows, by its line, and the position of the move that the seed chose.
+pub data Choice { line: Int, move: Size }
+
 // The food on one branch. A banquet's mouthfuls are numbered, and a branch carries a run of them.
 pub data Load {
   piece: Text,
@@ -10,6 +13,7 @@ pub data Load {
   mouthfuls: Size,
   handoffs: Size,
   gesture: Gesture?,  // This is none at a tip, where the load is eaten.
+  choice: Choice?,    // This is none if no rule applies.
 }
 
 pub fn Load.end(self) -> Int { @first + @mouthfuls }
@@ -62,10 +66,11 @@ pub fn grow(
 
   claim if succeeds { obeys(result, fruit) }
 
-  plain = Load { piece, first, mouthfuls, handoffs: 0, gesture: none }
+  plain = Load { piece, first, mouthfuls, handoffs: 0, gesture: none, choice: none }
   rule = fruit.rule_for(piece, mouthfuls) else return Branch { load: plain, shares: [] }
-  move = rule.moves[rng.below(rule.moves.size)]
-  eaten = Load { ..plain, handoffs: move.handoffs }
+  choice = Choice { line: rule.line, move: rng.below(rule.moves.size) }
+  move = rule.moves[choice.move]
+  eaten = Load { ..plain, handoffs: move.handoffs, choice }
   fork = move.fork else return Branch { load: eaten, shares: [] }
   portions = share_out(fork, mouthfuls)
   if portions.size < 2 { return Branch { load: eaten, shares: [] } }
@@ -88,14 +93,17 @@ pub fn grow(
   Branch { load: Load { ..eaten, gesture: fork.gesture }, shares }
 }
 
-// This branch, and each one above it, makes one of the moves of the first rule that applies to it.
-// If none applies, its food is eaten with no handoffs.
+// This branch, and each one above it, makes one of the moves of the first rule that applies to it,
+// and its choice says which. If none applies, its food is eaten with no handoffs.
 pub spec fn obeys(branch: Branch, fruit: Fruit) -> Bool {
   load = branch.load
   rule = fruit.rules.first_where(it => it.piece == load.piece and load.mouthfuls > it.over)
-    else return load.handoffs == 0 and branch.shares.is_empty()
+    else return load.choice is none and load.handoffs == 0 and branch.shares.is_empty()
 
-  (any move in rule.moves { makes(branch, move) })
+  choice = load.choice else return false
+  choice.line == rule.line
+    and choice.move < rule.moves.size
+    and makes(branch, rule.moves[choice.move])
     and every share in branch.shares { obeys(share, fruit) }
 }
 

@@ -66,6 +66,19 @@ test "the seed chooses each of a rule's moves about as often, and anew each time
   }
 }
 
+test "a branch remembers its rule, even if the fork feeds only one monkey" {
+  trunk = fig(7, "fig over 5 -> split fig:5 fig pip\nfig over 1 -> split fig fig:100\npip -> eat")
+  expect sketch(trunk) == "7(5 1 1)"
+  expect loads(trunk).map(load => load.choice?.line) == [2, 3, none, 4]
+}
+
+test "a branch remembers its move, even among moves that are alike" (seed: Int) {
+  rules = "fruit fig 200 red round\nfig -> fan 200*bit\nbit -> eat | zigzag 1 eat | eat"
+  bits = grown(grammar.parse(rules)[0], seed).shares.map(bit => bit.load)
+  expect bits.all(bit => (bit.choice?.move == 1) == (bit.handoffs == 1))
+  expect Set.of(bits.filter_map(bit => bit.choice?.move)).size == 3
+}
+
 test "another seed makes other choices" {
   longans = List.filled_by(5, seed => sketch(grown(house("longan"), seed)))
   expect Set.of(longans).size == 5
