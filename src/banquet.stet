@@ -116,6 +116,23 @@ fn table_plan(orders: [Order]) -> List<Int> {
   places.sorted_by(place => place.0).map(place => place.1)
 }
 
+// Reads a platter's number, or a fruit for its leftmost platter, and gives the platter's position.
+pub fn Banquet.find_platter(self, word: Str, fruits: [Fruit]) -> Size {
+  claim if succeeds { result < @platters.size }
+
+  laid = @platters.size.with_noun("platter", "platters")
+  if find_fruit(word.lower_ascii(), fruits) is some(fruit) {
+    return @platters.find_where(platter => platter.fruit == fruit.name)
+      else fail BadOrder { problem: "there's no {fruit.name} on the banquet's {laid}" }
+  }
+
+  if word.parse_digits(10) is some(number) and 1 <= number <= @platters.size {
+    return Int(number) - 1
+  }
+
+  fail BadOrder { problem: "there's no platter `{word}`, as the banquet has {laid}" }
+}
+
 pub fn Banquet.monkeys(self) -> Size { @trunks.sum(trunk => trunk.monkeys()) }
 
 pub data Trail { platter: Size, loads: List<Load> }

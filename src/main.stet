@@ -1,10 +1,12 @@
-// getaway [FRUIT[:PLATTERS]...] [-o FILE] [--rules FILE] [--seed N] [--trace MOUTHFUL]
+// getaway [FRUIT[:PLATTERS]...] [-o FILE] [--rules FILE] [--seed N] [--study PLATTER]
+//   [--trace MOUTHFUL]
 import cli
 import io
 import system
 import ./banquet { Banquet, Order }
 import ./drawing
 import ./grammar { BadRules, Fruit }
+import ./tally
 
 // Draws, in chalk, how the monkeys of Lopburi stole a banquet.
 data Options {
@@ -13,11 +15,12 @@ data Options {
   rules: cli.File?,    // rewrite or add fruits with the rules in this file
   show_rules: Bool,    // print the house rules and their notation, and stop
   seed: Int = 1,       // another number gives another getaway
+  study: Text?,        // draw and tally just this platter, given by its number or its fruit
   trace: Int?,         // follow this mouthful back to its platter
 }
 
 Options is cli.Cli {
-  fruits as "FRUIT", out as "-o --out", trace as "--trace MOUTHFUL"
+  fruits as "FRUIT", out as "-o --out", study as "--study PLATTER", trace as "--trace MOUTHFUL"
 }
 
 type Failure = bad_input(Text) | write_failed(Text)
@@ -33,8 +36,7 @@ fn read_fruits(rules: Path?) -> List<Fruit> {
   grammar.rewrite(grammar.house_fruits(), rewritten)
 }
 
-fn read_orders(options: Options) -> List<Order> {
-  fruits = read_fruits(options.rules?.path())
+fn read_orders(options: Options, fruits: [Fruit]) -> List<Order> {
   var orders = List<Order>()
   for word in if options.fruits.is_empty() { banquet.house_feast } else { options.fruits } {
     orders.push(banquet.read_order(word, fruits) catch e { fail Failure.bad_input(e.problem) })
@@ -80,20 +82,34 @@ fn refuse_other_formats(out: cli.File) {
   }
 }
 
+fn tell_story(meal: Banquet, mouthful: Int, studied: Size?) -> Text {
+  trail = meal.follow(mouthful)
+    else fail Failure.bad_input("--trace needs a mouthful from 1 to {meal.mouthfuls}")
+
+  if studied is some(at) and at != trail.platter {
+    (source, subject) = (meal.platter_label(trail.platter), meal.platter_label(at))
+    fail Failure.bad_input("mouthful {mouthful} is from {source}, and the study is of {subject}")
+  }
+
+  "mouthful {mouthful} was\n{meal.tell(trail)}"
+}
+
 fn run(options: Options) {
   if not options.show_rules and options.out is some(out) { refuse_other_formats(out) }
   refuse_to_overwrite_rules(options)
   if options.show_rules { return write(options.out?.path(), grammar.house_rules) }
-  orders = read_orders(options)
+  fruits = read_fruits(options.rules?.path())
+  orders = read_orders(options, fruits)
   meal = lay_banquet(orders, options)
-  var report = meal.summary()
-  if options.trace is some(mouthful) {
-    trail = meal.follow(mouthful)
-      else fail Failure.bad_input("--trace needs a mouthful from 1 to {meal.mouthfuls}")
-
-    report += "\nmouthful {mouthful} was\n{meal.tell(trail)}"
+  var report = meal.summary(), studied: Size? = none
+  if options.study is some(word) {
+    at = meal.find_platter(word, fruits) catch e { fail Failure.bad_input(e.problem) }
+    fruit = fruits.first_where(it => it.name == meal.platters[at].fruit) else panic("it was served")
+    report += "\n{tally.report(meal, at, fruit)}"
+    studied = at
   }
 
+  if options.trace is some(mouthful) { report += "\n{tell_story(meal, mouthful, studied)}" }
   write(options.out?.path(), drawing.draw(meal, options.seed, options.trace))
   if options.rules is some(file) { warn_of_unused_rules(file.path(), orders) }
   io.print_error(report)

@@ -218,3 +218,90 @@ test "mistakes are refused, and nothing is drawn" with scenarios {
       == refused("deep, line 2: this rule takes a route past 1,000 branches")
   })
 }
+
+test "a study's tally comes after the warnings and the summary, and before the story"
+    with scenarios {
+  with_tool(() => {
+    write_file(
+      "mine.rules",
+      "fruit fig 3 blue round\nfig over 12 -> split 2*fig | fan 3*fig\nfig -> split 2*fig",
+    )
+    expect run_command("durian fig --study fig --trace 29 --rules mine.rules -o study.svg")
+      == CommandResult {
+        exit_code: 0,
+        stderr: warning(2, "fig has at most 3 mouthfuls") + """
+          2 platters, 31 mouthfuls, 4 satisfied monkeys
+          platter 2 (fig): 3 monkeys, mouthfuls 29 to 31
+          line 2: 0 branches (0 | 0)
+          line 3: 5 branches
+          no rule: 0 branches
+          eating 1 mouthful: 3 monkeys
+          mouthful 29 was
+          eaten as fig, mouthful 29
+          grabbed in a split from fig, mouthfuls 29 to 31
+          stolen from platter 2 (fig)
+
+          """,
+      }
+  })
+}
+
+test "a platter is chosen by its number, or by its fruit for the leftmost" with scenarios {
+  with_tool(() => {
+    bananas = run_command("--study Bananas")
+    expect bananas.stderr.starts_with("""
+      26 platters, 4,782 mouthfuls, 2,239 satisfied monkeys
+      platter 2 (banana): 100 monkeys, mouthfuls 257 to 456
+
+      """)
+    expect run_command("--study 2") == bananas
+    expect run_command("durian:3 --study 1").stderr.contains("\nplatter 1 (durian): 1 monkey")
+    expect run_command("durian:3 --study 3").stderr.contains("\nplatter 3 (durian): 1 monkey")
+  })
+}
+
+test "a fruit that I haven't rewritten is tallied by the lines of --show-rules" with scenarios {
+  with_tool(() => {
+    write_file("mine", shrunk)
+    at = run_command("--show-rules").stdout.lines().find("  durian -> zigzag 15 eat")
+      else panic("it's a house rule")
+
+    expect run_command("watermelon durian --study durian --trace 260 --rules mine").stderr == """
+      2 platters, 284 mouthfuls, 129 satisfied monkeys
+      platter 2 (durian): 1 monkey, mouthfuls 257 to 284
+      line {at + 1}: 1 branch
+      no rule: 0 branches
+      eating 28 mouthfuls: 1 monkey
+      mouthful 260 was
+      eaten as durian, mouthfuls 257 to 284, after 15 sore paws
+      stolen from platter 2 (durian)
+
+      """
+  })
+}
+
+test "a study of what isn't there is refused, and nothing is written" with scenarios {
+  with_tool(() => {
+    for word in ["3", "0", "-1", "1.5", "99999999999999999999", "turnip", "banana:2"] {
+      expect run_command("banana:2 --study {word} -o study.svg")
+        == refused("there's no platter `{word}`, as the banquet has 2 platters")
+    }
+
+    expect run_command("banana durian --study Mangoes -o study.svg")
+      == refused("there's no mango on the banquet's 2 platters")
+
+    // An order for figs would get the second of these.
+    write_file("mine", "fruit fig 1 red round\nfig -> eat\nfruit figs 1 red round\nfigs -> eat")
+    expect run_command("fig --study figs --rules mine -o study.svg")
+      == refused("there's no figs on the banquet's 1 platter")
+    expect run_command("watermelon durian --study durian --trace 256 -o study.svg") == refused(
+      "mouthful 256 is from platter 1 (watermelon), and the study is of platter 2 (durian)"
+    )
+    expect run_command("durian:2 --study durian --trace 29 -o study.svg")
+      == refused("mouthful 29 is from platter 2 (durian), and the study is of platter 1 (durian)")
+    expect run_command("durian --study 1 --trace 29 -o study.svg")
+      == refused("--trace needs a mouthful from 1 to 28")
+    expect read_file("study.svg") is none
+    expect run_command("--show-rules --study 99") == run_command("--show-rules")
+  })
+}
