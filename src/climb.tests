@@ -75,13 +75,6 @@ test "a lone durian takes the nearest summit" {
     == [climb.temple.summit(temple.Tower.all[tower])]
 }
 
-// The point that's a fraction `t` of the way along the curve between two knots.
-fn along(from: Knot, to: Knot, t: F64) -> Point {
-  middle = (from.at + from.ahead).mix(to.at + to.back, t)
-  first = from.at.mix(from.at + from.ahead, t).mix(middle, t)
-  first.mix(middle.mix((to.at + to.back).mix(to.at, t), t), t)
-}
-
 // The shares that slant away, in one curve, from upright forks of this kind. A share that went
 // straight on would look the same for every kind.
 fn slanting_shares(climb: Climb, gesture: Gesture) -> List<Limb> {
@@ -101,7 +94,7 @@ fn bows(shares: [Limb], t: F64) -> List<F64> {
   shares
     .map(share => {
       chord = share.end() - share.start()
-      step = along(share.knots[0], share.knots[1], t) - share.start()
+      step = routes.along(share.knots[0], share.knots[1], t) - share.start()
       to_the_left = (chord.x * step.y - chord.y * step.x) / chord.dot(chord)
       if chord.x < 0 { -to_the_left } else { to_the_left }
     })
@@ -166,7 +159,7 @@ fn chalk_marks(climb: Climb) -> List<Point> {
   for limb in climb.limbs {
     for at in 1..limb.knots.size {
       (from, to) = (limb.knots[at - 1], limb.knots[at])
-      for step in 0..8 { marks.push(along(from, to, F64(step) / 8)) }
+      for step in 0..8 { marks.push(routes.along(from, to, F64(step) / 8)) }
     }
   }
 

@@ -14,6 +14,13 @@ pub fn final_heading(knots: [Knot]) -> Point {
   heading(if last.back.length() > 0 { -last.back } else { last.at - knots[knots.size - 2].at })
 }
 
+// The point that's a fraction `t` of the way along the curve between two knots.
+pub fn along(from: Knot, to: Knot, t: F64) -> Point {
+  middle = (from.at + from.ahead).mix(to.at + to.back, t)
+  first = from.at.mix(from.at + from.ahead, t).mix(middle, t)
+  first.mix(middle.mix((to.at + to.back).mix(to.at, t), t), t)
+}
+
 // A smooth course, which keeps to the tower's ribs if it has far to go.
 pub fn sweep(
   temple: Temple,

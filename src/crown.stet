@@ -1,0 +1,182 @@
+// Spreads one platter's getaway over the slate. The trunk has all of it for its room. A branch goes
+// part of the way into its room and forks, and what's left is cut up among its shares, so that no
+// branch can cross another.
+import math { pi }
+import ./banquet { Banquet }
+import ./boughs { Outset, angle, turned }
+import ./climb { Limb, Place, table_top }
+import ./getaway { Branch }
+import ./plane { Point, heading, mix, point, up }
+import ./room { Room }
+import ./routes { Joint, Knot }
+
+pub const place = Place { at: point(0, table_top + 26), width: 520 }
+
+pub data Crown { mouthful_width: F64, limbs: List<Limb> }
+
+// A dome, which comes to a point at the platter and leaves the slate's corners for the captions.
+fn whole_room() -> Room {
+  var corners: List<Point> = [place.at]
+  for degrees in -36..=216 by 12 {
+    way = turned(point(1, 0), F64(degrees).to_radians())
+    squared = way.map(part => if part < 0 { -(-part).pow(0.75) } else { part.pow(0.75) })
+    corners.push(point(1410 * squared.x, 630 + 1110 * squared.y))
+  }
+
+  Room(corners)
+}
+
+// What a branch needs, with all that grows from it. `room` is in monkeys' worths.
+data Needs { room: F64, shares: List<Needs> }
+
+fn Needs.new(branch: Branch) -> Needs {
+  shares = branch.shares.map(share => Needs(share))
+  Needs { room: max(shares.sum(share => share.room), 1), shares }
+}
+
+// A crown at one width of a mouthful, which has to be divided by `strain` if that's above 1.
+type Draft { platter: Size, mouthful_width: F64, limbs: List<Limb> = [], strain: F64 = 0 }
+
+// The branches are as stout as they can be while every fork fits in its room.
+pub fn plan(meal: Banquet, platter: Size) -> Crown uses nothing {
+  trunk = meal.trunks[platter]
+  needs = Needs(trunk)
+  var mouthful_width = min(40 * F64(trunk.monkeys()).sqrt(), 190) / F64(trunk.load.mouthfuls)
+  loop {
+    var draft = Draft { platter, mouthful_width }
+    outset = Outset { fork: Joint { at: place.at, heading: up }, stub: 1, gesture: :spray }
+    draft.add(trunk, needs, whole_room(), Origin { parent: none, outset, is_mirrored: false })
+    if draft.strain <= 1 { return Crown { mouthful_width, limbs: draft.limbs } }
+    mouthful_width *= max(0.93 / draft.strain, 0.5)
+  }
+}
+
+// Shares go from left to right, unless their fork is mirrored.
+data Origin { parent: Size?, outset: Outset, is_mirrored: Bool }
+
+// One share of a fork. `part` is its fraction of the fork's room.
+data Shoot { at: Size, part: F64, outset: Outset, width: F64 }
+
+fn Draft.add(edit self, branch: Branch, needs: Needs, room: Room, origin: Origin) {
+  width = F64(branch.load.mouthfuls) * @mouthful_width
+  knots = course(branch, needs, room, origin.outset, width)
+  parent = @limbs.size
+  @limbs.push(Limb { platter: @platter, parent: origin.parent, load: branch.load, knots })
+  gesture = branch.load.gesture else return
+  fork = Joint { at: knots[knots.size - 1].at, heading: routes.final_heading(knots) }
+  length = (fork.at - origin.outset.door()).length()
+  stub = min(min(width, length), room.reach(fork.at, fork.heading)) * 0.02
+  outset = Outset { fork, stub, gesture }
+
+  // A fork that's too wide is squeezed, so that the rest of this draft can still be measured.
+  allowed = widest_fork(room, outset)
+  @strain = max(@strain, width / allowed)
+  shoots = line_up(branch, needs, outset, min(width, allowed), origin.is_mirrored)
+  for nth, own_room in divide(room, outset, shoots, knots) {
+    shoot = shoots[nth]
+
+    // A trunk that's only nibbled would otherwise have all of its twigs on one side.
+    is_mirrored = shoot.part > 0.7 and not origin.is_mirrored
+    onward = Origin { parent, outset: shoot.outset, is_mirrored }
+    @add(branch.shares[shoot.at], needs.shares[shoot.at], own_room, onward)
+  }
+}
+
+// A branch heads for the middle of its room.
+fn course(branch: Branch, needs: Needs, room: Room, outset: Outset, width: F64) -> List<Knot> {
+  door = outset.door()
+  way = heading(room.middle() - door)
+  depth = room.reach(door, way)
+  if branch.is_tip() {
+    return boughs.sweep(room, outset, door + way * (0.88 * depth), 1)
+  }
+
+  // It forks later in a slim room, and sooner if little is taken from it.
+  slimness = (depth * depth / room.area() / 1.6).pow(0.35).clamp(0.8, 1.35)
+  taken = 1 - (needs.shares.map(share => share.room).max() else panic("it forks")) / needs.room
+  usual = 0.34 * slimness * min(2.2 * taken, 1)
+
+  // A thick branch needs some length to turn in.
+  turn = angle(outset.fork.heading, way).abs()
+  length = min(max(usual * depth, 1.2 * width * turn), 0.6 * depth)
+  boughs.sweep(room, outset, door + way * length, min(0.4 * length / width, 0.5))
+}
+
+fn widest_fork(room: Room, outset: Outset) -> F64 {
+  left = outset.fork.heading.perpendicular()
+  beside =
+    [outset.fork.at, outset.door()].map(at => min(room.reach(at, left), room.reach(at, -left)))
+  1.7 * min(beside[0], beside[1])
+}
+
+// Sets the shares edge to edge across a branch's end, from left to right.
+fn line_up(
+  branch: Branch,
+  needs: Needs,
+  outset: Outset,
+  width: F64,
+  is_mirrored: Bool,
+) -> List<Shoot> {
+  count = branch.shares.size
+  var edge = width / 2
+  List.filled_by(count, nth => {
+    at = if is_mirrored { count - 1 - nth } else { nth }
+    food = F64(branch.shares[at].load.mouthfuls) / F64(branch.load.mouthfuls)
+    start = outset.fork.at + outset.fork.heading.perpendicular() * (edge - food * width / 2)
+    edge -= food * width
+    Shoot {
+      at,
+      part: mix(needs.shares[at].room / needs.room, food, 0.1),
+      outset: Outset { ..outset, fork: Joint { ..outset.fork, at: start } },
+      width: food * width,
+    }
+  })
+}
+
+// Gives each share a slice of the room ahead of the fork. The two outermost also get what they can
+// of the room behind it, on their own side of `stem`, which is the course that led to the fork.
+fn divide(room: Room, outset: Outset, shoots: [Shoot], stem: [Knot]) -> List<Room> {
+  (hub, facing, last) = (outset.door(), outset.fork.heading, shoots.size - 1)
+  ahead = room.ahead_of(hub, facing)
+  var weights = shoots.map(shoot => shoot.part)
+  behind = [(0, 1.0), (last, -1.0)].map(((nth, side)) => {
+    swept_back(room, shoots[nth].outset, side, stem, widest_sweep).ahead_of(hub, -facing).area()
+  })
+
+  area = ahead.area() + behind.sum()
+  weights[0] = max(weights[0] - behind[0] / area, 0.4 * weights[0])
+  weights[last] = max(weights[last] - behind[1] / area, 0.4 * weights[last])
+  cuts = room.cuts(hub, facing, weights)
+  List.filled_by(shoots.size, nth => {
+    own = shoots[nth].outset
+    to_edge = facing.perpendicular() * (shoots[nth].width / 2)
+
+    // A room is convex, so it can't go more than half a turn back from its cut.
+    if nth == 0 {
+      swept_back(room, own, 1, stem, pi + angle(facing, cuts[0]))
+        .left_of(own.door() - to_edge, cuts[0])
+    } else {
+      wide = if nth == last {
+        swept_back(room, own, -1, stem, pi - angle(facing, cuts[nth - 1]))
+      } else {
+        ahead.left_of(own.door() - to_edge, cuts[nth])
+      }
+
+      wide.left_of(own.door() + to_edge, -cuts[nth - 1])
+    }
+  })
+}
+
+const widest_sweep = 2.8
+
+// Cuts the room along a line from an outermost share's door, which points back on its side (1 for
+// left, and -1 for right) by no more than this angle, and keeps clear of the stem.
+fn swept_back(room: Room, outset: Outset, side: F64, stem: [Knot], most: F64) -> Room {
+  facing = outset.fork.heading
+  var sweep = min(most, widest_sweep)
+  for at in boughs.hull(stem) {
+    sweep = min(sweep, pi + side * angle(-facing, at - outset.door()) - 0.3)
+  }
+
+  room.left_of(outset.door(), turned(facing, side * max(sweep, pi / 2)) * -side)
+}

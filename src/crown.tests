@@ -1,0 +1,104 @@
+import random
+import ./banquet { Order }
+import ./samples { any_fruit, banquet_of }
+
+// Rules that strain a layout, each for a fig of 500 mouthfuls.
+const hard_rules: List<Text> = [
+  "fig -> split 2*fig",
+  "fig -> split fig:1000 pip\npip -> eat",
+  "fig -> fan pip fig:200 pip\npip -> eat",
+  "fig -> fan 500*fig",
+  "fig over 2 -> spray 250*fig\nfig -> fan 2*fig",
+  "fig over 400 -> split 30*fig fig:270\nfig -> spray fig:9 fig",
+  "fig -> fan lump:4 100*pip\nlump -> eat\npip -> eat",
+]
+
+fn fig_crown(mouthfuls: Int, rules: Str, seed: Int = 1) -> Crown {
+  plan(banquet_of("fig", seed, "fruit fig {mouthfuls} blue round\n{rules}"), 0)
+}
+
+fn any_crown(seed: Int) -> Crown {
+  var rng = random.new(seed)
+  fruit = any_fruit("fig", [12, 100, 500][rng.below(3)], edit rng)
+  plan(banquet.lay([Order { fruit, platters: 1 }], seed), 0)
+}
+
+// Points along a branch's middle line.
+fn Limb.marks(self) -> List<Point> {
+  var marks: List<Point> = [@start()]
+  for at in 1..@knots.size {
+    (from, to) = (@knots[at - 1], @knots[at])
+    steps = if from.ahead.length() + to.back.length() == 0 { 1 } else { 12 }
+    for step in 1..steps { marks.push(routes.along(from, to, F64(step) / F64(steps))) }
+    marks.push(to.at)
+  }
+
+  marks
+}
+
+data Stroke { from: Point, to: Point }
+
+fn Stroke.parts(self, other: Stroke) -> Bool {
+  way = @to - @from
+  way.cross(other.from - @from) * way.cross(other.to - @from) < 0
+}
+
+fn Crown.crossings(self) -> Int {
+  var strokes = List<Stroke>(), crossings = 0
+  for limb in @limbs {
+    marks = limb.marks()
+    for at in 1..marks.size { strokes.push(Stroke { from: marks[at - 1], to: marks[at] }) }
+  }
+
+  strokes.sort_by(stroke => min(stroke.from.y, stroke.to.y))
+  for at, stroke in strokes {
+    for other in strokes[at + 1..] {
+      if min(other.from.y, other.to.y) > max(stroke.from.y, stroke.to.y) { break }
+      boxes_meet = min(other.from.x, other.to.x) <= max(stroke.from.x, stroke.to.x)
+        and min(stroke.from.x, stroke.to.x) <= max(other.from.x, other.to.x)
+      if boxes_meet and stroke.parts(other) and other.parts(stroke) { crossings += 1 }
+    }
+  }
+
+  crossings
+}
+
+fn Crown.check(self) {
+  expect @crossings() == 0
+  for limb in @limbs {
+    expect limb.marks().all(mark => mark.x.abs() < 1420 and place.at.y <= mark.y < 1750)
+  }
+
+  // The shares lie edge to edge across their parent's end.
+  for _, shares in @limbs[1..].group_by(limb => limb.parent) {
+    parent = @limbs[shares[0].parent else panic("it's a share")]
+    across = routes.final_heading(parent.knots).perpendicular() * (-@mouthful_width / 2)
+    var edge = parent.end() - across * F64(parent.load.mouthfuls)
+    for share in shares {
+      expect (share.start() - across * F64(share.load.mouthfuls) - edge).length() < 1e-6
+      edge = share.start() + across * F64(share.load.mouthfuls)
+    }
+
+    expect (parent.end() + across * F64(parent.load.mouthfuls) - edge).length() < 1e-6
+  }
+}
+
+test "made-up rules give a tree that joins up, and never crosses itself" (seed: Int) {
+  any_crown(seed).check()
+}
+
+test "so do the deepest, widest and most lopsided" {
+  fig_crown(500, hard_rules[each(0..hard_rules.size)]).check()
+}
+
+test "a house fruit spreads over the slate" (seed: u8) {
+  crown = plan(
+    banquet_of(each("watermelon", "banana", "longan", "mango", "rambutan", "mangosteen"), seed),
+    0,
+  )
+  crown.check()
+  marks = crown.limbs.flat_map(limb => limb.marks())
+  expect marks.any(it => it.x < -1100)
+    and marks.any(it => it.x > 1100)
+    and marks.any(it => it.y > 1450)
+}
