@@ -6,6 +6,7 @@ import system
 import ./banquet { Banquet, Order }
 import ./drawing
 import ./grammar { BadRules, Fruit }
+import ./study
 import ./tally
 
 // Draws, in chalk, how the monkeys of Lopburi stole a banquet.
@@ -110,7 +111,12 @@ fn run(options: Options) {
   }
 
   if options.trace is some(mouthful) { report += "\n{tell_story(meal, mouthful, studied)}" }
-  write(options.out?.path(), drawing.draw(meal, options.seed, options.trace))
+  picture = match studied {
+    some(at) => study.draw(meal, at, options.seed)
+    none => drawing.draw(meal, options.seed, options.trace)
+  }
+
+  write(options.out?.path(), picture)
   if options.rules is some(file) { warn_of_unused_rules(file.path(), orders) }
   io.print_error(report)
 }

@@ -305,3 +305,12 @@ test "a study of what isn't there is refused, and nothing is written" with scena
     expect run_command("--show-rules --study 99") == run_command("--show-rules")
   })
 }
+
+test "a study takes the temple's place, printed or saved" with scenarios {
+  with_tool(() => {
+    picture = study.draw(banquet_of("longan:3", 7), 1, 7)
+    expect run_command("longan:3 --seed 7 --study 2").stdout == picture
+    expect run_command("longan:3 --seed 7 --study 2 -o study.svg").stdout == ""
+    expect read_file("study.svg") == picture
+  })
+}

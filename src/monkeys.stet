@@ -42,7 +42,11 @@ pub fn troop(meal: Banquet, plan: Climb, traced: Int?, edit rng: Rng) -> Html {
     }
   }
 
-  opacity = if traced is none { 1.0 } else { 0.4 }
+  gathered(monkeys, in_front, traced is not none)
+}
+
+pub fn gathered(monkeys: [Html], in_front: [Html], is_dimmed: Bool) -> Html {
+  opacity = if is_dimmed { 0.4 } else { 1.0 }
   """
     <g id="troop" fill="#ebe3d1" stroke="#1d2427" stroke-width="1.6" stroke-linecap="round" stroke-linejoin="round">
     <g opacity="{opacity}">{monkeys}</g>{in_front}</g>
@@ -50,11 +54,35 @@ pub fn troop(meal: Banquet, plan: Climb, traced: Int?, edit rng: Rng) -> Html {
 }
 
 fn monkey(meal: Banquet, tip: Limb, height: F64, edit rng: Rng) -> Html {
-  platter = meal.platters[tip.platter]
   pose = Pose.all[rng.weighted(Pose.all.map(it => it.likelihood)) else panic("they're positive")]
+  figure(meal, tip, height, pose, 9, edit rng)
+}
+
+// A monkey who sits on top of its tip, nearly upright.
+pub fn seated(meal: Banquet, tip: Limb, height: F64, edit rng: Rng) -> Html {
+  odds = Pose.all.map(it => if it == :hanging { 0 } else { it.likelihood })
+  figure(
+    meal,
+    tip,
+    height,
+    Pose.all[rng.weighted(odds) else panic("some are positive")],
+    4,
+    edit rng,
+  )
+}
+
+fn figure(
+  meal: Banquet,
+  tip: Limb,
+  height: F64,
+  pose: Pose,
+  most_lean: F64,
+  edit rng: Rng,
+) -> Html {
+  platter = meal.platters[tip.platter]
   size = height / 100
   facing = if rng.chance(0.5) { size } else { -size }
-  lean = number(wobble(edit rng, 9), 0)
+  lean = number(wobble(edit rng, most_lean), 0)
   place =
     "translate({svg.pair(tip.end())}) rotate({lean}) scale({number(facing, 3)} {number(size, 3)})"
   title = "{banquet.mouthfuls_label(tip.load)}, from {meal.platter_label(tip.platter)}"

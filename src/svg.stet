@@ -6,19 +6,19 @@ pub fn number(value: F64, places: Int = 1) -> Text {
   "{value.to_fixed(places)}".without_trailing_zeros()
 }
 
-pub fn pair(at: Point) -> Text { "{number(at.x)} {number(-at.y)}" }
+pub fn pair(at: Point, places: Int = 1) -> Text { "{number(at.x, places)} {number(-at.y, places)}" }
 
 // Path data for a course, measured in units of the given length.
-pub fn course(knots: [Knot], unit: F64 = 1) -> Text {
+pub fn course(knots: [Knot], unit: F64 = 1, places: Int = 1) -> Text {
   scale = 1 / unit
-  var path = "M{pair(knots[0].at * scale)}"
+  var path = "M{pair(knots[0].at * scale, places)}"
   for at in 1..knots.size {
     (from, to) = (knots[at - 1], knots[at])
     if from.ahead.length() == 0 and to.back.length() == 0 {
-      path.add("L{pair(to.at * scale)}")
+      path.add("L{pair(to.at * scale, places)}")
     } else {
-      path.add("C{pair((from.at + from.ahead) * scale)} {pair((to.at + to.back) * scale)}")
-      path.add(" {pair(to.at * scale)}")
+      path.add("C{pair((from.at + from.ahead) * scale, places)}")
+      path.add(" {pair((to.at + to.back) * scale, places)} {pair(to.at * scale, places)}")
     }
   }
 

@@ -24,9 +24,22 @@ pub fn draw(meal: Banquet, plan: Climb, edit rng: Rng) -> Html {
 
   for at, place in plan.places { parts.push(platter(meal, at, place, edit rng)) }
 
+  grouped(parts + captions(meal, edit rng))
+}
+
+// One platter on a table of its own, with these words on the slate.
+pub fn draw_one(meal: Banquet, at: Size, place: Place, words: [Html], edit rng: Rng) -> Html {
+  parts: List<Html> = [
+    table_between(place.left(), place.right(), edit rng),
+    platter(meal, at, place, edit rng),
+  ]
+  grouped(parts + words)
+}
+
+fn grouped(parts: [Html]) -> Html {
   """
     <g id="tables" fill="none" stroke="{Chalk.white.color}" stroke-width="3.5" stroke-linecap="round" stroke-linejoin="round">
-    {parts}{captions(meal, edit rng)}</g>
+    {parts}</g>
     """
 }
 

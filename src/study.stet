@@ -1,0 +1,84 @@
+// The picture of one platter's getaway, as SVG.
+import markup
+import random { Rng }
+import ./banquet { Banquet }
+import ./climb { Limb }
+import ./crown { Crown }
+import ./getaway { Load }
+import ./grammar { Chalk }
+import ./lettering
+import ./monkeys
+import ./plane { point }
+import ./slate
+import ./svg
+import ./tables
+
+// Draws the platter at this position.
+pub fn draw(meal: Banquet, at: Size, seed: Int) -> Text uses nothing {
+  plan = crown.plan(meal, at)
+  var rng = random.stream(seed, 3)
+  picture: Html = """
+    <svg xmlns="http://www.w3.org/2000/svg" viewBox="-1500 -1850 3000 2400">
+    <title>The Great Fruit Getaway: a study of {meal.platter_label(at)}</title>
+    <defs>{slate.definitions}{monkeys.definitions()}</defs>
+    {slate.background(edit rng)}
+    <g filter="url(#dragged)">{tree(plan, meal.platters[at].chalk)}</g>
+    <g filter="url(#pointed)">
+    {tables.draw_one(meal, at, crown.place, captions(meal, at, edit rng), edit rng)}
+    {troop(meal, plan, edit rng)}
+    </g>
+    {slate.frame}
+    </svg>
+
+    """
+  picture.into_text()
+}
+
+fn branch_title(load: Load) -> Text {
+  rule: Text = if load.choice is some(choice) { "line {choice.line}" } else { "no rule" }
+  amount = load.mouthfuls.with_noun("mouthful", "mouthfuls")
+  "{load.piece} ({amount}), {banquet.mouthfuls_label(load)}, {rule}"
+}
+
+// As in the temple, a branch's stroke-width is the number of mouthfuls that it carries.
+fn tree(plan: Crown, chalk: Chalk) -> Html {
+  branches = plan.limbs.map(limb => {
+    path = svg.course(limb.knots, plan.mouthful_width, 3)
+    branch: Html = """
+      <path stroke-width="{limb.load.mouthfuls}" d="{path}"><title>{branch_title(limb.load)}</title></path>
+
+      """
+    branch
+  })
+
+  """
+    <g id="tree" fill="none" stroke-linejoin="round" transform="scale({plan.mouthful_width})">
+    <g stroke="{chalk.color}">
+    {branches}</g>
+    </g>
+    """
+}
+
+fn troop(meal: Banquet, plan: Crown, edit rng: Rng) -> Html {
+  tips = plan.limbs.filter(limb => limb.load.gesture is none)
+  height = min(600 / F64(tips.size).sqrt(), 100)
+  monkeys.gathered(tips.map(tip => monkeys.seated(meal, tip, height, edit rng)), [], false)
+}
+
+// The platter is named to the left of its table, and counted to the right.
+fn captions(meal: Banquet, at: Size, edit rng: Rng) -> List<Html> {
+  (fruit, trunk) = (meal.platters[at].fruit, meal.trunks[at])
+  fed = trunk.monkeys().with_noun("satisfied monkey", "satisfied monkeys")
+  [
+    lettering.write("platter {at + 1}", point(-900, -322), 44, edit rng),
+    lettering.write(fruit, point(-900, -445), min(1000 / lettering.width(fruit), 84), edit rng),
+    lettering.write("the great fruit getaway", point(900, -322), 44, edit rng),
+    lettering.write(
+      trunk.load.mouthfuls.with_noun("mouthful", "mouthfuls"),
+      point(900, -390),
+      32,
+      edit rng,
+    ),
+    lettering.write(fed, point(900, -445), 32, edit rng),
+  ]
+}

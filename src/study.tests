@@ -1,0 +1,37 @@
+import ./samples { any_banquet, banquet_of }
+import ./drawing
+
+fn titles_in(picture: Str) -> List<Text> {
+  picture.split_text("<title>").list()[1..].map(it => "{it.cut('<').0}")
+}
+
+test "a study shows its platter's number and fruit, and no other platter" {
+  picture = draw(banquet_of("durian banana mango"), 1, 1)
+  labels = ["platter 2", "banana", "200 mouthfuls", "100 satisfied monkeys"]
+  expect labels.all(label => picture.contains("aria-label=\"{label}\""))
+  expect picture.contains("<title>platter 2 (banana): mouthfuls 29 to 228</title>")
+  expect not picture.contains("durian") and not picture.contains("mango")
+}
+
+test "pointing at a branch gives its piece, its mouthfuls and its rule" {
+  rules = "fruit fig 3 red round\nfig -> fan bit:2 bit\nbit over 1 -> eat"
+  expect titles_in(draw(banquet_of("durian fig", 1, rules), 1, 1))[1..4].join("\n") == """
+    fig (3 mouthfuls), mouthfuls 29 to 31, line 2
+    bit (2 mouthfuls), mouthfuls 29 to 30, line 3
+    bit (1 mouthful), mouthful 31, no rule
+    """
+}
+
+test "a study has the branches and the monkeys that its platter has in the temple" (seed: Int) {
+  meal = any_banquet(seed)
+  at = seed.floor_mod(meal.platters.size)
+  in_the_temple = climb.plan(meal, seed).limbs.filter(limb => limb.platter == at)
+  expect crown.plan(meal, at).limbs.map(limb => limb.load).sorted_by(it => (it.first, it.mouthfuls))
+    == in_the_temple.map(limb => limb.load).sorted_by(it => (it.first, it.mouthfuls))
+
+  eaters = titles_in(draw(meal, at, seed)).filter(title => title.contains(", from platter"))
+  expect eaters.sorted()
+    == titles_in(drawing.draw(meal, seed))
+      .filter(title => title.ends_with(", from {meal.platter_label(at)}"))
+      .sorted()
+}
