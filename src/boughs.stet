@@ -49,6 +49,40 @@ pub fn sweep(room: Room, outset: Outset, goal: Point, most_turn: F64) -> List<Kn
   ]
 }
 
+// The courses of twigs that all leave one fork, from left to right. They share its room, since slim
+// rooms of their own would leave them no space to bend. Each is the same parabola, stretched less
+// far to the left than the one before it, so they nest.
+pub fn tuft(room: Room, hub: Point, outsets: [Outset]) -> List<List<Knot>> {
+  facing = outsets[0].fork.heading
+  (left, count) = (facing.perpendicular(), F64(outsets.size))
+  ahead = room.ahead_of(hub, facing)
+  height = ahead.extent(hub, facing)
+  (to_left, to_right) = (ahead.extent(hub, left), ahead.extent(hub, -left))
+  List.filled_by(outsets.size, nth => {
+    outset = outsets[nth]
+
+    // A twig that lay flat would look straight.
+    widest_slant = if outset.gesture == :spray { 1.52 } else { 1.34 }
+    slant = widest_slant * (count - 1 - 2 * F64(nth)) / count
+    out = left * (slant.sin() * min(if slant > 0 { to_left } else { to_right }, 1.5 * height))
+    onward = facing * (slant.cos() * height)
+    bend = match outset.gesture {
+      :split => out * 0.95
+      :fan => onward * 0.9
+      :spray => plane.point(0, 0)
+    }
+
+    (door, step) = (outset.door(), out + onward - bend)
+    t = 0.92 * min(room.reach(door, step, bend), 1.2)
+    knots: List<Knot> = [
+      Knot { at: outset.fork.at },
+      Knot { at: door, ahead: step * (t / 3) },
+      Knot { at: door + step * t + bend * (t * t), back: (step + bend * (2 * t)) * (-t / 3) },
+    ]
+    knots
+  })
+}
+
 // Points that the course lies among.
 pub fn hull(knots: [Knot]) -> List<Point> {
   knots.flat_map(knot => {

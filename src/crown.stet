@@ -72,6 +72,15 @@ fn Draft.add(edit self, branch: Branch, needs: Needs, room: Room, origin: Origin
   allowed = widest_fork(room, outset)
   @strain = max(@strain, width / allowed)
   shoots = line_up(branch, needs, outset, min(width, allowed), origin.is_mirrored)
+  if ends_in_tuft(branch) {
+    for nth, twig in boughs.tuft(room, outset.door(), shoots.map(shoot => shoot.outset)) {
+      load = branch.shares[shoots[nth].at].load
+      @limbs.push(Limb { platter: @platter, parent, load, knots: twig })
+    }
+
+    return
+  }
+
   for nth, own_room in divide(room, outset, shoots, knots) {
     shoot = shoots[nth]
 
@@ -81,6 +90,8 @@ fn Draft.add(edit self, branch: Branch, needs: Needs, room: Room, origin: Origin
     @add(branch.shares[shoot.at], needs.shares[shoot.at], own_room, onward)
   }
 }
+
+fn ends_in_tuft(branch: Branch) -> Bool { branch.shares.all(share => share.is_tip()) }
 
 // A branch heads for the middle of its room.
 fn course(branch: Branch, needs: Needs, room: Room, outset: Outset, width: F64) -> List<Knot> {
@@ -94,7 +105,7 @@ fn course(branch: Branch, needs: Needs, room: Room, outset: Outset, width: F64) 
   // It forks later in a slim room, and sooner if little is taken from it.
   slimness = (depth * depth / room.area() / 1.6).pow(0.35).clamp(0.8, 1.35)
   taken = 1 - (needs.shares.map(share => share.room).max() else panic("it forks")) / needs.room
-  usual = 0.34 * slimness * min(2.2 * taken, 1)
+  usual = (if ends_in_tuft(branch) { 0.42 } else { 0.34 }) * slimness * min(2.2 * taken, 1)
 
   // A thick branch needs some length to turn in.
   turn = angle(outset.fork.heading, way).abs()

@@ -1,6 +1,7 @@
 import random
 import ./banquet { Order }
 import ./samples { any_fruit, banquet_of }
+import ./grammar
 
 // Rules that strain a layout, each for a fig of 500 mouthfuls.
 const hard_rules: List<Text> = [
@@ -101,4 +102,37 @@ test "a house fruit spreads over the slate" (seed: u8) {
   expect marks.any(it => it.x < -1100)
     and marks.any(it => it.x > 1100)
     and marks.any(it => it.y > 1450)
+}
+
+// How far a share swerves from the straight line between its ends, toward the way that its fork
+// faces, as a fraction of that line's length. It's none for a share that goes nearly straight on.
+fn Crown.swerve(self, share: Limb) -> F64? {
+  chord = share.end() - share.start()
+  slant = angle(heading(chord), routes.final_heading(@limbs[try share.parent].knots))
+  if slant.abs() < 0.3 { return none }
+  middle = routes.along(share.knots[1], share.knots[2], 0.5) - share.knots[1].at
+  chord.cross(middle) / chord.dot(chord) * if slant > 0 { 1.0 } else { -1.0 }
+}
+
+test "a split bends away, a fan goes out and then up, and a spray is straight, to the twigs" {
+  gesture = each(grammar.Gesture.all)
+  (ways, mouthfuls) = each((2, 64), (3, 81), (5, 125), (13, 169), (40, 40))
+  crown = fig_crown(mouthfuls, "fig -> {gesture.name} {ways}*fig")
+  twigs = crown.limbs.filter(limb => limb.load.gesture is none).filter_map(it => crown.swerve(it))
+  expect twigs.size > mouthfuls / 4
+  match gesture {
+    :split => { expect twigs.all(it => it > 0.04) }
+    :fan => { expect twigs.all(it => it < -0.04) }
+    :spray => { expect twigs.all(it => it.abs() < 0.01) }
+  }
+
+  lower =
+    crown.limbs.filter(limb => limb.load.gesture is not none).filter_map(it => crown.swerve(it))
+  if ways > 5 { return }
+  usual = lower.sum() / F64(lower.size)
+  match gesture {
+    :split => { expect usual > 0.04 }
+    :fan => { expect usual < -0.04 }
+    :spray => { expect usual.abs() < 0.01 }
+  }
 }
