@@ -24,11 +24,12 @@ fn toward(room: Room, from: Point, to: Point) -> Point {
 // fan goes out and then up, and a spray is straight.
 fn bow(room: Room, outset: Outset, goal: Point) -> Point {
   door = outset.door()
-  onward = outset.fork.heading * max((goal - door).dot(outset.fork.heading), 0)
   halfway = door.mix(goal, 0.5)
+  slant = angle(goal - door, outset.fork.heading)
+  inward = (goal - door).perpendicular() * (0.55 * slant).clamp(-0.32, 0.32)
   match outset.gesture {
-    :split => toward(room, halfway, door + onward * 0.6)
-    :fan => toward(room, halfway, door.mix(goal - onward, 0.8))
+    :split => toward(room, halfway, halfway + inward)
+    :fan => toward(room, halfway, halfway - inward)
     :spray => halfway
   }
 }
@@ -57,18 +58,28 @@ pub fn tuft(room: Room, hub: Point, outsets: [Outset]) -> List<List<Knot>> {
   (left, count) = (facing.perpendicular(), F64(outsets.size))
   ahead = room.ahead_of(hub, facing)
   height = ahead.extent(hub, facing)
-  (to_left, to_right) = (ahead.extent(hub, left), ahead.extent(hub, -left))
+  breadths = [left, -left].map(way => {
+    min(ahead.extent(hub, way), min(2.2 * room.reach(hub, way), 1.5 * height))
+  })
+
+  // A crowd of twigs would lie on one another as they set out, if they bent as much as a few do.
+  curl = plane.mix(0.95, 0.6, plane.ease(30, 300, count))
   List.filled_by(outsets.size, nth => {
     outset = outsets[nth]
 
     // A twig that lay flat would look straight.
-    widest_slant = if outset.gesture == :spray { 1.52 } else { 1.34 }
+    widest_slant = match outset.gesture {
+      :split => 1.34
+      :fan => 1.12
+      :spray => 1.52
+    }
+
     slant = widest_slant * (count - 1 - 2 * F64(nth)) / count
-    out = left * (slant.sin() * min(if slant > 0 { to_left } else { to_right }, 1.5 * height))
+    out = left * (slant.sin() * breadths[if slant > 0 { 0 } else { 1 }])
     onward = facing * (slant.cos() * height)
     bend = match outset.gesture {
-      :split => out * 0.95
-      :fan => onward * 0.9
+      :split => out * curl
+      :fan => onward * curl
       :spray => plane.point(0, 0)
     }
 
@@ -81,6 +92,15 @@ pub fn tuft(room: Room, hub: Point, outsets: [Outset]) -> List<List<Knot>> {
     ]
     knots
   })
+}
+
+// The first part of a twig's course.
+pub fn shortened(knots: [Knot], kept: F64) -> List<Knot> {
+  (door, end) = (knots[1], knots[2])
+  at = routes.along(door, end, kept)
+  first_handle = door.at + door.ahead
+  last_handle = door.at.mix(first_handle, kept).mix(first_handle.mix(end.at + end.back, kept), kept)
+  [knots[0], Knot { ..door, ahead: door.ahead * kept }, Knot { at, back: last_handle - at }]
 }
 
 // Points that the course lies among.

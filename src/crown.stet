@@ -9,10 +9,11 @@ import ./getaway { Branch }
 import ./plane { Point, heading, mix, point, up }
 import ./room { Room }
 import ./routes { Joint, Knot }
+import ./seats { Seat }
 
 pub const place = Place { at: point(0, table_top + 26), width: 520 }
 
-pub data Crown { mouthful_width: F64, limbs: List<Limb> }
+pub data Crown { mouthful_width: F64, limbs: List<Limb>, seats: List<Seat> }
 
 // A dome, which comes to a point at the platter and leaves the slate's corners for the captions.
 fn whole_room() -> Room {
@@ -34,19 +35,55 @@ fn Needs.new(branch: Branch) -> Needs {
   Needs { room: max(shares.sum(share => share.room), 1), shares }
 }
 
-// A crown at one width of a mouthful, which has to be divided by `strain` if that's above 1.
-type Draft { platter: Size, mouthful_width: F64, limbs: List<Limb> = [], strain: F64 = 0 }
+// How far into their rooms branches usually go, if they end in a tuft of twigs and if they don't,
+// and how far they may turn as they arrive. The handsomest habit is first.
+table Habit | to_tuft: F64 | to_fork: F64 | turn: F64 {
+  graceful  | 0.42         | 0.34         | 0.4
+  upright   | 0.35         | 0.34         | 0.2
+  bushy     | 0.27         | 0.34         | 0.2
+  compact   | 0.33         | 0.28         | 0.2
+  leggy     | 0.27         | 0.42         | 0.2
+  tall      | 0.35         | 0.40         | 0.1
+  squat     | 0.24         | 0.27         | 0.1
+  stiff     | 0.31         | 0.31         | 0
+  wiry      | 0.20         | 0.37         | 0.1
+}
 
-// The branches are as stout as they can be while every fork fits in its room.
+// A crown at one width of a mouthful, which has to be divided by `strain` if that's above 1.
+type Draft {
+  platter: Size,
+  habit: Habit,
+  mouthful_width: F64,
+  limbs: List<Limb> = [],
+  strain: F64 = 0,
+}
+
+// If some monkey has to be drawn small, another habit may leave it more room.
 pub fn plan(meal: Banquet, platter: Size) -> Crown uses nothing {
   trunk = meal.trunks[platter]
   needs = Needs(trunk)
+  var tried = List<Crown>()
+  for habit in Habit.all {
+    crown = fit(trunk, needs, platter, habit)
+    if seats.are_roomy(crown.seats) { return crown }
+    tried.push(crown)
+  }
+
+  tried.max_by(crown => seats.least_height(crown.seats)) else panic("there are habits")
+}
+
+// The branches are as stout as they can be while every fork fits in its room.
+fn fit(trunk: Branch, needs: Needs, platter: Size, habit: Habit) -> Crown {
   var mouthful_width = min(40 * F64(trunk.monkeys()).sqrt(), 190) / F64(trunk.load.mouthfuls)
   loop {
-    var draft = Draft { platter, mouthful_width }
+    var draft = Draft { platter, habit, mouthful_width }
     outset = Outset { fork: Joint { at: place.at, heading: up }, stub: 1, gesture: :spray }
     draft.add(trunk, needs, whole_room(), Origin { parent: none, outset, is_mirrored: false })
-    if draft.strain <= 1 { return Crown { mouthful_width, limbs: draft.limbs } }
+    seated = seats.settle(edit draft.limbs)
+    if draft.strain <= 1 {
+      return Crown { mouthful_width, limbs: draft.limbs, seats: seated }
+    }
+
     mouthful_width *= max(0.93 / draft.strain, 0.5)
   }
 }
@@ -59,7 +96,7 @@ data Shoot { at: Size, part: F64, outset: Outset, width: F64 }
 
 fn Draft.add(edit self, branch: Branch, needs: Needs, room: Room, origin: Origin) {
   width = F64(branch.load.mouthfuls) * @mouthful_width
-  knots = course(branch, needs, room, origin.outset, width)
+  knots = @course(branch, needs, room, origin.outset)
   parent = @limbs.size
   @limbs.push(Limb { platter: @platter, parent: origin.parent, load: branch.load, knots })
   gesture = branch.load.gesture else return
@@ -94,7 +131,7 @@ fn Draft.add(edit self, branch: Branch, needs: Needs, room: Room, origin: Origin
 fn ends_in_tuft(branch: Branch) -> Bool { branch.shares.all(share => share.is_tip()) }
 
 // A branch heads for the middle of its room.
-fn course(branch: Branch, needs: Needs, room: Room, outset: Outset, width: F64) -> List<Knot> {
+fn Draft.course(self, branch: Branch, needs: Needs, room: Room, outset: Outset) -> List<Knot> {
   door = outset.door()
   way = heading(room.middle() - door)
   depth = room.reach(door, way)
@@ -103,14 +140,19 @@ fn course(branch: Branch, needs: Needs, room: Room, outset: Outset, width: F64) 
   }
 
   // It forks later in a slim room, and sooner if little is taken from it.
-  slimness = (depth * depth / room.area() / 1.6).pow(0.35).clamp(0.8, 1.35)
+  slimness = (depth * depth / room.area() / 1.6).pow(0.35).clamp(0.8, 1.2)
   taken = 1 - (needs.shares.map(share => share.room).max() else panic("it forks")) / needs.room
-  usual = (if ends_in_tuft(branch) { 0.42 } else { 0.34 }) * slimness * min(2.2 * taken, 1)
+  usual = (if ends_in_tuft(branch) { @habit.to_tuft } else { @habit.to_fork }) * slimness
+    * min(2.2 * taken, 1)
 
   // A thick branch needs some length to turn in.
+  width = F64(branch.load.mouthfuls) * @mouthful_width
   turn = angle(outset.fork.heading, way).abs()
   length = min(max(usual * depth, 1.2 * width * turn), 0.6 * depth)
-  boughs.sweep(room, outset, door + way * length, min(0.4 * length / width, 0.5))
+
+  // A fork that faced a wall would leave its shares cramped.
+  most_turn = min(0.4 * length / width, @habit.turn * if ends_in_tuft(branch) { 0.35 } else { 1.0 })
+  boughs.sweep(room, outset, door + way * length, most_turn)
 }
 
 fn widest_fork(room: Room, outset: Outset) -> F64 {

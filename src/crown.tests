@@ -24,12 +24,12 @@ fn any_crown(seed: Int) -> Crown {
   plan(banquet.lay([Order { fruit, platters: 1 }], seed), 0)
 }
 
-// Points along a branch's middle line.
-fn Limb.marks(self) -> List<Point> {
+// Points along a branch's middle line, with this many steps to a curve.
+fn Limb.marks(self, fineness: Int = 12) -> List<Point> {
   var marks: List<Point> = [@start()]
   for at in 1..@knots.size {
     (from, to) = (@knots[at - 1], @knots[at])
-    steps = if from.ahead.length() + to.back.length() == 0 { 1 } else { 12 }
+    steps = if from.ahead.length() + to.back.length() == 0 { 1 } else { fineness }
     for step in 1..steps { marks.push(routes.along(from, to, F64(step) / F64(steps))) }
     marks.push(to.at)
   }
@@ -44,10 +44,10 @@ fn Stroke.parts(self, other: Stroke) -> Bool {
   way.cross(other.from - @from) * way.cross(other.to - @from) < 0
 }
 
-fn Crown.crossings(self) -> Int {
+fn Crown.crossings(self, fineness: Int) -> Int {
   var strokes = List<Stroke>(), crossings = 0
   for limb in @limbs {
-    marks = limb.marks()
+    marks = limb.marks(fineness)
     for at in 1..marks.size { strokes.push(Stroke { from: marks[at - 1], to: marks[at] }) }
   }
 
@@ -65,10 +65,28 @@ fn Crown.crossings(self) -> Int {
 }
 
 fn Crown.check(self) {
-  expect @crossings() == 0
+  // The chords of hundreds of nested curves can cross where the curves don't, so look more closely.
+  if @crossings(12) > 0 { expect @crossings(400) == 0 }
   for limb in @limbs {
     expect limb.marks().all(mark => mark.x.abs() < 1420 and place.at.y <= mark.y < 1750)
   }
+
+  // Every tip has a monkey, whose box is in the frame and clear of the others.
+  expect @seats.map(seat => @limbs[seat.tip]) == @limbs.filter(limb => limb.load.gesture is none)
+  boxes = @seats.map(seat => {
+    at = @limbs[seat.tip].end()
+    (at - point(0.62, 0.45) * seat.height, at + point(0.62, 0.99) * seat.height)
+  })
+
+  for at, (low, high) in boxes {
+    expect low.x > -1460 and high.x < 1460 and high.y < 1810
+    expect not boxes[..at].any(
+      it => low.x < it.1.x and it.0.x < high.x and low.y < it.1.y and it.0.y < high.y
+    )
+  }
+
+  // Nor is it a speck.
+  expect seats.least_height(@seats) * F64(@seats.size).sqrt() > 50
 
   // The shares lie edge to edge across their parent's end.
   for _, shares in @limbs[1..].group_by(limb => limb.parent) {
@@ -134,5 +152,18 @@ test "a split bends away, a fan goes out and then up, and a spray is straight, t
     :split => { expect usual > 0.04 }
     :fan => { expect usual < -0.04 }
     :spray => { expect usual.abs() < 0.01 }
+  }
+}
+
+// In the house feast, a durian's monkey is up to 37 tall, and the others are up to 22.5.
+test "a house fruit's monkeys are twice as tall as in the feast" {
+  for fruit in ["watermelon", "banana", "mango", "rambutan", "durian"] {
+    expect seats.least_height(plan(banquet_of(fruit), 0).seats)
+      > if fruit == "durian" { 74.0 } else { 45.0 }
+  }
+
+  for seed in 0..100 {
+    meal = banquet_of("longan mangosteen", seed)
+    expect [0, 1].all(at => seats.least_height(plan(meal, at).seats) > 45)
   }
 }

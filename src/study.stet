@@ -60,9 +60,9 @@ fn tree(plan: Crown, chalk: Chalk) -> Html {
 }
 
 fn troop(meal: Banquet, plan: Crown, edit rng: Rng) -> Html {
-  tips = plan.limbs.filter(limb => limb.load.gesture is none)
-  height = min(600 / F64(tips.size).sqrt(), 100)
-  monkeys.gathered(tips.map(tip => monkeys.seated(meal, tip, height, edit rng)), [], false)
+  figures =
+    plan.seats.map(seat => monkeys.seated(meal, plan.limbs[seat.tip], seat.height, edit rng))
+  monkeys.gathered(figures, [], false)
 }
 
 // The platter is named to the left of its table, and counted to the right.
