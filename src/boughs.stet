@@ -59,7 +59,10 @@ pub fn tuft(room: Room, hub: Point, outsets: [Outset]) -> List<List<Knot>> {
   ahead = room.ahead_of(hub, facing)
   height = ahead.extent(hub, facing)
   breadths = [left, -left].map(way => {
-    min(ahead.extent(hub, way), min(2.2 * room.reach(hub, way), 1.5 * height))
+    breadth = min(ahead.extent(hub, way), 1.5 * height)
+
+    // Only a split sets out upright, and so gets past the wall beside it.
+    if outsets[0].gesture == :split { breadth } else { min(breadth, 2.2 * room.reach(hub, way)) }
   })
 
   // A crowd of twigs would lie on one another as they set out, if they bent as much as a few do.
@@ -94,10 +97,78 @@ pub fn tuft(room: Room, hub: Point, outsets: [Outset]) -> List<List<Knot>> {
   })
 }
 
-// The first part of a twig's course.
+// A route with up to this many handoffs has them all open enough to count.
+pub const countable = 20
+
+// A course with a corner at each handoff. It sets out as its fork's other shares do, and then
+// swings from side to side of the straight way, always getting nearer to the goal.
+pub fn zigzag(room: Room, outset: Outset, goal: Point, handoffs: Size, is_tip: Bool) -> List<Knot> {
+  door = outset.door()
+  (way, length, count) = (heading(goal - door), (goal - door).length(), F64(handoffs))
+  left = way.perpendicular()
+
+  // In a slim room the corners keep to the far end, where they can be sharp. The last leg is
+  // longer, to straighten up for a fork or to get clear of the monkey.
+  far = door.mix(goal, 0.75)
+  last_leg = if is_tip { 1.6 } else { 1.4 }
+  stride = min(
+    length / (count - 1 + last_leg + max(0.25 * count, 1.2)),
+    min(room.reach(far, left), room.reach(far, -left)),
+  )
+
+  widest = max(1.1 * stride, length * if is_tip { 0.6 } else { 0.16 })
+  var side = if way.cross(bow(room, outset, goal) - door) < -1e-9 { 1.0 } else { -1.0 }
+  var knots: List<Knot> = [Knot { at: outset.fork.at }, Knot { at: door }]
+  for to_come in reverse 0..handoffs {
+    middle = goal - way * (stride * (F64(to_come) + last_leg))
+    knots.push(Knot {
+      at: middle + left * (side * min(widest, 0.62 * room.reach(middle, left * side))),
+    })
+
+    side = -side
+  }
+
+  first = knots[2].at
+  handle = bow(room.ahead_of(first, -way), outset, first)
+  knots[1].ahead = (handle - door) * (2.0 / 3)
+  knots[2].back = (handle - first) * (2.0 / 3)
+  knots.push(Knot { at: goal, back: way * if is_tip { 0.0 } else { -0.8 * stride } })
+  knots
+}
+
+// A zigzag's corner, which points this way. `opening` is how wide or how deep it is, whichever is
+// less.
+pub data Corner { at: Point, outward: Point, opening: F64 }
+
+pub fn corners(knots: [Knot]) -> List<Corner> {
+  List.filled_by(knots.size - 3, nth => {
+    (before, at, after) = (knots[nth + 1].at, knots[nth + 2].at, knots[nth + 3].at)
+    Corner {
+      at,
+      outward: heading(heading(at - before) + heading(at - after)),
+      opening: min(heading(after - before).cross(at - before).abs(), (after - before).length() / 2),
+    }
+  })
+}
+
+// Where a twig would end if it were shortened.
+pub fn short_end(knots: [Knot], kept: F64) -> Point {
+  if knots.size == 3 { return routes.along(knots[1], knots[2], kept) }
+  knots[1].at.mix(knots[knots.size - 1].at, kept.sqrt())
+}
+
+// The first part of a twig's course. A zigzag keeps all of its corners, so it shrinks instead, and
+// by less.
 pub fn shortened(knots: [Knot], kept: F64) -> List<Knot> {
   (door, end) = (knots[1], knots[2])
-  at = routes.along(door, end, kept)
+  if knots.size > 3 {
+    scale = kept.sqrt()
+    return [knots[0]] + knots[1..].map(knot => {
+      Knot { at: door.at.mix(knot.at, scale), back: knot.back * scale, ahead: knot.ahead * scale }
+    })
+  }
+
+  at = short_end(knots, kept)
   first_handle = door.at + door.ahead
   last_handle = door.at.mix(first_handle, kept).mix(first_handle.mix(end.at + end.back, kept), kept)
   [knots[0], Knot { ..door, ahead: door.ahead * kept }, Knot { at, back: last_handle - at }]

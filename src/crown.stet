@@ -3,9 +3,9 @@
 // branch can cross another.
 import math { pi }
 import ./banquet { Banquet }
-import ./boughs { Outset, angle, turned }
+import ./boughs { Outset, angle, countable, turned }
 import ./climb { Limb, Place, table_top }
-import ./getaway { Branch }
+import ./getaway { Branch, Load }
 import ./plane { Point, heading, mix, point, up }
 import ./room { Room }
 import ./routes { Joint, Knot }
@@ -14,6 +14,8 @@ import ./seats { Seat }
 pub const place = Place { at: point(0, table_top + 26), width: 520 }
 
 pub data Crown { mouthful_width: F64, limbs: List<Limb>, seats: List<Seat> }
+
+pub fn Crown.width_of(self, load: Load) -> F64 { F64(load.mouthfuls) * @mouthful_width }
 
 // A dome, which comes to a point at the platter and leaves the slate's corners for the captions.
 fn whole_room() -> Room {
@@ -27,12 +29,19 @@ fn whole_room() -> Room {
   Room(corners)
 }
 
-// What a branch needs, with all that grows from it. `room` is in monkeys' worths.
-data Needs { room: F64, shares: List<Needs> }
+// What a branch needs, with all that grows from it. `room` is in monkeys' worths, and `handoffs` is
+// the most on any route.
+data Needs { room: F64, handoffs: Int, shares: List<Needs> }
+
+fn Needs.room_above(self) -> F64 { @shares.sum(share => share.room) }
 
 fn Needs.new(branch: Branch) -> Needs {
   shares = branch.shares.map(share => Needs(share))
-  Needs { room: max(shares.sum(share => share.room), 1), shares }
+  Needs {
+    room: max(shares.sum(share => share.room), 1) + 0.2 * F64(min(branch.load.handoffs, countable)),
+    handoffs: branch.load.handoffs + (shares.map(share => share.handoffs).max() else 0),
+    shares,
+  }
 }
 
 // How far into their rooms branches usually go, if they end in a tuft of twigs and if they don't,
@@ -72,20 +81,45 @@ pub fn plan(meal: Banquet, platter: Size) -> Crown uses nothing {
   tried.max_by(crown => seats.least_height(crown.seats)) else panic("there are habits")
 }
 
-// The branches are as stout as they can be while every fork fits in its room.
+// The branches are as stout as they can be while every fork fits in its room, and zigzags are open.
 fn fit(trunk: Branch, needs: Needs, platter: Size, habit: Habit) -> Crown {
-  var mouthful_width = min(40 * F64(trunk.monkeys()).sqrt(), 190) / F64(trunk.load.mouthfuls)
+  stoutest_trunk = min(30 * F64(trunk.monkeys()).pow(0.45), 190)
+  var mouthful_width =
+    min(stoutest_trunk / F64(trunk.load.mouthfuls), 80 / F64(largest_helping(trunk)))
   loop {
     var draft = Draft { platter, habit, mouthful_width }
-    outset = Outset { fork: Joint { at: place.at, heading: up }, stub: 1, gesture: :spray }
+    outset = Outset { fork: Joint { at: place.at, heading: up }, stub: 40, gesture: :split }
     draft.add(trunk, needs, whole_room(), Origin { parent: none, outset, is_mirrored: false })
     seated = seats.settle(edit draft.limbs)
-    if draft.strain <= 1 {
+
+    // A tree isn't thinned to nothing for the sake of zigzags that are too long to count.
+    trunk_width = mouthful_width * F64(trunk.load.mouthfuls)
+    for_zigzags = draft.zigzag_strain()
+    strain = max(
+      draft.strain,
+      if needs.handoffs > countable { min(for_zigzags, trunk_width / 14) } else { for_zigzags },
+    )
+    if strain <= 1 {
       return Crown { mouthful_width, limbs: draft.limbs, seats: seated }
     }
 
-    mouthful_width *= max(0.93 / draft.strain, 0.5)
+    mouthful_width *= max(0.93 / strain, 0.2)
   }
+}
+
+fn largest_helping(branch: Branch) -> Size {
+  branch.shares.map(share => largest_helping(share)).max() else branch.load.mouthfuls
+}
+
+// A zigzag is open if it's no more than half as thick as the opening of each corner.
+fn Draft.zigzag_strain(self) -> F64 {
+  var strain = 0.0
+  for limb in @limbs {
+    width = F64(limb.load.mouthfuls) * @mouthful_width
+    for corner in boughs.corners(limb.knots) { strain = max(strain, 2 * width / corner.opening) }
+  }
+
+  strain
 }
 
 // Shares go from left to right, unless their fork is mirrored.
@@ -93,6 +127,8 @@ data Origin { parent: Size?, outset: Outset, is_mirrored: Bool }
 
 // One share of a fork. `part` is its fraction of the fork's room.
 data Shoot { at: Size, part: F64, outset: Outset, width: F64 }
+
+fn Shoot.is_main_stem(self) -> Bool { @part > 0.8 }
 
 fn Draft.add(edit self, branch: Branch, needs: Needs, room: Room, origin: Origin) {
   width = F64(branch.load.mouthfuls) * @mouthful_width
@@ -122,33 +158,48 @@ fn Draft.add(edit self, branch: Branch, needs: Needs, room: Room, origin: Origin
     shoot = shoots[nth]
 
     // A trunk that's only nibbled would otherwise have all of its twigs on one side.
-    is_mirrored = shoot.part > 0.7 and not origin.is_mirrored
+    is_mirrored = shoot.is_main_stem() and not origin.is_mirrored
     onward = Origin { parent, outset: shoot.outset, is_mirrored }
     @add(branch.shares[shoot.at], needs.shares[shoot.at], own_room, onward)
   }
 }
 
-fn ends_in_tuft(branch: Branch) -> Bool { branch.shares.all(share => share.is_tip()) }
+fn ends_in_tuft(branch: Branch) -> Bool {
+  branch.shares.all(share => share.is_tip() and share.load.handoffs == 0)
+}
 
 // A branch heads for the middle of its room.
 fn Draft.course(self, branch: Branch, needs: Needs, room: Room, outset: Outset) -> List<Knot> {
   door = outset.door()
   way = heading(room.middle() - door)
   depth = room.reach(door, way)
+  handoffs = branch.load.handoffs
   if branch.is_tip() {
-    return boughs.sweep(room, outset, door + way * (0.88 * depth), 1)
+    goal = door + way * (0.88 * depth)
+    if handoffs > 0 { return boughs.zigzag(room, outset, goal, handoffs, true) }
+    return boughs.sweep(room, outset, goal, 1)
   }
 
   // It forks later in a slim room, and sooner if little is taken from it.
   slimness = (depth * depth / room.area() / 1.6).pow(0.35).clamp(0.8, 1.2)
-  taken = 1 - (needs.shares.map(share => share.room).max() else panic("it forks")) / needs.room
-  usual = (if ends_in_tuft(branch) { @habit.to_tuft } else { @habit.to_fork }) * slimness
-    * min(2.2 * taken, 1)
+  taken =
+    1 - (needs.shares.map(share => share.room).max() else panic("it forks")) / needs.room_above()
+  var usual = slimness * min(taken * (1 + 3.6 * taken), 1)
+  usual *= if ends_in_tuft(branch) { @habit.to_tuft } else { @habit.to_fork }
 
-  // A thick branch needs some length to turn in.
+  // A tuft doesn't reach back, so one that's the whole tree has to start low to fill the slate.
+  is_trunk = @limbs.is_empty()
+  if is_trunk and ends_in_tuft(branch) { usual /= 2 }
+
+  // A thick branch needs some length to turn in, and the trunk has to rise clear of its platter.
   width = F64(branch.load.mouthfuls) * @mouthful_width
   turn = angle(outset.fork.heading, way).abs()
-  length = min(max(usual * depth, 1.2 * width * turn), 0.6 * depth)
+  least = if is_trunk { 240 } else { 1.2 * width * turn }
+  length = min(max(usual * depth, least), 0.6 * depth)
+  if handoffs > 0 {
+    wanted = depth * min(F64(handoffs) / F64(needs.handoffs + 5), 0.48)
+    return boughs.zigzag(room, outset, door + way * max(length, wanted), handoffs, false)
+  }
 
   // A fork that faced a wall would leave its shares cramped.
   most_turn = min(0.4 * length / width, @habit.turn * if ends_in_tuft(branch) { 0.35 } else { 1.0 })
@@ -170,7 +221,7 @@ fn line_up(
   width: F64,
   is_mirrored: Bool,
 ) -> List<Shoot> {
-  count = branch.shares.size
+  (count, all_room) = (branch.shares.size, needs.room_above())
   var edge = width / 2
   List.filled_by(count, nth => {
     at = if is_mirrored { count - 1 - nth } else { nth }
@@ -179,7 +230,7 @@ fn line_up(
     edge -= food * width
     Shoot {
       at,
-      part: mix(needs.shares[at].room / needs.room, food, 0.1),
+      part: mix(needs.shares[at].room / all_room, food, 0.1),
       outset: Outset { ..outset, fork: Joint { ..outset.fork, at: start } },
       width: food * width,
     }
@@ -193,7 +244,7 @@ fn divide(room: Room, outset: Outset, shoots: [Shoot], stem: [Knot]) -> List<Roo
   ahead = room.ahead_of(hub, facing)
   var weights = shoots.map(shoot => shoot.part)
   behind = [(0, 1.0), (last, -1.0)].map(((nth, side)) => {
-    swept_back(room, shoots[nth].outset, side, stem, widest_sweep).ahead_of(hub, -facing).area()
+    swept_back(room, shoots[nth], side, stem, widest_sweep).ahead_of(hub, -facing).area()
   })
 
   area = ahead.area() + behind.sum()
@@ -206,11 +257,11 @@ fn divide(room: Room, outset: Outset, shoots: [Shoot], stem: [Knot]) -> List<Roo
 
     // A room is convex, so it can't go more than half a turn back from its cut.
     if nth == 0 {
-      swept_back(room, own, 1, stem, pi + angle(facing, cuts[0]))
+      swept_back(room, shoots[nth], 1, stem, pi + angle(facing, cuts[0]))
         .left_of(own.door() - to_edge, cuts[0])
     } else {
       wide = if nth == last {
-        swept_back(room, own, -1, stem, pi - angle(facing, cuts[nth - 1]))
+        swept_back(room, shoots[nth], -1, stem, pi - angle(facing, cuts[nth - 1]))
       } else {
         ahead.left_of(own.door() - to_edge, cuts[nth])
       }
@@ -224,9 +275,11 @@ const widest_sweep = 2.8
 
 // Cuts the room along a line from an outermost share's door, which points back on its side (1 for
 // left, and -1 for right) by no more than this angle, and keeps clear of the stem.
-fn swept_back(room: Room, outset: Outset, side: F64, stem: [Knot], most: F64) -> Room {
-  facing = outset.fork.heading
-  var sweep = min(most, widest_sweep)
+fn swept_back(room: Room, shoot: Shoot, side: F64, stem: [Knot], most: F64) -> Room {
+  (outset, facing) = (shoot.outset, shoot.outset.fork.heading)
+
+  // The main stem forks again so soon that it needs its wall to be square.
+  var sweep = if shoot.is_main_stem() { pi / 2 } else { min(most, widest_sweep) }
   for at in boughs.hull(stem) {
     sweep = min(sweep, pi + side * angle(-facing, at - outset.door()) - 0.3)
   }

@@ -12,6 +12,10 @@ const hard_rules: List<Text> = [
   "fig over 2 -> spray 250*fig\nfig -> fan 2*fig",
   "fig over 400 -> split 30*fig fig:270\nfig -> spray fig:9 fig",
   "fig -> fan lump:4 100*pip\nlump -> eat\npip -> eat",
+  "fig -> zigzag 2 split 2*fig",
+  "fig -> zigzag 1 fan fig:1000 pip\npip -> zigzag 3 eat",
+  "fig -> spray 500*pip\npip -> zigzag 20 eat",
+  "fig -> zigzag 300 fan 3*pip\npip -> zigzag 300 eat",
 ]
 
 fn fig_crown(mouthfuls: Int, rules: Str, seed: Int = 1) -> Crown {
@@ -107,7 +111,14 @@ test "made-up rules give a tree that joins up, and never crosses itself" (seed: 
 }
 
 test "so do the deepest, widest and most lopsided" {
+  set_time_limit(120s)
   fig_crown(500, hard_rules[each(0..hard_rules.size)]).check()
+}
+
+test "a trunk that's nibbled away is stout, and has twigs on both sides" {
+  crown = fig_crown(300, "fig -> split fig:1000 pip\npip -> eat")
+  expect crown.width_of(crown.limbs[0].load) > 100
+  expect 100 < crown.seats.count(seat => crown.limbs[seat.tip].end().x < 0) < 200
 }
 
 test "a house fruit spreads over the slate" (seed: u8) {
@@ -166,4 +177,54 @@ test "a house fruit's monkeys are twice as tall as in the feast" {
     meal = banquet_of("longan mangosteen", seed)
     expect [0, 1].all(at => seats.least_height(plan(meal, at).seats) > 45)
   }
+}
+
+// Each leg goes back the other way, and there's more bare slate than chalk between every other
+// corner.
+fn Crown.check_zigzags(self) {
+  for limb in @limbs {
+    expect limb.knots.size == limb.load.handoffs + 3
+    (stops, width) = (limb.knots[1..].map(knot => knot.at), @width_of(limb.load))
+    way = heading(limb.end() - stops[0])
+    asides = stops.map(at => way.cross(at - stops[0]))
+    for at in 1..=limb.load.handoffs {
+      expect asides[at] * asides[at + 1] < 1e-6 and (asides[at] - asides[at + 1]).abs() > width
+      expect (stops[at + 1] - stops[at - 1]).length() > 3 * width
+    }
+  }
+}
+
+test "up to 20 handoffs on a route are open enough to count" {
+  rules = each(
+    "fig -> zigzag 6 eat",
+    "fig -> zigzag 20 eat",
+    "fig -> zigzag 6 split 4*hand\nhand -> fan 5*pip\npip -> eat",
+    "fig -> zigzag 20 spray 9*pip\npip -> eat",
+    "fig over 50 -> zigzag 6 split 2*fig",
+    "fig -> zigzag 2 split 2*fig",
+    "fig -> fan 40*pip\npip -> zigzag 20 eat",
+    "fig over 380 -> zigzag 1 split fig:1000 pip\npip -> eat",
+  )
+  crown = fig_crown(400, rules)
+  crown.check_zigzags()
+
+  // That isn't done by thinning the tree to a hair.
+  expect crown.width_of(crown.limbs[0].load) > 12
+}
+
+test "so are those of made-up rules" (seed: Int) {
+  crown = any_crown(seed)
+  var on_route = List<Int>()
+  for limb in crown.limbs {
+    on_route.push(limb.load.handoffs + (limb.parent.map(at => on_route[at]) else 0))
+  }
+
+  if on_route.all(handoffs => handoffs <= 20) { crown.check_zigzags() }
+}
+
+test "a lone durian swings across the slate" {
+  marks = plan(banquet_of("durian"), 0).limbs[0].marks()
+  expect marks.any(it => it.x < -800)
+    and marks.any(it => it.x > 800)
+    and marks.any(it => it.y > 1400)
 }

@@ -41,13 +41,14 @@ pub fn settle(edit limbs: [Limb]) -> List<Seat> {
   }
 
   wanted = wanted_height(tips.size)
-  chosen = if tips.size <= most_compared {
-    spread(
-      tips.map(tip => {
-        List.filled_by(stops, stop => boughs.shortened(limbs[tip].knots, kept_at(stop))[2].at)
-      }),
-      wanted,
+  is_compared = tips.size <= most_compared
+  chosen = if is_compared {
+    places = tips.map(
+      tip => List.filled_by(stops, stop => boughs.short_end(limbs[tip].knots, kept_at(stop)))
     )
+
+    // A monkey that moved in among zigzags would hide them, so there they settle for less.
+    spread(places, if tips.any(tip => limbs[tip].load.handoffs > 0) { wanted / 2 } else { wanted })
   } else {
     List.filled_by(tips.size, nth => nth * 7 % stops)
   }
@@ -56,20 +57,34 @@ pub fn settle(edit limbs: [Limb]) -> List<Seat> {
     limbs[tip].knots = boughs.shortened(limbs[tip].knots, kept_at(chosen[nth]))
   }
 
-  places = tips.map(tip => limbs[tip].end())
-  if tips.size > most_compared { return tips.map(tip => Seat { tip, height: 0.7 * wanted }) }
-  most = List.filled_by(tips.size, nth => {
-    var height = min(wanted, headroom_in_frame(places[nth]))
+  if not is_compared { return tips.map(tip => Seat { tip, height: 0.7 * wanted }) }
+  most = tallest(limbs, tips.map(tip => limbs[tip].end()), wanted)
+
+  // Those with room to spare don't tower over the rest.
+  usual = 1.1 * most.sorted_by(it => it)[most.size / 2]
+  List.filled_by(tips.size, nth => Seat { tip: tips[nth], height: min(most[nth], usual) })
+}
+
+// How tall the monkey at each place may be. It also shrinks, up to a point, to show a zigzag's
+// corner.
+fn tallest(limbs: [Limb], places: [Point], wanted: F64) -> List<F64> {
+  corners = limbs
+    .filter(limb => 0 < limb.load.handoffs <= boughs.countable)
+    .flat_map(limb => boughs.corners(limb.knots))
+  List.filled_by(places.size, nth => {
+    var height = wanted
+    for corner in corners {
+      step = corner.at - places[nth]
+      height = min(height, max(step.x.abs() / 0.62, max(step.y, step.y / -0.45)))
+    }
+
+    height = min(max(height, 0.3 * wanted), headroom_in_frame(places[nth]))
     for other, at in places {
       if other != nth { height = min(height, headroom(places[nth], at)) }
     }
 
     height
   })
-
-  // Those with room to spare don't tower over the rest.
-  usual = 1.1 * most.sorted_by(it => it)[most.size / 2]
-  List.filled_by(tips.size, nth => Seat { tip: tips[nth], height: min(most[nth], usual) })
 }
 
 // Chooses one of each monkey's places. They take turns to move to where they're least crowded.
@@ -77,12 +92,10 @@ fn spread(places: [List<Point>], wanted: F64) -> List<Int> {
   var chosen = places.map(_ => 0), taken = places.map(own => own[0])
   for _ in 0..8 {
     for nth, own in places {
+      near = neighbors(taken, nth, own, 2 * wanted)
       costs = List.filled_by(own.size, stop => {
         var cost = 0.1 * F64(stop) + crowding(headroom_in_frame(own[stop]), wanted)
-        for other, at in taken {
-          if other != nth { cost += crowding(headroom(own[stop], at), wanted) }
-        }
-
+        for at in near { cost += crowding(headroom(own[stop], at), wanted) }
         cost
       })
 
@@ -92,6 +105,23 @@ fn spread(places: [List<Point>], wanted: F64) -> List<Int> {
   }
 
   chosen
+}
+
+// The other monkeys that might be within this distance of one monkey's places.
+fn neighbors(taken: [Point], nth: Size, own: [Point], distance: F64) -> List<Point> {
+  var low = own[0], high = own[0], near = List<Point>()
+  for at in own {
+    low = low.min(at)
+    high = high.max(at)
+  }
+
+  for other, at in taken {
+    is_near =
+      low.x - distance < at.x < high.x + distance and low.y - distance < at.y < high.y + distance
+    if is_near and other != nth { near.push(at) }
+  }
+
+  near
 }
 
 // It rises so steeply that the tightest squeeze outweighs the others.

@@ -2,6 +2,7 @@
 import markup
 import random { Rng }
 import ./banquet { Banquet }
+import ./boughs
 import ./climb { Limb }
 import ./crown { Crown }
 import ./getaway { Load }
@@ -25,6 +26,7 @@ pub fn draw(meal: Banquet, at: Size, seed: Int) -> Text uses nothing {
     <g filter="url(#dragged)">{tree(plan, meal.platters[at].chalk)}</g>
     <g filter="url(#pointed)">
     {tables.draw_one(meal, at, crown.place, captions(meal, at, edit rng), edit rng)}
+    {paw_prints(plan)}
     {troop(meal, plan, edit rng)}
     </g>
     {slate.frame}
@@ -43,7 +45,8 @@ fn branch_title(load: Load) -> Text {
 // As in the temple, a branch's stroke-width is the number of mouthfuls that it carries.
 fn tree(plan: Crown, chalk: Chalk) -> Html {
   branches = plan.limbs.map(limb => {
-    path = svg.course(limb.knots, plan.mouthful_width, 3)
+    // The more corners there are, the more places it takes to keep them apart.
+    path = svg.course(limb.knots, plan.mouthful_width, 2 + "{limb.load.handoffs}".size)
     branch: Html = """
       <path stroke-width="{limb.load.mouthfuls}" d="{path}"><title>{branch_title(limb.load)}</title></path>
 
@@ -56,6 +59,26 @@ fn tree(plan: Crown, chalk: Chalk) -> Html {
     <g stroke="{chalk.color}">
     {branches}</g>
     </g>
+    """
+}
+
+// A print stands outside each corner of a zigzag, and is smaller where they're close together.
+fn paw_prints(plan: Crown) -> Html {
+  var prints = List<Html>()
+  for limb in plan.limbs {
+    for corner in boughs.corners(limb.knots) {
+      edge = corner.at + corner.outward * (plan.width_of(limb.load) / 2)
+      size = min(corner.opening / 48, 1.7)
+      facing = if corner.outward.x < 0 { -1.0 } else { 1.0 }
+      tilt = svg.number(-boughs.angle(point(facing, 0), corner.outward).to_degrees(), 0)
+      scale = "{svg.number(size * facing, 6)} {svg.number(size, 6)}"
+      place = "translate({svg.pair(edge, 3)}) rotate({tilt}) scale({scale})"
+      prints.push("<use href=\"#sore-paw\" transform=\"{place}\"/>")
+    }
+  }
+
+  """
+    <g id="paws" fill="{Chalk.white.color}" stroke="{Chalk.white.color}" opacity=".85" pointer-events="none">{prints}</g>
     """
 }
 

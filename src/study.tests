@@ -35,3 +35,7 @@ test "a study has the branches and the monkeys that its platter has in the templ
       .filter(title => title.ends_with(", from {meal.platter_label(at)}"))
       .sorted()
 }
+
+test "a durian leaves a print at each sore paw" {
+  expect draw(banquet_of("durian:2 banana"), 0, 1).count("href=\"#sore-paw\"") == 15
+}
