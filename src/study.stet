@@ -2,14 +2,17 @@
 import markup
 import random { Rng }
 import ./banquet { Banquet }
-import ./boughs
+import ./boughs { Outset }
 import ./climb { Limb }
 import ./crown { Crown }
+import ./dust
 import ./getaway { Load }
-import ./grammar { Chalk }
+import ./grammar { Chalk, Gesture }
 import ./lettering
 import ./monkeys
-import ./plane { point }
+import ./plane { point, up }
+import ./room { Room }
+import ./routes { Joint }
 import ./slate
 import ./svg
 import ./tables
@@ -17,13 +20,18 @@ import ./tables
 // Draws the platter at this position.
 pub fn draw(meal: Banquet, at: Size, seed: Int) -> Text uses nothing {
   plan = crown.plan(meal, at)
+  chalk = meal.platters[at].chalk
   var rng = random.stream(seed, 3)
   picture: Html = """
     <svg xmlns="http://www.w3.org/2000/svg" viewBox="-1500 -1850 3000 2400">
     <title>The Great Fruit Getaway: a study of {meal.platter_label(at)}</title>
     <defs>{slate.definitions}{monkeys.definitions()}</defs>
     {slate.background(edit rng)}
-    <g filter="url(#dragged)">{tree(plan, meal.platters[at].chalk)}</g>
+    <g filter="url(#dragged)">
+    {key(chalk, edit rng)}
+    {dust.draw(plan, chalk, limb => branch_title(limb.load))}
+    {tree(plan, chalk)}
+    </g>
     <g filter="url(#pointed)">
     {tables.draw_one(meal, at, crown.place, captions(meal, at, edit rng), edit rng)}
     {paw_prints(plan)}
@@ -88,20 +96,38 @@ fn troop(meal: Banquet, plan: Crown, edit rng: Rng) -> Html {
   monkeys.gathered(figures, [], false)
 }
 
-// The platter is named to the left of its table, and counted to the right.
+// The platter is named and counted to the left of its table.
 fn captions(meal: Banquet, at: Size, edit rng: Rng) -> List<Html> {
   (fruit, trunk) = (meal.platters[at].fruit, meal.trunks[at])
+  food = trunk.load.mouthfuls.with_noun("mouthful", "mouthfuls")
   fed = trunk.monkeys().with_noun("satisfied monkey", "satisfied monkeys")
   [
-    lettering.write("platter {at + 1}", point(-900, -322), 44, edit rng),
-    lettering.write(fruit, point(-900, -445), min(1000 / lettering.width(fruit), 84), edit rng),
-    lettering.write("the great fruit getaway", point(900, -322), 44, edit rng),
-    lettering.write(
-      trunk.load.mouthfuls.with_noun("mouthful", "mouthfuls"),
-      point(900, -390),
-      32,
-      edit rng,
-    ),
-    lettering.write(fed, point(900, -445), 32, edit rng),
+    lettering.write("the great", point(-1250, 1742), 30, edit rng),
+    lettering.write("fruit getaway", point(-1250, 1694), 32, edit rng),
+    lettering.write("platter {at + 1}", point(-900, -300), 40, edit rng),
+    lettering.write(fruit, point(-900, -410), min(1000 / lettering.width(fruit), 80), edit rng),
+    lettering.write("{food}, {fed}", point(-900, -468), 26, edit rng),
   ]
+}
+
+// To the right of the table there's a sprig with each kind of fork, and its name.
+fn key(chalk: Chalk, edit rng: Rng) -> Html {
+  var figures = List<Html>()
+  for nth, gesture in Gesture.all {
+    hub = point(600 + 300 * F64(nth), -385)
+    outset = Outset { fork: Joint { at: hub, heading: up }, stub: 0, gesture }
+    space =
+      Room([point(-125, -1), point(125, -1), point(125, 135), point(-125, 135)].map(it => hub + it))
+    twigs = boughs.tuft(space, hub, List.filled(5, outset))
+    sprig = twigs.map(knots => svg.course(knots)).join("")
+    figures.push(dust.fork_mark(gesture, hub, 20, twigs))
+    figures.push(
+      "<path d=\"{sprig}M{svg.pair(hub)}v34\" stroke=\"currentColor\" stroke-width=\"4\"/>"
+    )
+    figures.push(lettering.write(gesture.name, hub - point(0, 83), 26, edit rng))
+  }
+
+  """
+    <g id="key" color="{chalk.color}" fill="none" stroke="{Chalk.white.color}" stroke-linecap="round">{figures}</g>
+    """
 }

@@ -7,7 +7,7 @@ fn titles_in(picture: Str) -> List<Text> {
 
 test "a study shows its platter's number and fruit, and no other platter" {
   picture = draw(banquet_of("durian banana mango"), 1, 1)
-  labels = ["platter 2", "banana", "200 mouthfuls", "100 satisfied monkeys"]
+  labels = ["platter 2", "banana", "200 mouthfuls, 100 satisfied monkeys"]
   expect labels.all(label => picture.contains("aria-label=\"{label}\""))
   expect picture.contains("<title>platter 2 (banana): mouthfuls 29 to 228</title>")
   expect not picture.contains("durian") and not picture.contains("mango")
@@ -15,11 +15,13 @@ test "a study shows its platter's number and fruit, and no other platter" {
 
 test "pointing at a branch gives its piece, its mouthfuls and its rule" {
   rules = "fruit fig 3 red round\nfig -> fan bit:2 bit\nbit over 1 -> eat"
-  expect titles_in(draw(banquet_of("durian fig", 1, rules), 1, 1))[1..4].join("\n") == """
-    fig (3 mouthfuls), mouthfuls 29 to 31, line 2
-    bit (2 mouthfuls), mouthfuls 29 to 30, line 3
-    bit (1 mouthful), mouthful 31, no rule
-    """
+  expect titles_in(between(draw(banquet_of("durian fig", 1, rules), 1, 1), "id=\"tree\"", "</g>"))
+      .join("\n")
+    == """
+      fig (3 mouthfuls), mouthfuls 29 to 31, line 2
+      bit (2 mouthfuls), mouthfuls 29 to 30, line 3
+      bit (1 mouthful), mouthful 31, no rule
+      """
 }
 
 test "a study has the branches and the monkeys that its platter has in the temple" (seed: Int) {
@@ -38,4 +40,20 @@ test "a study has the branches and the monkeys that its platter has in the templ
 
 test "a durian leaves a print at each sore paw" {
   expect draw(banquet_of("durian:2 banana"), 0, 1).count("href=\"#sore-paw\"") == 15
+}
+
+fn between(picture: Str, from: Str, to: Str) -> Str {
+  (picture.cut_text(from).1 else panic("there's no {from}")).cut_text(to).0
+}
+
+test "each fan is webbed, and each spray has a burst" {
+  rules = "fruit fig 120 red round\nfig -> split 2*half\nhalf -> fan 12*bit\nbit -> spray 5*bit"
+  marks = between(draw(banquet_of("fig", 1, rules), 0, 1), "id=\"dust\"", "id=\"trails\"")
+  expect marks.count("class=\"web\"") == 2 and marks.count("class=\"burst\"") == 24
+}
+
+test "a twig that's too thin to see has a trail to point at, and a stout branch has none" {
+  rules = "fruit fig 100000 red round\nfig -> split lump:99999 pip\nlump -> eat\npip -> eat"
+  trails = between(draw(banquet_of("fig", 1, rules), 0, 1), "id=\"trails\"", "</g>")
+  expect titles_in(trails).join("\n") == "pip (1 mouthful), mouthful 100000, line 4"
 }

@@ -1,0 +1,80 @@
+// The dust under a study's branches, which shows what their widths and their bends can't.
+import markup
+import math { tau }
+import ./boughs
+import ./climb { Limb }
+import ./crown { Crown }
+import ./grammar { Chalk, Gesture }
+import ./plane { Point, point }
+import ./routes { Knot }
+import ./svg { number, pair }
+
+// A twig may be too thin to see or to point at, so it leaves a faint trail with the same title. In
+// a crowd the trails would run together, and in a great one there's no dust at all.
+pub fn draw(plan: Crown, chalk: Chalk, title: fn(Limb) -> Text) -> Html {
+  widest = min(70 / F64(plan.seats.size).sqrt(), 5)
+  if widest < 0.5 { return "" }
+  var trails = List<Html>()
+  for limb in plan.limbs {
+    var width = widest
+    for corner in boughs.corners(limb.knots) { width = min(width, corner.opening / 3) }
+    if width <= plan.width_of(limb.load) { continue }
+    trails.push("""
+      <path stroke-width="{number(width, 3)}" d="{svg.course(limb.knots, 1, 3)}"><title>{title(limb)}</title></path>
+
+      """)
+  }
+
+  var marks = List<Html>()
+  for parent, shares in plan.limbs[1..].group_by(limb => limb.parent) {
+    stem = plan.limbs[parent else panic("it's a share")]
+    gesture = stem.load.gesture else panic("it forks")
+    marks.push(fork_mark(gesture, stem.end(), plan.width_of(stem.load), shares.map(it => it.knots)))
+  }
+
+  """
+    <g id="dust" color="{chalk.color}" stroke-linejoin="round">
+    <g pointer-events="none">{marks}</g>
+    <g id="trails" fill="none" stroke="currentColor" opacity=".24">{trails}</g></g>
+    """
+}
+
+// Where a fork has many shares, they have little room to bend. So a fan is also webbed between its
+// fingers, and a spray has a burst around it.
+pub fn fork_mark(gesture: Gesture, hub: Point, width: F64, shares: [List<Knot>]) -> Html {
+  lengths = shares.map(knots => (knots[2].at - knots[1].at).length())
+  usual = lengths.sorted_by(it => it)[(lengths.size - 1) / 2]
+  match gesture {
+    :split => ""
+    :fan => web(shares, lengths.map(length => min(min(0.5 * usual, 380) / length, 0.7)))
+    :spray => burst(hub, max(0.7 * width, min(0.08 * usual, 30)))
+  }
+}
+
+// It goes out along the first share, across the others, and back along the last.
+fn web(shares: [List<Knot>], reaches: [F64]) -> Html {
+  var edge = List<Point>(), last = shares.size - 1
+  for step in 0..6 { edge.push(out_on(shares[0], reaches[0] * F64(step) / 6)) }
+  for nth, knots in shares { edge.push(out_on(knots, reaches[nth])) }
+  for step in reverse 0..6 {
+    edge.push(out_on(shares[last], reaches[last] * F64(step) / 6))
+  }
+
+  path = edge.map(at => pair(at)).join(" ")
+  "<path class=\"web\" d=\"M{path}z\" fill=\"currentColor\" stroke=\"none\" opacity=\".2\"/>\n"
+}
+
+fn out_on(knots: [Knot], t: F64) -> Point { routes.along(knots[1], knots[2], t) }
+
+fn burst(hub: Point, radius: F64) -> Html {
+  sparks = List.filled_by(14, nth => {
+    way = boughs.turned(point(radius, 0), tau * F64(nth) / 14)
+    spark: Text = "M{pair(hub + way)}l{pair(way * if nth % 2 == 0 { 0.9 } else { 0.5 })}"
+    spark
+  })
+
+  """
+    <path class="burst" d="{sparks.join("")}" stroke="{Chalk.white.color}" stroke-width="{number(min(radius / 6, 4.5), 2)}" stroke-linecap="round" opacity=".8"/>
+
+    """
+}
