@@ -140,6 +140,9 @@ pub fn zigzag(room: Room, outset: Outset, goal: Point, handoffs: Size, is_tip: B
 // less.
 pub data Corner { at: Point, outward: Point, opening: F64 }
 
+// A paw print is smaller where the corners are close together.
+pub fn Corner.paw_size(self) -> F64 { min(@opening / 48, 1.7) }
+
 pub fn corners(knots: [Knot]) -> List<Corner> {
   List.filled_by(knots.size - 3, nth => {
     (before, at, after) = (knots[nth + 1].at, knots[nth + 2].at, knots[nth + 3].at)

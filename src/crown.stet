@@ -154,7 +154,13 @@ fn Draft.add(edit self, branch: Branch, needs: Needs, room: Room, origin: Origin
     return
   }
 
-  for nth, own_room in divide(room, outset, shoots, knots) {
+  // A clearing around the platter leaves room for the trunk's name.
+  var stem = boughs.hull(knots)
+  if origin.parent is none {
+    stem.extend([place.at - point(290, 0), place.at + point(290, 0)])
+  }
+
+  for nth, own_room in divide(room, outset, shoots, stem) {
     shoot = shoots[nth]
 
     // A trunk that's only nibbled would otherwise have all of its twigs on one side.
@@ -238,8 +244,8 @@ fn line_up(
 }
 
 // Gives each share a slice of the room ahead of the fork. The two outermost also get what they can
-// of the room behind it, on their own side of `stem`, which is the course that led to the fork.
-fn divide(room: Room, outset: Outset, shoots: [Shoot], stem: [Knot]) -> List<Room> {
+// of the room behind it, on their own side of `stem`, whose points enclose the way to the fork.
+fn divide(room: Room, outset: Outset, shoots: [Shoot], stem: [Point]) -> List<Room> {
   (hub, facing, last) = (outset.door(), outset.fork.heading, shoots.size - 1)
   ahead = room.ahead_of(hub, facing)
   var weights = shoots.map(shoot => shoot.part)
@@ -275,12 +281,12 @@ const widest_sweep = 2.8
 
 // Cuts the room along a line from an outermost share's door, which points back on its side (1 for
 // left, and -1 for right) by no more than this angle, and keeps clear of the stem.
-fn swept_back(room: Room, shoot: Shoot, side: F64, stem: [Knot], most: F64) -> Room {
+fn swept_back(room: Room, shoot: Shoot, side: F64, stem: [Point], most: F64) -> Room {
   (outset, facing) = (shoot.outset, shoot.outset.fork.heading)
 
   // The main stem forks again so soon that it needs its wall to be square.
   var sweep = if shoot.is_main_stem() { pi / 2 } else { min(most, widest_sweep) }
-  for at in boughs.hull(stem) {
+  for at in stem {
     sweep = min(sweep, pi + side * angle(-facing, at - outset.door()) - 0.3)
   }
 

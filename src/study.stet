@@ -8,6 +8,7 @@ import ./crown { Crown }
 import ./dust
 import ./getaway { Load }
 import ./grammar { Chalk, Gesture }
+import ./labels
 import ./lettering
 import ./monkeys
 import ./plane { point, up }
@@ -34,6 +35,7 @@ pub fn draw(meal: Banquet, at: Size, seed: Int) -> Text uses nothing {
     </g>
     <g filter="url(#pointed)">
     {tables.draw_one(meal, at, crown.place, captions(meal, at, edit rng), edit rng)}
+    {names(plan, edit rng)}
     {paw_prints(plan)}
     {troop(meal, plan, edit rng)}
     </g>
@@ -70,13 +72,13 @@ fn tree(plan: Crown, chalk: Chalk) -> Html {
     """
 }
 
-// A print stands outside each corner of a zigzag, and is smaller where they're close together.
+// A print stands outside each corner of a zigzag.
 fn paw_prints(plan: Crown) -> Html {
   var prints = List<Html>()
   for limb in plan.limbs {
     for corner in boughs.corners(limb.knots) {
       edge = corner.at + corner.outward * (plan.width_of(limb.load) / 2)
-      size = min(corner.opening / 48, 1.7)
+      size = corner.paw_size()
       facing = if corner.outward.x < 0 { -1.0 } else { 1.0 }
       tilt = svg.number(-boughs.angle(point(facing, 0), corner.outward).to_degrees(), 0)
       scale = "{svg.number(size * facing, 6)} {svg.number(size, 6)}"
@@ -87,6 +89,24 @@ fn paw_prints(plan: Crown) -> Html {
 
   """
     <g id="paws" fill="{Chalk.white.color}" stroke="{Chalk.white.color}" opacity=".85" pointer-events="none">{prints}</g>
+    """
+}
+
+fn names(plan: Crown, edit rng: Rng) -> Html {
+  written = labels.place(plan).map(label => {
+    name = lettering.write(
+      label.piece,
+      label.middle - point(0, label.height / 2),
+      label.height,
+      edit rng,
+    )
+    line: Html = "<path d=\"M{svg.pair(label.from)}L{svg.pair(label.to)}\"/>{name}"
+    line
+  })
+
+  """
+    <g id="labels" fill="none" stroke="{Chalk.white.color}" stroke-width="2.4" stroke-linecap="round" stroke-linejoin="round" pointer-events="none">
+    {written}</g>
     """
 }
 

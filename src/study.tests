@@ -57,3 +57,10 @@ test "a twig that's too thin to see has a trail to point at, and a stout branch 
   trails = between(draw(banquet_of("fig", 1, rules), 0, 1), "id=\"trails\"", "</g>")
   expect titles_in(trails).join("\n") == "pip (1 mouthful), mouthful 100000, line 4"
 }
+
+test "each kind of piece is named once" {
+  names = between(draw(banquet_of("banana"), 0, 1), "id=\"labels\"", "id=\"paws\"")
+  expect ["banana", "bunch", "hand", "finger"].all(
+    piece => names.count("aria-label=\"{piece}\"") == 1
+  )
+}
