@@ -112,7 +112,7 @@ fn run(options: Options) {
 
   if options.trace is some(mouthful) { report += "\n{tell_story(meal, mouthful, studied)}" }
   picture = match studied {
-    some(at) => study.draw(meal, at, options.seed)
+    some(at) => study.draw(meal, at, options.seed, options.trace)
     none => drawing.draw(meal, options.seed, options.trace)
   }
 

@@ -312,5 +312,7 @@ test "a study takes the temple's place, printed or saved" with scenarios {
     expect run_command("longan:3 --seed 7 --study 2").stdout == picture
     expect run_command("longan:3 --seed 7 --study 2 -o study.svg").stdout == ""
     expect read_file("study.svg") == picture
+    expect run_command("longan:3 --seed 7 --study 2 --trace 300").stdout
+      == study.draw(banquet_of("longan:3", 7), 1, 7, 300)
   })
 }

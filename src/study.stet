@@ -5,6 +5,7 @@ import ./banquet { Banquet }
 import ./boughs { Outset }
 import ./climb { Limb }
 import ./crown { Crown }
+import ./drawing
 import ./dust
 import ./getaway { Load }
 import ./grammar { Chalk, Gesture }
@@ -18,26 +19,34 @@ import ./slate
 import ./svg
 import ./tables
 
-// Draws the platter at this position.
-pub fn draw(meal: Banquet, at: Size, seed: Int) -> Text uses nothing {
+// Draws the platter at this position. If a mouthful is traced, the rest is dimmed, as in the
+// temple.
+pub fn draw(meal: Banquet, at: Size, seed: Int, traced: Int? = none) -> Text uses nothing {
   plan = crown.plan(meal, at)
   chalk = meal.platters[at].chalk
   var rng = random.stream(seed, 3)
+  route: Html = if traced is some(mouthful) {
+    drawing.highlight(plan.limbs, plan.mouthful_width, mouthful)
+  } else {
+    ""
+  }
+
   picture: Html = """
     <svg xmlns="http://www.w3.org/2000/svg" viewBox="-1500 -1850 3000 2400">
     <title>The Great Fruit Getaway: a study of {meal.platter_label(at)}</title>
     <defs>{slate.definitions}{monkeys.definitions()}</defs>
     {slate.background(edit rng)}
-    <g filter="url(#dragged)">
+    <g filter="url(#dragged)" opacity="{if traced is none { 1.0 } else { 0.5 }}">
     {key(chalk, edit rng)}
     {dust.draw(plan, chalk, limb => branch_title(limb.load))}
     {tree(plan, chalk)}
     </g>
     <g filter="url(#pointed)">
+    <g pointer-events="none">{route}</g>
     {tables.draw_one(meal, at, crown.place, captions(meal, at, edit rng), edit rng)}
     {names(plan, edit rng)}
     {paw_prints(plan)}
-    {troop(meal, plan, edit rng)}
+    {troop(meal, plan, traced, edit rng)}
     </g>
     {slate.frame}
     </svg>
@@ -110,10 +119,20 @@ fn names(plan: Crown, edit rng: Rng) -> Html {
     """
 }
 
-fn troop(meal: Banquet, plan: Crown, edit rng: Rng) -> Html {
-  figures =
-    plan.seats.map(seat => monkeys.seated(meal, plan.limbs[seat.tip], seat.height, edit rng))
-  monkeys.gathered(figures, [], false)
+// The traced monkey keeps its size, since a larger one might hide another.
+fn troop(meal: Banquet, plan: Crown, traced: Int?, edit rng: Rng) -> Html {
+  var others = List<Html>(), in_front = List<Html>()
+  for seat in plan.seats {
+    tip = plan.limbs[seat.tip]
+    figure = monkeys.seated(meal, tip, seat.height, edit rng)
+    if traced is some(mouthful) and tip.load.carries(mouthful) {
+      in_front.push(figure)
+    } else {
+      others.push(figure)
+    }
+  }
+
+  monkeys.gathered(others, in_front, traced is not none)
 }
 
 // The platter is named and counted to the left of its table.

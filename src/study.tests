@@ -64,3 +64,16 @@ test "each kind of piece is named once" {
     piece => names.count("aria-label=\"{piece}\"") == 1
   )
 }
+
+test "a traced route is gone over from its platter to its monkey, and no branch moves" {
+  meal = banquet_of("watermelon banana")
+  (plain, traced) = (draw(meal, 1, 1), draw(meal, 1, 1, 300))
+  route = between(traced, "id=\"route\"", "</g>")
+  expect route.count("<path") == 4 and not plain.contains("id=\"route\"")
+  for limb in crown.plan(meal, 1).limbs {
+    expect route.contains(svg.course(limb.knots)) == limb.load.carries(300)
+  }
+
+  expect titles_in(traced).last() == "mouthfuls 299 to 300, from platter 2 (banana)"
+  expect between(traced, "id=\"tree\"", "</g>") == between(plain, "id=\"tree\"", "</g>")
+}
