@@ -140,8 +140,12 @@ pub fn zigzag(room: Room, outset: Outset, goal: Point, handoffs: Size, is_tip: B
 // less.
 pub data Corner { at: Point, outward: Point, opening: F64 }
 
-// A paw print is smaller where the corners are close together.
-pub fn Corner.paw_size(self) -> F64 { min(@opening / 48, 1.7) }
+// One zigzag's paw prints are alike, and are smaller if its corners are close together.
+pub fn paw_size(corners: [Corner]) -> F64 {
+  var size = 1.7
+  for corner in corners { size = min(size, corner.opening / 38) }
+  size
+}
 
 pub fn corners(knots: [Knot]) -> List<Corner> {
   List.filled_by(knots.size - 3, nth => {

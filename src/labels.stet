@@ -123,8 +123,9 @@ fn Occupancy.new(plan: Crown) -> Occupancy {
       }
     }
 
-    for corner in boughs.corners(limb.knots) {
-      reach = 26 * corner.paw_size()
+    corners = boughs.corners(limb.knots)
+    reach = 26 * boughs.paw_size(corners)
+    for corner in corners {
       slate.fill_disk(corner.at + corner.outward * (radius + reach), reach)
     }
   }

@@ -85,9 +85,10 @@ fn tree(plan: Crown, chalk: Chalk) -> Html {
 fn paw_prints(plan: Crown) -> Html {
   var prints = List<Html>()
   for limb in plan.limbs {
-    for corner in boughs.corners(limb.knots) {
+    corners = boughs.corners(limb.knots)
+    size = boughs.paw_size(corners)
+    for corner in corners {
       edge = corner.at + corner.outward * (plan.width_of(limb.load) / 2)
-      size = corner.paw_size()
       facing = if corner.outward.x < 0 { -1.0 } else { 1.0 }
       tilt = svg.number(-boughs.angle(point(facing, 0), corner.outward).to_degrees(), 0)
       scale = "{svg.number(size * facing, 6)} {svg.number(size, 6)}"
