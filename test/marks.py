@@ -93,6 +93,17 @@ def marks_in(element, style={}, transform="", within=()):
         yield Mark(tag_of(element), points, {**style, "transform": transform}, within)
 
 
+def points_of(drawing, drawings):
+    """The points that enclose a drawing, and any that it uses."""
+    for mark in marks_in(drawing):
+        if mark.tag != "use":
+            yield from mark.points
+            continue
+        shift = mark.points[0] - transformed(0, mark.style["transform"])
+        for point in points_of(drawings[mark.style["href"]], drawings):
+            yield transformed(point, mark.style["transform"]) + shift
+
+
 def box_area(points):
     across, down = [point.real for point in points], [point.imag for point in points]
     return (max(across) - min(across)) * (max(down) - min(down))

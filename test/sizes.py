@@ -8,20 +8,9 @@ import math
 import random
 from collections import namedtuple
 
-from marks import TEMPLE_AREA, draw_picture, marks_in, transformed
+from marks import TEMPLE_AREA, draw_picture, marks_in, points_of, transformed
 
 Figure = namedtuple("Figure", "at width height")
-
-
-def points_of(drawing, drawings):
-    """The points that enclose a drawing, and any that it uses."""
-    for mark in marks_in(drawing):
-        if mark.tag != "use":
-            yield from mark.points
-            continue
-        shift = mark.points[0] - transformed(0, mark.style["transform"])
-        for point in points_of(drawings[mark.style["href"]], drawings):
-            yield transformed(point, mark.style["transform"]) + shift
 
 
 def figures_in(picture, prefix):
