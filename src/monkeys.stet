@@ -55,36 +55,26 @@ pub fn gathered(monkeys: [Html], in_front: [Html], is_dimmed: Bool) -> Html {
 
 fn monkey(meal: Banquet, tip: Limb, height: F64, edit rng: Rng) -> Html {
   pose = Pose.all[rng.weighted(Pose.all.map(it => it.likelihood)) else panic("they're positive")]
-  figure(meal, tip, height, pose, 9, edit rng)
+  figure(meal, tip, height, Manner { pose, most_lean: 9, places: 1 }, edit rng)
 }
 
-// A monkey who sits on top of its tip, nearly upright.
+// A monkey who sits on top of its tip, nearly upright. In a vast study, tips can be very close.
 pub fn seated(meal: Banquet, tip: Limb, height: F64, edit rng: Rng) -> Html {
   odds = Pose.all.map(it => if it == :hanging { 0 } else { it.likelihood })
-  figure(
-    meal,
-    tip,
-    height,
-    Pose.all[rng.weighted(odds) else panic("some are positive")],
-    4,
-    edit rng,
-  )
+  pose = Pose.all[rng.weighted(odds) else panic("some are positive")]
+  figure(meal, tip, height, Manner { pose, most_lean: 4, places: 3 }, edit rng)
 }
 
-fn figure(
-  meal: Banquet,
-  tip: Limb,
-  height: F64,
-  pose: Pose,
-  most_lean: F64,
-  edit rng: Rng,
-) -> Html {
+// `places` is how many decimal places its position has.
+data Manner { pose: Pose, most_lean: F64, places: Int }
+
+fn figure(meal: Banquet, tip: Limb, height: F64, manner: Manner, edit rng: Rng) -> Html {
+  Manner { pose, most_lean, places } = manner
   platter = meal.platters[tip.platter]
   size = height / 100
   facing = if rng.chance(0.5) { size } else { -size }
   lean = number(wobble(edit rng, most_lean), 0)
-  place =
-    "translate({svg.pair(tip.end())}) rotate({lean}) scale({number(facing, 3)} {number(size, 3)})"
+  place = "translate({svg.pair(tip.end(), places)}) rotate({lean}) scale({number(facing, 3)} {number(size, 3)})"
   title = "{banquet.mouthfuls_label(tip.load)}, from {meal.platter_label(tip.platter)}"
   """
     <g transform="{place}" color="{platter.chalk.color}"><title>{title}</title><use href="#pose-{pose}"/><use href="#fruit-{platter.shape}" x="{pose.paw_x}" y="{pose.paw_y}"/></g>

@@ -42,19 +42,24 @@ pub fn settle(edit limbs: [Limb]) -> List<Seat> {
 
   wanted = wanted_height(tips.size)
   is_compared = tips.size <= most_compared
-  chosen = if is_compared {
+  kept = if is_compared {
     places = tips.map(
       tip => List.filled_by(stops, stop => boughs.short_end(limbs[tip].knots, kept_at(stop)))
     )
 
     // A monkey that moved in among zigzags would hide them, so there they settle for less.
     spread(places, if tips.any(tip => limbs[tip].load.handoffs > 0) { wanted / 2 } else { wanted })
+      .map(kept_at)
   } else {
-    List.filled_by(tips.size, nth => nth * 7 % stops)
+    // Steps of the golden ratio keep neighbors apart, and never repeat.
+    List.filled_by(tips.size, nth => {
+      turns = F64(nth) * 0.618033988749895
+      plane.mix(1, shortest_twig, turns - turns.floor())
+    })
   }
 
   for nth, tip in tips {
-    limbs[tip].knots = boughs.shortened(limbs[tip].knots, kept_at(chosen[nth]))
+    limbs[tip].knots = boughs.shortened(limbs[tip].knots, kept[nth])
   }
 
   if not is_compared { return tips.map(tip => Seat { tip, height: 0.7 * wanted }) }

@@ -47,3 +47,10 @@ fruit fig 20000 blue round
 END
 timeout 30 "$PROGRAM" fig --rules burst.rules -o burst.svg 2> story
 grep -qxF '1 platter, 20,000 mouthfuls, 20,000 satisfied monkeys' story
+
+# A vast study is drawn whole, with each monkey in a place of its own.
+"$PROGRAM" deep wide --study wide --rules extreme.rules -o vast.svg 2> story
+grep -qxF 'platter 2 (wide): 100,000 monkeys, mouthfuls 1001 to 101000' story
+test "$(grep 'href="#pose-' vast.svg | grep -o 'translate([^)]*)' | sort -u | wc -l)" = 100000
+"$PROGRAM" deep --study 1 --rules extreme.rules -o deep.svg 2> story
+test "$(grep -c 'href="#pose-' deep.svg)" = 1000
