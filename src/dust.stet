@@ -12,7 +12,7 @@ import ./svg { number, pair }
 // A twig may be too thin to see or to point at, so it leaves a faint trail with the same title. In
 // a crowd the trails would run together, and in a great one there's no dust at all.
 pub fn draw(plan: Crown, chalk: Chalk, title: fn(Limb) -> Text) -> Html {
-  widest = min(70 / F64(plan.seats.size).sqrt(), 5)
+  widest = min(50 / F64(plan.seats.size).sqrt(), 5)
   if widest < 0.5 { return "" }
   var trails = List<Html>()
   for limb in plan.limbs {
@@ -47,7 +47,9 @@ pub fn fork_mark(gesture: Gesture, hub: Point, width: F64, shares: [List<Knot>])
   match gesture {
     :split => ""
     :fan => web(shares, lengths.map(length => min(min(0.5 * usual, 380) / length, 0.7)))
-    :spray => burst(hub, max(0.7 * width, min(0.08 * usual, 30)))
+    // On a thick stem that forks again at once, the bursts would run together.
+    :spray if usual < 0.6 * width => ""
+    :spray => burst(hub, max(0.62 * width, min(0.08 * usual, largest_spark)))
   }
 }
 
@@ -66,10 +68,16 @@ fn web(shares: [List<Knot>], reaches: [F64]) -> Html {
 
 fn out_on(knots: [Knot], t: F64) -> Point { routes.along(knots[1], knots[2], t) }
 
+const largest_spark = 30.0
+
+// How far a burst can reach from the end of a branch that's this wide.
+pub fn burst_reach(width: F64) -> F64 { max(0.62 * width, largest_spark) + largest_spark }
+
 fn burst(hub: Point, radius: F64) -> Html {
   sparks = List.filled_by(14, nth => {
-    way = boughs.turned(point(radius, 0), tau * F64(nth) / 14)
-    spark: Text = "M{pair(hub + way)}l{pair(way * if nth % 2 == 0 { 0.9 } else { 0.5 })}"
+    way = boughs.turned(point(1, 0), tau * F64(nth) / 14)
+    length = min(radius, largest_spark) * if nth % 2 == 0 { 1.0 } else { 0.55 }
+    spark: Text = "M{pair(hub + way * radius)}l{pair(way * length)}"
     spark
   })
 

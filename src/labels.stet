@@ -3,6 +3,7 @@ import math
 import ./boughs
 import ./climb { Limb }
 import ./crown { Crown }
+import ./dust
 import ./lettering
 import ./plane { Point, heading, point }
 import ./routes
@@ -123,6 +124,7 @@ fn Occupancy.new(plan: Crown) -> Occupancy {
       }
     }
 
+    if limb.load.gesture == :spray { slate.fill_disk(limb.end(), dust.burst_reach(2 * radius)) }
     corners = boughs.corners(limb.knots)
     reach = 26 * boughs.paw_size(corners)
     for corner in corners {

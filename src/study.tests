@@ -52,6 +52,12 @@ test "each fan is webbed, and each spray has a burst" {
   expect marks.count("class=\"web\"") == 2 and marks.count("class=\"burst\"") == 24
 }
 
+test "a thick stem that's nibbled in sprays isn't buried in bursts" {
+  rules = "fruit fig 300 red round\nfig -> spray fig:1000 pip\npip -> eat"
+  marks = between(draw(banquet_of("fig", 1, rules), 0, 1), "id=\"dust\"", "id=\"trails\"")
+  expect marks.count("class=\"burst\"") < 60
+}
+
 test "a twig that's too thin to see has a trail to point at, and a stout branch has none" {
   rules = "fruit fig 100000 red round\nfig -> split lump:99999 pip\nlump -> eat\npip -> eat"
   trails = between(draw(banquet_of("fig", 1, rules), 0, 1), "id=\"trails\"", "</g>")
