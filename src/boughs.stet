@@ -136,14 +136,20 @@ pub fn zigzag(room: Room, outset: Outset, goal: Point, handoffs: Size, is_tip: B
   knots
 }
 
-// A zigzag's corner, which points this way. `opening` is how wide or how deep it is, whichever is
-// less.
-pub data Corner { at: Point, outward: Point, opening: F64 }
+// A zigzag's corner, which points this way. `depth` is from the line between the corners on either
+// side of it, and `stride` is half of that line.
+pub data Corner { at: Point, outward: Point, depth: F64, stride: F64 }
 
-// One zigzag's paw prints are alike, and are smaller if its corners are close together.
+pub fn Corner.opening(self) -> F64 { min(@depth, @stride) }
+
+// One zigzag's paw prints are alike. They're smaller if its corners are close together, or if it
+// swings so little that they'd reach the next branch's.
 pub fn paw_size(corners: [Corner]) -> F64 {
   var size = 1.7
-  for corner in corners { size = min(size, corner.opening / 38) }
+  for corner in corners {
+    size = min(size, min(corner.stride / 38, corner.depth / 100))
+  }
+
   size
 }
 
@@ -153,7 +159,8 @@ pub fn corners(knots: [Knot]) -> List<Corner> {
     Corner {
       at,
       outward: heading(heading(at - before) + heading(at - after)),
-      opening: min(heading(after - before).cross(at - before).abs(), (after - before).length() / 2),
+      depth: heading(after - before).cross(at - before).abs(),
+      stride: (after - before).length() / 2,
     }
   })
 }

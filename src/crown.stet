@@ -116,7 +116,7 @@ fn Draft.zigzag_strain(self) -> F64 {
   var strain = 0.0
   for limb in @limbs {
     width = F64(limb.load.mouthfuls) * @mouthful_width
-    for corner in boughs.corners(limb.knots) { strain = max(strain, 2 * width / corner.opening) }
+    for corner in boughs.corners(limb.knots) { strain = max(strain, 2 * width / corner.opening()) }
   }
 
   strain

@@ -17,7 +17,7 @@ pub fn draw(plan: Crown, chalk: Chalk, title: fn(Limb) -> Text) -> Html {
   var trails = List<Html>()
   for limb in plan.limbs {
     var width = widest
-    for corner in boughs.corners(limb.knots) { width = min(width, corner.opening / 3) }
+    for corner in boughs.corners(limb.knots) { width = min(width, corner.opening() / 3) }
     if width <= plan.width_of(limb.load) { continue }
     trails.push("""
       <path stroke-width="{number(width, 3)}" d="{svg.course(limb.knots, 1, 3)}"><title>{title(limb)}</title></path>

@@ -48,8 +48,11 @@ pub fn settle(edit limbs: [Limb]) -> List<Seat> {
     )
 
     // A monkey that moved in among zigzags would hide them, so there they settle for less.
-    spread(places, if tips.any(tip => limbs[tip].load.handoffs > 0) { wanted / 2 } else { wanted })
-      .map(kept_at)
+    spread(
+      places,
+      tips.map(tip => limbs[tip].start()),
+      if tips.any(tip => limbs[tip].load.handoffs > 0) { wanted / 2 } else { wanted },
+    ).map(kept_at)
   } else {
     // Steps of the golden ratio keep neighbors apart, and never repeat.
     List.filled_by(tips.size, nth => {
@@ -92,14 +95,16 @@ fn tallest(limbs: [Limb], places: [Point], wanted: F64) -> List<F64> {
   })
 }
 
-// Chooses one of each monkey's places. They take turns to move to where they're least crowded.
-fn spread(places: [List<Point>], wanted: F64) -> List<Int> {
+// Chooses one of each monkey's places. They take turns to move to where they're least crowded,
+// and would rather not sit on their own forks.
+fn spread(places: [List<Point>], forks: [Point], wanted: F64) -> List<Int> {
   var chosen = places.map(_ => 0), taken = places.map(own => own[0])
   for _ in 0..8 {
     for nth, own in places {
       near = neighbors(taken, nth, own, 2 * wanted)
       costs = List.filled_by(own.size, stop => {
         var cost = 0.1 * F64(stop) + crowding(headroom_in_frame(own[stop]), wanted)
+        cost += min(crowding(headroom(own[stop], forks[nth]), wanted), 2)
         for at in near { cost += crowding(headroom(own[stop], at), wanted) }
         cost
       })
