@@ -12,8 +12,9 @@ import ./routes
 pub data Label { piece: Text, middle: Point, height: F64, from: Point, to: Point }
 
 // The letters' height and the line's length, each from the best to the last resort.
-const heights: List<F64> = [36, 28, 21, 15]
-const gaps: List<F64> = [24, 55, 110, 200]
+const heights: List<F64> = [36, 28, 21]
+const least_height = 15.0
+const gaps: List<F64> = [24, 55, 110, 200, 330, 520]
 
 // Fractions of the way along a branch, from the middle outward.
 const spots: List<F64> = [0.55, 0.45, 0.65, 0.35, 0.75, 0.25, 0.85, 0.15, 0.05, 0.95]
@@ -28,12 +29,18 @@ pub fn place(plan: Crown) -> List<Label> {
     // These are spread evenly from the first to the last, which are often at the tree's edges.
     count = min(all.size, most_branches_tried)
     some_of = List.filled_by(count, nth => all[nth * (all.size - 1) / max(count - 1, 1)])
-    label = slate.find_spot(plan, some_of.sorted_by(at => -span(plan.limbs[at]))) else continue
+    longest_first = some_of.sorted_by(at => -span(plan.limbs[at]))
+
+    // If a branch is hemmed in, the line to its name may cross other branches.
+    label = slate.find_spot(plan, longest_first, heights, :nothing)
+      else slate.find_spot(plan, longest_first, heights, :branch)
+      else slate.find_spot(plan, longest_first, [least_height], :branch)
+      else continue
 
     // Two names mustn't be so close that they read as one.
     half = label.half_size() + point(1, 0.8) * label.height
-    slate.fill(label.middle - half, label.middle + half)
-    for at in label.line() { slate.fill(at, at) }
+    slate.fill(:figure, label.middle - half, label.middle + half)
+    for at in label.line() { slate.fill(:figure, at, at) }
     labels.push(label)
   }
 
@@ -67,14 +74,20 @@ fn beside(plan: Crown, limb: Limb, t: F64, side: F64, height: F64, gap: F64) -> 
   }
 }
 
-fn Occupancy.find_spot(self, plan: Crown, carriers: [Size]) -> Label? {
+fn Occupancy.find_spot(
+  self,
+  plan: Crown,
+  carriers: [Size],
+  sizes: [F64],
+  may_cross: Mark,
+) -> Label? {
   for gap in gaps {
-    for height in heights {
+    for height in sizes {
       for at in carriers {
         for t in spots {
           for side in [1.0, -1.0] {
             label = beside(plan, plan.limbs[at], t, side, height, gap)
-            if @has_room_for(label) { return label }
+            if @has_room_for(label, may_cross) { return label }
           }
         }
       }
@@ -84,13 +97,18 @@ fn Occupancy.find_spot(self, plan: Crown, carriers: [Size]) -> Label? {
   none
 }
 
-fn Occupancy.has_room_for(self, label: Label) -> Bool {
+fn Occupancy.has_room_for(self, label: Label, may_cross: Mark) -> Bool {
   half = label.half_size()
-  @is_bare(label.middle - half, label.middle + half) and label.line().all(at => @is_bare(at, at))
+  @has_at_most(:nothing, label.middle - half, label.middle + half)
+    and @has_at_most(:branch, label.from, label.from)
+    and label.line().all(at => @has_at_most(may_cross, at, at))
 }
 
-// Which small squares of the slate have chalk on them. They cover the part above the captions.
-type Occupancy { is_used: List<Bool> }
+// A figure is a monkey, a paw print or some writing.
+type Mark = nothing | branch | figure
+
+// What's on each small square of the slate, above the captions.
+type Occupancy { marks: List<Mark> }
 
 const cell = 5.0
 const origin = point(-1450, -250)
@@ -102,9 +120,9 @@ fn steps(length: F64, step: F64) -> Int {
 }
 
 fn Occupancy.new(plan: Crown) -> Occupancy {
-  var slate = Occupancy { is_used: List.filled(columns * rows, false) }
-  slate.fill(point(-1450, 1670), point(-1050, 1800))  // The title is here.
-  slate.fill(point(-150, -250), point(150, -225))     // And the fruit on the platter.
+  var slate = Occupancy { marks: List.filled(columns * rows, Mark.nothing) }
+  slate.fill(:figure, point(-1450, 1670), point(-1050, 1800))  // The title is here.
+  slate.fill(:figure, point(-150, -250), point(150, -225))     // And the fruit on the platter.
 
   // In a vast getaway the lines lie so thick that it's enough to touch each here and there.
   all_legs = plan.limbs.sum(limb => {
@@ -120,21 +138,24 @@ fn Occupancy.new(plan: Crown) -> Occupancy {
       (from, to) = (limb.knots[nth - 1], limb.knots[nth])
       count = steps((to.at - from.at).length(), stride) + 1
       for step in 0..=count {
-        slate.fill_disk(routes.along(from, to, F64(step) / F64(count)), radius)
+        slate.fill_disk(:branch, routes.along(from, to, F64(step) / F64(count)), radius)
       }
     }
 
-    if limb.load.gesture == :spray { slate.fill_disk(limb.end(), dust.burst_reach(2 * radius)) }
+    if limb.load.gesture == :spray {
+      slate.fill_disk(:branch, limb.end(), dust.burst_reach(2 * radius))
+    }
+
     corners = boughs.corners(limb.knots)
     reach = 26 * boughs.paw_size(corners)
     for corner in corners {
-      slate.fill_disk(corner.at + corner.outward * (radius + reach), reach)
+      slate.fill_disk(:figure, corner.at + corner.outward * (radius + reach), reach)
     }
   }
 
   for seat in plan.seats {
     at = plan.limbs[seat.tip].end()
-    slate.fill(at - point(0.6, 0.45) * seat.height, at + point(0.6, 1) * seat.height)
+    slate.fill(:figure, at - point(0.6, 0.45) * seat.height, at + point(0.6, 1) * seat.height)
   }
 
   slate
@@ -148,28 +169,32 @@ fn square(at: Point) -> (Int, Int) {
   )
 }
 
-fn Occupancy.fill(edit self, low: Point, high: Point) {
+fn Occupancy.fill(edit self, mark: Mark, low: Point, high: Point) {
   (first, last) = (square(low), square(high))
   for row in first.1..=last.1 {
-    for column in first.0..=last.0 { @is_used[row * columns + column] = true }
+    for edit here in @marks[row * columns + first.0..=row * columns + last.0] {
+      if here != :figure { here = mark }
+    }
   }
 }
 
-fn Occupancy.fill_disk(edit self, middle: Point, radius: F64) {
+fn Occupancy.fill_disk(edit self, mark: Mark, middle: Point, radius: F64) {
   count = steps(radius, cell)
   for band in 0..count {
     // Boxes with their corners on the rim, from the widest to the tallest.
     half = boughs.turned(point(radius, 0), math.pi / 2 * (F64(band) + 0.5) / F64(count))
-    @fill(middle - half, middle + half)
+    @fill(mark, middle - half, middle + half)
   }
 }
 
-fn Occupancy.is_bare(self, low: Point, high: Point) -> Bool {
+fn Occupancy.has_at_most(self, mark: Mark, low: Point, high: Point) -> Bool {
   far = origin + point(F64(columns), F64(rows)) * cell
   if low.x < origin.x or low.y < origin.y or high.x > far.x or high.y > far.y { return false }
   (first, last) = (square(low), square(high))
   for row in first.1..=last.1 {
-    if @is_used[row * columns + first.0..=row * columns + last.0].has(true) { return false }
+    if @marks[row * columns + first.0..=row * columns + last.0].any(it => Int(it) > Int(mark)) {
+      return false
+    }
   }
 
   true

@@ -66,3 +66,10 @@ test "a name that's too long for the slate is left out" {
   rules = "fruit fig 4 red round\nfig -> fan {long} pip\n{long} -> eat\npip -> eat"
   expect checked_pieces(crown.plan(banquet_of("fig", 1, rules), 0)).join(" ") == "fig pip"
 }
+
+test "a twig in the thick of a fan is named too" {
+  rules = "fruit fig 121 red round\nfig -> fan 60*pip core 60*pip\npip -> eat\ncore -> eat"
+  few = "fruit fig 21 red round\nfig -> fan 10*pip core 10*pip\npip -> eat\ncore -> eat"
+  expect checked_pieces(crown.plan(banquet_of("fig", 1, each(few, rules)), 0)).join(" ")
+    == "fig pip core"
+}

@@ -110,7 +110,8 @@ fn names(plan: Crown, edit rng: Rng) -> Html {
       label.height,
       edit rng,
     )
-    line: Html = "<path d=\"M{svg.pair(label.from)}L{svg.pair(label.to)}\"/>{name}"
+    (from, to) = (svg.pair(label.from), svg.pair(label.to))
+    line: Html = "<path d=\"M{from}L{to}\"/><path d=\"M{from}h.1\" stroke-width=\"8\"/>{name}"
     line
   })
 
