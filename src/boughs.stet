@@ -145,12 +145,13 @@ pub fn Corner.opening(self) -> F64 { min(@depth, @stride) }
 // One zigzag's paw prints are alike. They're smaller if its corners are close together, or if it
 // swings so little that they'd reach the next branch's.
 pub fn paw_size(corners: [Corner]) -> F64 {
-  var size = 1.7
+  var stride = F64.infinity(), depth = 0.0
   for corner in corners {
-    size = min(size, min(corner.stride / 38, corner.depth / 100))
+    stride = min(stride, corner.stride)
+    depth = max(depth, corner.depth)
   }
 
-  size
+  min(min(stride / 34, depth / 85), 1.6)
 }
 
 pub fn corners(knots: [Knot]) -> List<Corner> {

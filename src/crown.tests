@@ -228,3 +228,12 @@ test "a lone durian swings across the slate" {
     and marks.any(it => it.x > 800)
     and marks.any(it => it.y > 1400)
 }
+
+test "paw prints are large enough to see, on a trunk or on a crowd of twigs" {
+  (rules, least) = each(
+    ("fig over 50 -> zigzag 6 split 2*fig", 1.0),
+    ("fig -> fan 40*pip\npip -> zigzag 6 eat", 0.5),
+  )
+  zigzags = fig_crown(400, rules).limbs.filter(limb => limb.load.handoffs > 0)
+  expect zigzags.all(limb => boughs.paw_size(boughs.corners(limb.knots)) > least)
+}

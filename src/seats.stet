@@ -24,7 +24,9 @@ const stops = 17
 
 fn kept_at(stop: Int) -> F64 { plane.mix(1, shortest_twig, F64(stop) / F64(stops - 1)) }
 
-fn wanted_height(monkeys: Size) -> F64 { min(780 / F64(monkeys).sqrt(), 170) }
+fn wanted_height(monkeys: Size) -> F64 {
+  min(780 / F64(monkeys).sqrt(), 170 / F64(monkeys).pow(0.14))
+}
 
 pub fn least_height(seats: [Seat]) -> F64 {
   seats.map(seat => seat.height).min_by(it => it) else panic("a getaway has a monkey")
