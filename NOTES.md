@@ -39,7 +39,7 @@ None.
 - If a fork would leave fewer than two monkeys with a mouthful, the one who has the food eats it all.
 - There's one scale within a picture, and no least width. A feast draws each mouthful thinner, and
   beside a fruit of 100,000 mouthfuls, a banana's routes are too thin to see without `--trace`.
-- A fruit that's never shared gets one of the highest perches.
+- In the temple, a fruit that's never shared gets one of the highest perches.
 - A zigzag near the edge of a tower swings inward. Food that's bound for another tower crosses over
   low down, even if that squeezes its zigzag.
 - There's a paw print at every handoff. The more there are, the smaller they get, so that they never
@@ -48,12 +48,19 @@ None.
 - `--out` may not name the file of rules.
 
 ## Other rules, for a study
-- `--study` takes a platter's number, or a fruit for its leftmost platter. A fruit that isn't served
-  is refused by name, and anything else with the number of platters. So is `banana:2`.
+- A fruit that isn't served is refused by name. Any other PLATTER that isn't there, even `banana:2`,
+  is refused with the number of platters.
 - `--trace` refuses another platter's mouthful, and names that platter.
-- The tally counts each branch once, for the first rule that applies to it or under "no rule", even
-  if that rule's fork would feed only one monkey. Handoffs make no new branches.
+- A branch is tallied for its rule even if the fork would feed only one monkey. Handoffs make no new
+  branches.
 - Splits, fans and sprays can be told apart, at the twigs too.
-- With up to 20 handoffs on a route, its zigzags are open enough to count.
+- With up to 20 handoffs on every route, zigzags are open enough to count. The whole tree is drawn
+  thinner if they need it. If some route has more, that stops when the trunk is about 13 wide, on a
+  slate that's 3,000 wide.
+- A twig that's too thin to see has a faint trail of dust, which can be pointed at. With more than
+  10,000 monkeys there are no trails, webs or bursts.
+- A fork's shares go from left to right. But a stem that keeps nearly all of its food sheds the rest
+  on each side in turn.
+- The traced monkey keeps its size, so that it hides no other.
 - A house fruit's monkeys are at least twice as tall as in the house feast.
-- Each kind of piece is named once, beside a branch that carries it, if there's room to read it.
+- The line from a branch to its piece's name crosses other branches only if it has to.

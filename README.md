@@ -10,6 +10,7 @@ are never drawn: they're where the routes go, with a monkey eating at every tip.
     ./getaway watermelon banana longan durian -o meal.svg  # a modest meal
     ./getaway banana:12 mango:9 durian:3 --seed 7 > big.svg
     ./getaway --trace 2500 -o traced.svg                   # follow one mouthful home
+    ./getaway --study banana -o study.svg                  # one platter's getaway, by itself
 
 Open the picture in a browser, and zoom in. Point at a monkey to see which mouthfuls it has, and
 from which platter. `--trace` goes over one mouthful's route in white, and tells its story on
@@ -17,6 +18,28 @@ standard error. The house has watermelon, banana, longan, durian, mango, rambuta
 
 The picture is always SVG. A name for it that ends in .png, .jpg, .jpeg, .gif, .webp, .bmp, .ppm or
 .pdf, in any mix of capitals, is refused, and nothing is written.
+
+## Studying one platter
+
+`--study PLATTER` lays the banquet as usual, and draws just that platter's getaway, spread over the
+slate like a botanist's plate. PLATTER is a number, from 1 at the left, or a fruit, for its leftmost
+platter. A split bends away like a bough, a fan is cupped and webbed, and a spray goes in straight
+rays from a burst. Each kind of piece is named once, if there's room. Point at a branch to see its
+piece, its mouthfuls and the line of its rule. `--trace` works for that platter's mouthfuls.
+
+A tally follows the summary, on standard error:
+
+    platter 2 (lime): 6 monkeys, mouthfuls 29 to 39
+    line 2: 1 branch
+    line 3: 3 branches (2 | 1)
+    line 4: 0 branches
+    no rule: 6 branches
+    eating 1 mouthful: 1 monkey
+    eating 2 mouthfuls: 5 monkeys
+
+Each branch counts once, for the first rule that applies to it. The lines are those of your file, or
+of `--show-rules` for a fruit that you haven't rewritten. A rule with several moves also gives how
+often the seed chose each.
 
 ## Rewriting the rules
 
@@ -39,7 +62,8 @@ of them gets one warning on standard error, before the summary, and the rest dra
 
 The exit code is 2 for a mistake in the command or the rules, and 3 if the picture can't be written.
 Half a million monkeys take about 4 seconds and 800 MB, and make a 250 MB file. Rules that make
-every route hundreds of forks long take about ten times as long.
+every route hundreds of forks long take about ten times as long. A study of a million monkeys takes
+about 12 seconds and 2.2 GB.
 
 ## What's proved, and what's tested
 
@@ -47,7 +71,8 @@ Proved, of every banquet that's laid, whatever its rules:
 - Each order gets its number of platters, and each platter's trunk carries all of its own fruit.
 - Every branch makes one of the moves of the first rule that applies to it, with that move's
   handoffs, kind of fork, pieces and weights. It's eaten whole only if the move says so, no rule
-  applies, or the weights would feed fewer than two monkeys.
+  applies, or the weights would feed fewer than two monkeys. It records that rule's line and the
+  move that it made, or that it had no rule.
 - At every fork the shares' mouthfuls add up to their branch's, and the trunks' add up to the
   banquet's. A fork has at least two shares, and no branch is empty.
 - Every mouthful is on exactly one trunk, and on exactly one share at each fork it reaches. Tracing
@@ -55,9 +80,11 @@ Proved, of every banquet that's laid, whatever its rules:
 - Dividing by weights leaves each share less than one mouthful from its exact fraction.
 
 Also proved: laying a banquet can only fail for a fruit of more than 1,000 mouthfuls, and then names
-a line of that fruit's rules. A rewritten fruit replaces the house's fruit of that name and no other,
-and no rule that's accepted is hidden by one above it. The compiler checks that reading rules, laying
-a banquet and drawing it use nothing but their arguments, so no clock or chance gets in.
+a line of that fruit's rules. A rewritten fruit replaces the house's fruit of that name and no
+other, and no rule that's accepted is hidden by one above it. The counting behind a tally takes each
+branch once, under the rule and move that it records, and each monkey once, under its helping. The
+compiler checks that reading rules, laying a banquet, tallying it and drawing it use nothing but
+their arguments, so no clock or chance gets in.
 
 The proofs begin with rules and orders that have been read, and stop before a branch is given its
 place on the slate. These are only tested:
@@ -76,6 +103,12 @@ place on the slate. These are only tested:
   measures a branch's middle line. The edge of a thick one can overhang its tower.
 - That nothing outlines the towers. test/outline.py wants a reason for every mark in the picture, and
   lets decorations cover only a tenth of the temple.
+- That `--study` finds the right platter, and that the tally puts the proved counts into the right
+  words. That a study has the branches and monkeys that its platter has in the temple.
+- A study's drawing: widths add up, monkeys and paw prints are in their places, all is within the
+  frame, and with up to 500 monkeys no branches cross and no monkey hides another. test/study.py
+  checks these from the SVG. Also that forks keep their shapes, zigzags stay open, names are clear of
+  the tree, and a house fruit's monkeys are twice as tall as in the feast.
 - That a picture isn't saved under another format's name.
 - That the command gives the same picture for the same banquet, rules and seed. test/run.sh has the
   checksums of three pictures, so that a change to them is noticed.
