@@ -84,6 +84,8 @@ pub fn grow(
     invariant shares.size == done and are_in_turn(shares, first, next)
     invariant next == first + portions[..done].sum(it => it.mouthfuls)
     invariant next == first + shares.sum(share => share.load.mouthfuls)
+
+    // Each share so far has its portion, and obeys the rules all the way up.
     invariant every at, share in shares { holds(share, portions[at]) and obeys(share, fruit) }
 
     shares.push(grow(fruit, portion.piece, next, portion.mouthfuls, edit rng, room - 1))
