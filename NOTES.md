@@ -1,7 +1,10 @@
 # Notes
 
 ## Open questions about the spec
-None.
+- What should a fork do when there's too little food for all of its fixed shares, as when
+  `fan flesh 2*pip=3` gets 5 mouthfuls? A smaller pip would break rule 11, and a refusal rule 7. For
+  now nobody grabs anything, and the one who has the food eats it all. The other way is to hand out
+  the fixed shares that fit, which needs a rule for who goes without.
 
 ## Rules that must always hold
 1. The widths at every fork add up: no food appears or goes missing on the way up.
@@ -12,13 +15,16 @@ None.
 5. The towers are never outlined. The routes and the monkeys alone show them, even for a modest meal.
    But one or two durians needn't suggest three towers, as each makes only one route. A study has none.
 6. The same banquet, rules and seed always give the same drawing. Those that give a picture today
-   still give that picture, byte for byte, after a change to the program.
+   still give that picture, byte for byte, after a change to the program. A study's picture names
+   the lines of its rules, so the house's rules have to stay on their lines of `--show-rules`.
 7. Changing only a fruit's number of mouthfuls never gets its rules refused as unusable.
 8. A warning never names a rule that some seed would use.
 9. A study and its tally show the very getaway that the platter has in the temple, for the same
    banquet, rules and seed: the same forks, handoffs and numbered mouthfuls.
 10. In a study of up to 500 monkeys, no branch's middle line crosses another's, and no monkey hides
     another. A larger one is still drawn whole, within the frame.
+11. A monkey who grabs a share written `=N` carries off exactly N mouthfuls, whatever the weights
+    beside it.
 
 ## Other rules
 - `FRUIT:N` lays N platters, each with one trunk. They're spread along the tables among the others.
@@ -37,6 +43,7 @@ None.
   banquet and its seed get that far.
 - Rounding favors later shares.
 - If a fork would leave fewer than two monkeys with a mouthful, the one who has the food eats it all.
+  So the last 3 mouthfuls of `corn -> split bite=3 corn` are eaten as corn, and not as a bite.
 - There's one scale within a picture, and no least width. A feast draws each mouthful thinner, and
   beside a fruit of 100,000 mouthfuls, a banana's routes are too thin to see without `--trace`.
 - In the temple, a fruit that's never shared gets one of the highest perches.
@@ -51,8 +58,8 @@ None.
 - A fruit that isn't served is refused by name. Any other PLATTER that isn't there, even `banana:2`,
   is refused with the number of platters.
 - `--trace` refuses another platter's mouthful, and names that platter.
-- A branch is tallied for its rule even if the fork would feed only one monkey. Handoffs make no new
-  branches.
+- A branch is tallied for its rule even if the fork would feed only one monkey, or has too little
+  for its fixed shares. Handoffs make no new branches.
 - Splits, fans and sprays can be told apart, at the twigs too.
 - With up to 20 handoffs on every route, zigzags are open enough to count. The whole tree is drawn
   thinner if they need it. If some route has more, that stops when the trunk is about 13 wide, on a
