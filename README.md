@@ -111,7 +111,7 @@ place on the slate. These are only tested:
   the tree, and a house fruit's monkeys are twice as tall as in the feast.
 - That a picture isn't saved under another format's name.
 - That the command gives the same picture for the same banquet, rules and seed. test/run.sh has the
-  checksums of three pictures, so that a change to them is noticed.
+  checksums of three temples and the house fruits' studies, so that a change to them is noticed.
 - That huge numbers in a rule don't make a picture slow (test/effort.py), and that long routes don't
   make it take more memory (slow/memory.py, which is run by hand).
 

@@ -21,6 +21,12 @@ test "$(cksum < meal.svg)" = '2570370795 119723'
 test "$("$PROGRAM" | cksum)" = '2589633069 946018'
 test "$("$PROGRAM" pomelo:4 banana:3 --rules pomelo.rules --seed 7 | cksum)" = '2060305343 325132'
 
+# A study names the lines of its rules, so these change if a rule of house.rules moves.
+for fruit in watermelon banana longan durian mango rambutan mangosteen; do
+  "$PROGRAM" --study "$fruit" 2> story
+done > studies
+test "$(cksum < studies)" = '2407422758 579853'
+
 code=0
 "$PROGRAM" turnip 2> refusal || code=$?
 test "$code" = 2
