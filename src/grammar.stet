@@ -20,11 +20,23 @@ pub type Shape = wedge | crescent | cluster | spiky | oval | round
 // How the branches leave a fork.
 pub type Gesture = split | fan | spray
 
-// `copies` monkeys each grab this piece, with this weight.
-pub data Grab { piece: Text, weight: Count = 1, copies: Count = 1 }
+// A share is a fixed number of mouthfuls, or has a weight in what the fixed shares leave.
+pub type Amount = weight(Count) | fixed(Count)
+
+// `copies` monkeys each grab this much of this piece.
+pub data Grab { piece: Text, amount: Amount = :weight(1), copies: Count = 1 }
 pub data Fork { gesture: Gesture, grabs: List<Grab> }
 
-pub fn Fork.whole_weight(self) -> Int { @grabs.sum(grab => grab.copies * grab.weight) }
+pub fn Fork.whole_weight(self) -> Int {
+  @grabs.sum(grab => if grab.amount is :weight(weight) { grab.copies * weight } else { 0 })
+}
+
+// What's left of `total` for the weighted shares, or none if it's too little for the fixed ones.
+pub fn Fork.rest_of(self, total: Int) -> Size? {
+  Size.of(
+    total - @grabs.sum(grab => if grab.amount is :fixed(size) { grab.copies * size } else { 0 })
+  )
+}
 
 // What happens to a piece: it's handed on whole some number of times, and then forks or is eaten.
 pub data Move { handoffs: Size = 0, fork: Fork? = none }
@@ -155,6 +167,7 @@ pub fn Fruit.unused_rules(self) -> List<UnusedRule> {
   for rule in @rules {
     reason: Text = match largest.get(rule.piece) {
       none => "only unused rules lead to {rule.piece}"
+      some(0) => "there's never enough food to share out {rule.piece}"
       some(most) if most <= rule.over =>
         "{rule.piece} has at most {most.with_noun("mouthful", "mouthfuls")}"
       else => continue
@@ -179,10 +192,7 @@ fn Fruit.largest_pieces(self) -> Map<Text, Int> {
     var mouthfuls = most
     while @rule_for(piece, mouthfuls) is some(rule) {
       for fork in rule.forks() {
-        whole = fork.whole_weight()
-        for grab in fork.grabs {
-          waiting.push(((mouthfuls * grab.weight).ceil_div(whole), grab.piece), (a, b) => a > b)
-        }
+        for share in fork.largest_shares(mouthfuls) { waiting.push(share, (a, b) => a > b) }
       }
 
       mouthfuls = rule.over  // This is the most that gets past it, to the rules below.
@@ -190,6 +200,20 @@ fn Fruit.largest_pieces(self) -> Map<Text, Int> {
   }
 
   largest
+}
+
+// The most that each share can get from this much food or less, with its piece.
+fn Fork.largest_shares(self, mouthfuls: Int) -> List<(Int, Text)> {
+  rest = @rest_of(mouthfuls) else return @grabs.map(grab => (0, grab.piece))
+  whole = @whole_weight()
+  @grabs.map(grab => {
+    most: Int = match grab.amount {
+      :weight(weight) => (rest * weight).ceil_div(whole)
+      :fixed(size) => size
+    }
+
+    (most, grab.piece)
+  })
 }
 
 fn add_line(edit fruits: List<Fruit>, text: Str, line: Int) {
@@ -268,7 +292,7 @@ fn parse_grab(word: Str) -> Grab {
   (first, after_star) = word.cut('*')
   copies: Count = if after_star is none { 1 } else { parse_count(first) }
   (piece, weight) = (after_star else first).cut(':')
-  Grab { piece: parse_name(piece), weight: parse_count(weight else "1"), copies }
+  Grab { piece: parse_name(piece), amount: :weight(parse_count(weight else "1")), copies }
 }
 
 fn parse_name(word: Str) -> Text {

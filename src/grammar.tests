@@ -12,7 +12,7 @@ fn refusal(source: Str) -> Text {
 test "every part of the notation is read" {
   [fruit] = parse(fig + "fig over 4 -> zigzag 3 fan 2*fig seed:5 | eat  # a note\r\nseed->eat")
     else panic("expected one fruit")
-  grabs: List<Grab> = [Grab { piece: "fig", copies: 2 }, Grab { piece: "seed", weight: 5 }]
+  grabs: List<Grab> = [Grab { piece: "fig", copies: 2 }, Grab { piece: "seed", amount: :weight(5) }]
   fan = Move { handoffs: 3, fork: Fork { gesture: :fan, grabs } }
   expect fruit == Fruit {
     name: "fig",
@@ -152,8 +152,15 @@ fn written(fruit: Fruit) -> Text {
 fn written_move(move: Move) -> Text {
   zigzag: Text = if move.handoffs > 0 { "zigzag {move.handoffs} " } else { "" }
   fork = move.fork else return zigzag + "eat"
-  grabs = fork.grabs.map(grab => "{grab.copies}*{grab.piece}:{grab.weight}")
+  grabs = fork.grabs.map(grab => "{grab.copies}*{grab.piece}{written_amount(grab.amount)}")
   "{zigzag}{fork.gesture.name} {grabs.join(" ")}"
+}
+
+fn written_amount(amount: Amount) -> Text {
+  match amount {
+    :weight(weight) => ":{weight}"
+    :fixed(size) => "={size}"
+  }
 }
 
 fn add_copies(edit fruit: Fruit, edit rng: random.Rng) {
@@ -199,9 +206,20 @@ fn lines_in_reach(fruit: Fruit) -> Set<Int> {
     lines.add(rule.line)
     for move in rule.moves {
       fork = move.fork else continue
-      whole = fork.grabs.sum(grab => grab.copies * grab.weight)
+      var whole = 0, rest = mouthfuls
       for grab in fork.grabs {
-        waiting.push((grab.piece, (mouthfuls * grab.weight + whole - 1) / whole))
+        match grab.amount {
+          :weight(weight) => whole += grab.copies * weight
+          :fixed(size) => rest -= grab.copies * size
+        }
+      }
+
+      if rest < 0 { continue }
+      for grab in fork.grabs {
+        match grab.amount {
+          :weight(weight) => waiting.push((grab.piece, (rest * weight + whole - 1) / whole))
+          :fixed(size) => waiting.push((grab.piece, size))
+        }
       }
     }
   }

@@ -34,7 +34,7 @@ fn any_move(pieces: [Text], edit rng: Rng) -> Move {
   handoffs = one_of([0, 0, 0, 0, 1, 2, 3, 15], edit rng)
   if rng.chance(0.15) { return Move { handoffs } }
   grabs = List.filled_by(one_of([2, 2, 3, 5, 13], edit rng), _ => {
-    Grab { piece: one_of(pieces, edit rng), weight: one_of([1, 1, 1, 2, 7, 40], edit rng) }
+    Grab { piece: one_of(pieces, edit rng), amount: :weight(one_of([1, 1, 1, 2, 7, 40], edit rng)) }
   })
 
   Move { handoffs, fork: Fork { gesture: one_of(Gesture.all, edit rng), grabs } }

@@ -26,42 +26,46 @@ pub fn divide(total: Size, weights: [Size]) -> List<Size> {
 pub data Portion { piece: Text, mouthfuls: Size }
 
 // What the monkeys at a fork get, in order, leaving out those who get nothing. It takes no longer
-// if there are a million of those.
+// if there are a million of those. Nobody gets anything if there's too little for the fixed shares.
 pub fn share_out(fork: Fork, total: Size) -> List<Portion> {
-  require not fork.grabs.is_empty()
+  require fork.grabs.any(grab => grab.amount is :weight(_))
   claim result == due_from(fork.grabs, total, fork.grabs.size)
-  claim result.sum(portion => portion.mouthfuls) == total
+  claim result.sum(portion => portion.mouthfuls)
+    == if fixed_in(fork.grabs) <= total { total } else { 0 }
   claim every portion in result { portion.mouthfuls >= 1 }
 
+  rest = fork.rest_of(total) else return []
   whole = fork.whole_weight()
   var portions = List<Portion>(), before = 0, given = 0
   for at, grab in fork.grabs {
-    invariant before == weight_of(fork.grabs[..at]) and given == total * before / whole
+    invariant before == weight_of(fork.grabs[..at]) and given == rest * before / whole
     invariant portions == due_from(fork.grabs, total, at)
-    invariant portions.sum(portion => portion.mouthfuls) == given
+    invariant portions.sum(portion => portion.mouthfuls) == given + fixed_in(fork.grabs[..at])
     invariant every portion in portions { portion.mouthfuls >= 1 }
 
-    if total * grab.weight < whole {
-      // Each copy gets one mouthful or none, so it's enough to count those who get one.
-      proof crumbs(grab, total, whole, before, grab.copies)
-      upto = cut(total, before + grab.copies * grab.weight, whole)
-      portions.grow_by(upto - given, Portion { piece: grab.piece, mouthfuls: 1 })
-      given = upto
-    } else {
-      for done in 0..grab.copies {
-        invariant given == total * (before + done * grab.weight) / whole
+    match grab.amount {
+      :fixed(mouthfuls) => portions.grow_by(grab.copies, Portion { piece: grab.piece, mouthfuls })
+      :weight(weight) if rest * weight < whole => {
+        // Each copy gets one mouthful or none, so it's enough to count those who get one.
+        proof crumbs(grab, weight, rest, whole, before, grab.copies)
+        upto = cut(rest, before + grab.copies * weight, whole)
+        portions.grow_by(upto - given, Portion { piece: grab.piece, mouthfuls: 1 })
+        given = upto
+      }
+      :weight(weight) => for done in 0..grab.copies {
+        invariant given == rest * (before + done * weight) / whole
         invariant portions
-          == due_from(fork.grabs, total, at) + due_to_copies(grab, total, whole, before, done)
-        invariant portions.sum(portion => portion.mouthfuls) == given
+          == due_from(fork.grabs, total, at) + due_to_copies(grab, rest, whole, before, done)
+        invariant portions.sum(portion => portion.mouthfuls) == given + fixed_in(fork.grabs[..at])
         invariant every portion in portions { portion.mouthfuls >= 1 }
 
-        upto = cut(total, before + (done + 1) * grab.weight, whole)
+        upto = cut(rest, before + (done + 1) * weight, whole)
         portions.push(Portion { piece: grab.piece, mouthfuls: upto - given })
         given = upto
       }
     }
 
-    before += grab.copies * grab.weight
+    if grab.amount is :weight(weight) { before += grab.copies * weight }
   }
 
   portions
@@ -71,25 +75,38 @@ fn cut(total: Size, weight: Int, whole: Int) -> Int {
   total.mul_div(weight, whole, :floor) else panic("a weight is no more than the whole")
 }
 
-spec fn weight_of(grabs: [Grab]) -> Int { grabs.sum(grab => grab.copies * grab.weight) }
+spec fn weight_of(grabs: [Grab]) -> Int {
+  grabs.sum(grab => if grab.amount is :weight(weight) { grab.copies * weight } else { 0 })
+}
+
+spec fn fixed_in(grabs: [Grab]) -> Int {
+  grabs.sum(grab => if grab.amount is :fixed(size) { grab.copies * size } else { 0 })
+}
 
 // What's due to the first `count` of the grabs.
 pub spec fn due_from(grabs: [Grab], total: Size, count: Int) -> [Portion] {
-  if not (1 <= count <= grabs.size) { return [] }
+  rest = total - fixed_in(grabs)
+  if rest < 0 or not (1 <= count <= grabs.size) { return [] }
   (last, before) = (grabs[count - 1], weight_of(grabs[..count - 1]))
   due_from(grabs, total, count - 1)
-    + due_to_copies(last, total, weight_of(grabs), before, last.copies)
+    + due_to_copies(last, rest, weight_of(grabs), before, last.copies)
 }
 
-// What's due to the first `count` copies of a grab, which has this much weight before it.
-spec fn due_to_copies(grab: Grab, total: Size, whole: Int, before: Int, count: Int) -> [Portion] {
+// What's due to the first `count` copies of a grab, which has this much weight before it, when the
+// weights divide `rest`.
+spec fn due_to_copies(grab: Grab, rest: Size, whole: Int, before: Int, count: Int) -> [Portion] {
   if count <= 0 or whole <= 0 or before < 0 { return [] }
-  earlier = due_to_copies(grab, total, whole, before, count - 1)
-  mouthfuls = due(total, whole, before + (count - 1) * grab.weight, grab.weight)
-  if 1 <= mouthfuls <= total {
-    earlier + [Portion { piece: grab.piece, mouthfuls }]
-  } else {
-    earlier
+  earlier = due_to_copies(grab, rest, whole, before, count - 1)
+  match grab.amount {
+    :fixed(mouthfuls) => earlier + [Portion { piece: grab.piece, mouthfuls }]
+    :weight(weight) => {
+      mouthfuls = due(rest, whole, before + (count - 1) * weight, weight)
+      if 1 <= mouthfuls <= rest {
+        earlier + [Portion { piece: grab.piece, mouthfuls }]
+      } else {
+        earlier
+      }
+    }
   }
 }
 
@@ -101,15 +118,16 @@ spec fn due(total: Int, whole: Int, before: Int, weight: Int) -> Int {
   total * (before + weight) / whole - total * before / whole
 }
 
-proof fn crumbs(grab: Grab, total: Size, whole: Int, before: Int, count: Int) {
-  require total * grab.weight < whole and before >= 0 and count >= 0
-  claim due_to_copies(grab, total, whole, before, count).size
-    == total * (before + count * grab.weight) / whole - total * before / whole
-  claim every portion in due_to_copies(grab, total, whole, before, count) {
+proof fn crumbs(grab: Grab, weight: Int, rest: Size, whole: Int, before: Int, count: Int) {
+  require grab.amount is :weight(own) and own == weight
+  require rest * weight < whole and before >= 0 and count >= 0
+  claim due_to_copies(grab, rest, whole, before, count).size
+    == rest * (before + count * weight) / whole - rest * before / whole
+  claim every portion in due_to_copies(grab, rest, whole, before, count) {
     portion == Portion { piece: grab.piece, mouthfuls: 1 }
   }
 
-  if count > 0 { crumbs(grab, total, whole, before, count - 1) }
+  if count > 0 { crumbs(grab, weight, rest, whole, before, count - 1) }
 }
 
 // A share is less than one away from its exact fraction, total * weight / whole.
