@@ -89,6 +89,34 @@ test "with too little to go around, nobody grabs an empty share" {
   expect sketch(fig(5, "fig -> split fig fig:100")) == "5"
 }
 
+test "fixed shares keep their places, and the others are rounded without them" {
+  trunk = fig(17, "fig -> fan flesh 2*pip=3 flesh\nflesh -> eat\npip -> eat")
+  expect sketch(trunk) == "17(5 3 3 6)"
+  expect trunk.shares.map(share => share.load.first) == [1, 6, 9, 12]
+}
+
+test "a stone is the same size in any fruit, and beside any weights" {
+  (size, weight) = (each(5, 25, 1_000_000), each(1, 1_000_000))
+  trunk = fig(size, "fig -> split flesh:{weight} stone=4 flesh\nflesh -> eat\nstone -> eat")
+  expect loads(trunk).filter(load => load.piece == "stone").map(load => load.mouthfuls) == [4]
+}
+
+test "with too little for its fixed shares, the monkey who has the food eats it all" {
+  rules = "fig -> zigzag 2 fan 2*flesh 2*pip=3\nflesh -> eat\npip -> eat"
+  expect sketch(fig(7, rules)) == "7(1 3 3)"
+  expect sketch(fig(6, rules)) == "6(3 3)"
+  short = fig(each(1..=5), rules)
+  expect short.is_tip() and short.load.handoffs == 2 and short.load.choice?.line == 2
+}
+
+test "the last of a fruit isn't grabbed as a bite" {
+  (size, left) = each((7, 1), (8, 2), (9, 3))
+  trunk = fig(size, "fig -> split bite=3 fig\nbite -> eat")
+  expect sketch(trunk) == "{size}(3 {size - 3}(3 {left}))"
+  expect loads(trunk).last()?.piece == "fig"
+  expect sketch(fig(6, "fig -> split fig=3 fig")) == "6(3 3)"
+}
+
 test "rules that fork more than 1,000 deep are refused" {
   rules = "fig -> split fig:1000000 nibble\nnibble -> eat"
   expect fig(1000, rules).route(1).size == 1000

@@ -284,14 +284,27 @@ fn parse_ending(words: [Str]) -> Fork? {
     fail BadLine { problem: "a {gesture.name} needs at least two shares" }
   }
 
+  if grabs.all(grab => grab.amount is :fixed(_)) {
+    fail BadLine { problem: "a {gesture.name} needs a share without `=`, to take the rest" }
+  }
+
   Fork { gesture, grabs }
 }
 
-// Reads `[COPIES*]PIECE[:WEIGHT]`.
+// Reads `[COPIES*]PIECE[:WEIGHT]` or `[COPIES*]PIECE=MOUTHFULS`.
 fn parse_grab(word: Str) -> Grab {
+  if word.has(':') and word.has('=') {
+    fail BadLine { problem: "`{word}` can't have both a weight and `=`" }
+  }
+
   (first, after_star) = word.cut('*')
   copies: Count = if after_star is none { 1 } else { parse_count(first) }
-  (piece, weight) = (after_star else first).cut(':')
+  share = after_star else first
+  if share.cut('=') is (piece, some(size)) {
+    return Grab { piece: parse_name(piece), amount: :fixed(parse_count(size)), copies }
+  }
+
+  (piece, weight) = share.cut(':')
   Grab { piece: parse_name(piece), amount: :weight(parse_count(weight else "1")), copies }
 }
 

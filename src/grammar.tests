@@ -52,6 +52,30 @@ test "rules that make no sense are refused with their line" {
   expect refusal("fruit fig").starts_with("1: expected `fruit NAME")
 }
 
+test "a fixed share is read in any fork, and at any place" {
+  gesture = each(Gesture.all)
+  rule = parse(fig + "fig -> {gesture.name} fig=1 fig:2 2*fig=3 fig fig=1000000")[0].rules[0]
+  expect rule.forks()[0].grabs.map(grab => (grab.copies, grab.amount))
+    == [(1, :fixed(1)), (1, :weight(2)), (2, :fixed(3)), (1, :weight(1)), (1, :fixed(1_000_000))]
+}
+
+test "a fixed share needs a number from 1 to 1,000,000" {
+  size = each("", "0", "-3", "+3", "1.5", "1000001", "99999999999999999999", "three", "3=3", "=3")
+  expect refusal(fig + "fig -> split fig={size} fig")
+    == "2: `{size}` isn't a number from 1 to 1,000,000"
+}
+
+test "a share can't have both a weight and a fixed size" {
+  share = each("fig:2=3", "fig=3:2", "2*fig:1=3", "fig=3:", "fig:=3")
+  expect refusal(fig + "fig -> split {share} fig")
+    == "2: `{share}` can't have both a weight and `=`"
+}
+
+test "a fork of fixed shares alone is refused, even if they add up to the fruit" {
+  move = each("fan 4*fig=3", "fan fig=5 fig=7", "split fig=1 fig | zigzag 1 fan 2*fig=3")
+  expect refusal(fig + "\nfig -> {move}") == "3: a fan needs a share without `=`, to take the rest"
+}
+
 // Says which of a fig's rules can never be used, and why. The first of them is on line 2.
 fn unused(rules: Str) -> Text {
   refusal(fig + rules).replace("this rule can never be used, as ", "")

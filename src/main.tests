@@ -316,3 +316,128 @@ test "a study takes the temple's place, printed or saved" with scenarios {
       == study.draw(banquet_of("longan:3", 7), 1, 7, 300)
   })
 }
+
+fn run_with_rules(arguments: Str, rules: Str) -> CommandResult {
+  write_file("mine.rules", rules)
+  run_command("{arguments} --rules mine.rules -o meal.svg")
+}
+
+fn reported(report: Str) -> CommandResult { CommandResult { exit_code: 0, stderr: "{report}\n" } }
+
+const corn = """
+  fruit corn 40 yellow oval
+    corn over 4 -> zigzag 1 split bite=3 corn
+    bite -> eat
+  """
+
+test "each monkey takes a bite of three mouthfuls from the corn" with scenarios {
+  with_tool(() => {
+    expect run_with_rules("banana corn:2 --study 3", corn) == reported("""
+      3 platters, 280 mouthfuls, 126 satisfied monkeys
+      platter 3 (corn): 13 monkeys, mouthfuls 241 to 280
+      line 2: 12 branches
+      line 3: 12 branches
+      no rule: 1 branch
+      eating 3 mouthfuls: 12 monkeys
+      eating 4 mouthfuls: 1 monkey
+      """)
+  })
+}
+
+test "a peach's flesh is divided around its stone" with scenarios {
+  with_tool(() => {
+    rules = """
+      fruit peach 25 orange round
+        peach -> split flesh:2 flesh stone=4
+        flesh -> eat
+        stone -> eat
+      """
+    expect run_with_rules("peach --study 1", rules) == reported("""
+      1 platter, 25 mouthfuls, 3 satisfied monkeys
+      platter 1 (peach): 3 monkeys, mouthfuls 1 to 25
+      line 2: 1 branch
+      line 3: 2 branches
+      line 4: 1 branch
+      no rule: 0 branches
+      eating 4 mouthfuls: 1 monkey
+      eating 7 mouthfuls: 1 monkey
+      eating 14 mouthfuls: 1 monkey
+      """)
+  })
+}
+
+test "a fixed share is traced like any other" with scenarios {
+  with_tool(() => {
+    rules = """
+      fruit fig 17 blue round
+        fig -> fan flesh 2*pip=3 flesh
+        flesh -> eat
+        pip -> eat
+      """
+    expect run_with_rules("fig --trace 9", rules) == reported("""
+      1 platter, 17 mouthfuls, 4 satisfied monkeys
+      mouthful 9 was
+      eaten as pip, mouthfuls 9 to 11
+      grabbed in a fan from fig, mouthfuls 1 to 17
+      stolen from platter 1 (fig)
+      """)
+  })
+}
+
+test "a weighted share that the fixed ones leave nothing for isn't grabbed" with scenarios {
+  with_tool(() => {
+    rules = """
+      fruit fig 7 blue round
+        fig -> spray 4*crumb 2*pip=3
+        crumb -> eat
+        pip -> eat
+      """
+    expect run_with_rules("fig --study 1", rules) == reported("""
+      1 platter, 7 mouthfuls, 3 satisfied monkeys
+      platter 1 (fig): 3 monkeys, mouthfuls 1 to 7
+      line 2: 1 branch
+      line 3: 1 branch
+      line 4: 2 branches
+      no rule: 0 branches
+      eating 1 mouthful: 1 monkey
+      eating 3 mouthfuls: 2 monkeys
+      """)
+  })
+}
+
+test "a fixed share goes on by its piece's own rules" with scenarios {
+  with_tool(() => {
+    rules = """
+      fruit mango 100 orange oval
+        mango over 24 -> split cheek=12 mango cheek=12
+        cheek -> fan skin=2 2*slice
+        skin -> eat
+        slice -> eat
+      """
+    expect run_with_rules("mango --study 1", rules) == reported("""
+      1 platter, 100 mouthfuls, 25 satisfied monkeys
+      platter 1 (mango): 25 monkeys, mouthfuls 1 to 100
+      line 2: 4 branches
+      line 3: 8 branches
+      line 4: 8 branches
+      line 5: 16 branches
+      no rule: 1 branch
+      eating 2 mouthfuls: 8 monkeys
+      eating 4 mouthfuls: 1 monkey
+      eating 5 mouthfuls: 16 monkeys
+      """)
+  })
+}
+
+test "a mistake in a fixed share is refused with its line" with scenarios {
+  with_tool(() => {
+    expect run_with_rules("corn", corn.replace("bite=3", "bite=0"))
+      == refused("mine.rules, line 2: `0` isn't a number from 1 to 1,000,000")
+    expect run_with_rules("corn", corn.replace("bite=3", "bite:2=3"))
+      == refused("mine.rules, line 2: `bite:2=3` can't have both a weight and `=`")
+    rules = "fruit fig 12 blue round\nfig -> split half=6 half\nhalf -> fan 2*pip=3\npip -> eat"
+    expect run_with_rules("fig", rules)
+      == refused("mine.rules, line 3: a fan needs a share without `=`, to take the rest")
+    expect read_file("meal.svg") is none
+  })
+}
