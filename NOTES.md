@@ -38,6 +38,8 @@
 - A piece that only unused rules lead to is accepted with a warning, even if no size of fruit would
   get there, as pip is in `fig over 12 -> eat`, `fig -> fan 2*bit`, `bit over 6 -> fan 2*pip` and
   `pip -> eat`.
+- If fixed shares always leave nothing for a piece, or its fork never has enough for them, that
+  piece's rules get a warning. The fork's own rule gets none, since it does apply.
 - Warnings come with the summary, so a command that fails prints only its error.
 - A route may have 1,000 branches. The rule that would add another is refused, but only when a
   banquet and its seed get that far.

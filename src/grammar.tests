@@ -139,6 +139,22 @@ test "a rule that the exact amounts merely skip isn't called unused" {
   expect warnings("fig over 8 -> eat\nfig -> eat") == ""
 }
 
+test "a fixed share's piece has just its size, and the other pieces have only the rest" {
+  rules = "fig -> split 2*bit:9 stone=7\n"
+  expect warnings(rules + "stone over 6 -> eat\nbit over 2 -> eat") == ""
+  expect warnings(rules + "stone over 7 -> eat\nbit over 3 -> eat")
+    == "3: stone has at most 7 mouthfuls; 4: bit has at most 3 mouthfuls"
+}
+
+test "a piece that there's never enough food for is accepted, and its rules are called unused" {
+  pieces = "\nbit -> eat\npip -> eat"
+  never_enough = "there's never enough food to share out"
+  expect warnings("fig -> fan bit 4*pip=3" + pieces) == "3: {never_enough} bit"
+  expect warnings("fig -> fan bit pip=13" + pieces)
+    == "3: {never_enough} bit; 4: {never_enough} pip"
+  expect warnings("fig -> fan bit pip=13 | fan bit pip=11" + pieces) == ""
+}
+
 test "the house's fruits use all of their rules" {
   expect house_fruits().all(fruit => fruit.unused_rules().is_empty())
 }
@@ -187,6 +203,12 @@ fn written_amount(amount: Amount) -> Text {
   }
 }
 
+fn any_fig(has_fixed: Bool, edit rng: random.Rng) -> Fruit {
+  var fruit = samples.any_fruit("fig", 200, edit rng)
+  if has_fixed { samples.fix_some_shares(edit fruit, edit rng) }
+  fruit
+}
+
 fn add_copies(edit fruit: Fruit, edit rng: random.Rng) {
   for edit rule in fruit.rules {
     for edit move in rule.moves {
@@ -198,8 +220,9 @@ fn add_copies(edit fruit: Fruit, edit rng: random.Rng) {
 
 test "any fruit is read as written, or is refused at a rule that no seed would use" (seed: Int) {
   var rng = random.new(seed)
+  has_fixed = each(false, true)
   for _ in 0..20 {
-    var fruit = samples.any_fruit("fig", 200, edit rng)
+    var fruit = any_fig(has_fixed, edit rng)
     if rng.chance(0.5) { add_copies(edit fruit, edit rng) }
     fruits = parse(written(fruit)) catch e {
       expect e.problem.starts_with("this rule can never be used")
@@ -253,8 +276,9 @@ fn lines_in_reach(fruit: Fruit) -> Set<Int> {
 
 test "just the rules that are out of reach are called unused, and no seed uses one" (seed: Int) {
   var rng = random.new(seed)
+  has_fixed = each(false, true)
   for _ in 0..20 {
-    var made_up = samples.any_fruit("fig", 200, edit rng)
+    var made_up = any_fig(has_fixed, edit rng)
     if rng.chance(0.5) { add_copies(edit made_up, edit rng) }
     made_up.mouthfuls = rng.between(1, [5, 40, 200][rng.below(3)])
     fruit = (parse(written(made_up)) catch _ { continue })[0]
@@ -282,16 +306,18 @@ fn makes_sense(fruit: Fruit) -> Bool {
 
 test "rules are accepted just when none is hidden or stray" (seed: Int) {
   var rng = random.new(seed)
+  has_fixed = each(false, true)
   for _ in 0..20 {
-    fruit = samples.any_fruit("fig", 200, edit rng)
+    fruit = any_fig(has_fixed, edit rng)
     expect (refusal(written(fruit)) == "accepted") == makes_sense(fruit)
   }
 }
 
 test "a fruit's size has no say in whether its rules are refused, or why" (seed: Int) {
   var rng = random.new(seed)
+  has_fixed = each(false, true)
   for _ in 0..20 {
-    fruit = samples.any_fruit("fig", 200, edit rng)
+    fruit = any_fig(has_fixed, edit rng)
     for mouthfuls in [1, rng.between(2, 200), rng.between(201, 999_999), 1_000_000] {
       expect refusal(written(Fruit { ..fruit, mouthfuls })) == refusal(written(fruit))
     }
@@ -300,7 +326,7 @@ test "a fruit's size has no say in whether its rules are refused, or why" (seed:
 
 test "line endings, spaces and comments change neither what's read nor its line" (seed: Int) {
   var rng = random.new(seed), plain = "", dressed: Text = each("", "\u{feff}")
-  for line in "\n{written(samples.any_fruit("fig", 200, edit rng))}".lines() {
+  for line in "\n{written(any_fig(each(false, true), edit rng))}".lines() {
     plain.add("{line}\n")
     space = [" ", "\t", "   "][rng.below(3)]
     comment = ["", "#", " # fig -> eat | ทุเรียน"][rng.below(3)]

@@ -40,6 +40,22 @@ fn any_move(pieces: [Text], edit rng: Rng) -> Move {
   Move { handoffs, fork: Fork { gesture: one_of(Gesture.all, edit rng), grabs } }
 }
 
+// Gives some of the shares a fixed size, but leaves each fork one with a weight.
+pub fn fix_some_shares(edit fruit: Fruit, edit rng: Rng) {
+  sizes = [1, 1, 2, 3, rng.between(1, fruit.mouthfuls)]
+  for edit rule in fruit.rules {
+    for edit move in rule.moves {
+      edit fork = move.fork else continue
+      kept = rng.below(fork.grabs.size)
+      for at in 0..fork.grabs.size {
+        if at != kept and rng.chance(0.4) {
+          fork.grabs[at].amount = :fixed(one_of(sizes, edit rng))
+        }
+      }
+    }
+  }
+}
+
 // One or two made-up fruits, among up to two of the house's.
 pub fn any_banquet(seed: Int) -> Banquet {
   var rng = random.new(seed), fruits = rng.sample(grammar.house_fruits(), rng.below(3))
