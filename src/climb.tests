@@ -246,6 +246,23 @@ test "no rules send a route into the sky" (seed: Int) {
   expect marks_in_the_sky(any_banquet(seed), seed) == []
 }
 
+test "nor do rules with fixed shares" (seed: Int) {
+  expect marks_in_the_sky(any_banquet(seed, has_fixed: true), seed) == []
+}
+
+test "nor does a cob that's bitten all the way up" (seed: Int) {
+  var rng = random.new(seed)
+  bite = [1, 3, 10][rng.below(3)]
+  shares = ["bite corn", "corn bite", "bite corn bite"][rng.below(3)]
+  rules = """
+    fruit corn {bite * rng.between(2, 100)} yellow oval
+      corn over 4 -> zigzag 1 split {shares.replace("bite", "bite={bite}")}
+      bite -> eat
+    """
+  menu = "corn:{rng.between(1, 4)} {["", "banana", "watermelon:3"][rng.below(3)]}"
+  expect marks_in_the_sky(banquet_of(menu, seed, rules), seed) == []
+}
+
 // Few of these have a trunk at the end of a gallery, so this tries more than a generated test
 // would.
 test "no nibbling sends a route into the sky" {

@@ -16,15 +16,17 @@ const hard_rules: List<Text> = [
   "fig -> zigzag 1 fan fig:1000 pip\npip -> zigzag 3 eat",
   "fig -> spray 500*pip\npip -> zigzag 20 eat",
   "fig -> zigzag 300 fan 3*pip\npip -> zigzag 300 eat",
+  "fig -> zigzag 1 split bite=3 fig\nbite -> eat",
 ]
 
 fn fig_crown(mouthfuls: Int, rules: Str, seed: Int = 1) -> Crown {
   plan(banquet_of("fig", seed, "fruit fig {mouthfuls} blue round\n{rules}"), 0)
 }
 
-fn any_crown(seed: Int) -> Crown {
+fn any_crown(seed: Int, has_fixed: Bool = false) -> Crown {
   var rng = random.new(seed)
-  fruit = any_fruit("fig", [12, 100, 500][rng.below(3)], edit rng)
+  var fruit = any_fruit("fig", [12, 100, 500][rng.below(3)], edit rng)
+  if has_fixed { samples.fix_some_shares(edit fruit, edit rng) }
   plan(banquet.lay([Order { fruit, platters: 1 }], seed), 0)
 }
 
@@ -110,6 +112,8 @@ test "made-up rules give a tree that joins up, and never crosses itself" (seed: 
   any_crown(seed).check()
 }
 
+test "so do those with fixed shares" (seed: Int) { any_crown(seed, has_fixed: true).check() }
+
 test "so do the deepest, widest and most lopsided" {
   set_time_limit(120s)
   fig_crown(500, hard_rules[each(0..hard_rules.size)]).check()
@@ -188,7 +192,15 @@ fn Crown.check_zigzags(self) {
     way = heading(limb.end() - stops[0])
     asides = stops.map(at => way.cross(at - stops[0]))
     for at in 1..=limb.load.handoffs {
-      expect asides[at] * asides[at + 1] < 1e-6 and (asides[at] - asides[at + 1]).abs() > width
+      expect asides[at] * asides[at + 1] < 1e-6
+      if at < limb.load.handoffs {
+        expect (asides[at] - asides[at + 1]).abs() > width
+      } else {
+        // The last leg only returns to the middle, so see how far its corner stands out.
+        chord = heading(stops[at + 1] - stops[at - 1])
+        expect chord.cross(stops[at] - stops[at - 1]).abs() >= 2 * width
+      }
+
       expect (stops[at + 1] - stops[at - 1]).length() > 3 * width
     }
   }
@@ -204,6 +216,7 @@ test "up to 20 handoffs on a route are open enough to count" {
     "fig -> zigzag 2 split 2*fig",
     "fig -> fan 40*pip\npip -> zigzag 20 eat",
     "fig over 380 -> zigzag 1 split fig:1000 pip\npip -> eat",
+    "fig -> zigzag 1 split bite=20 fig\nbite -> eat",
   )
   crown = fig_crown(400, rules)
   crown.check_zigzags()
@@ -213,13 +226,18 @@ test "up to 20 handoffs on a route are open enough to count" {
 }
 
 test "so are those of made-up rules" (seed: Int) {
-  crown = any_crown(seed)
+  crown = any_crown(seed, has_fixed: each(false, true))
   var on_route = List<Int>()
   for limb in crown.limbs {
     on_route.push(limb.load.handoffs + (limb.parent.map(at => on_route[at]) else 0))
   }
 
   if on_route.all(handoffs => handoffs <= 20) { crown.check_zigzags() }
+}
+
+test "so is a last corner that's close to the middle of its zigzag" {
+  (seed, has_fixed) = each((44, true), (590, true), (1605, false), (2318, false))
+  any_crown(seed, has_fixed).check_zigzags()
 }
 
 test "a lone durian swings across the slate" {

@@ -57,10 +57,12 @@ pub fn fix_some_shares(edit fruit: Fruit, edit rng: Rng) {
 }
 
 // One or two made-up fruits, among up to two of the house's.
-pub fn any_banquet(seed: Int) -> Banquet {
+pub fn any_banquet(seed: Int, has_fixed: Bool = false) -> Banquet {
   var rng = random.new(seed), fruits = rng.sample(grammar.house_fruits(), rng.below(3))
   for name in ["fig", "date"].first_items(rng.between(1, 2)) {
-    fruits.push(any_fruit(name, one_of([10, 60, 600, 600], edit rng), edit rng))
+    var fruit = any_fruit(name, one_of([10, 60, 600, 600], edit rng), edit rng)
+    if has_fixed { fix_some_shares(edit fruit, edit rng) }
+    fruits.push(fruit)
   }
 
   rng.shuffle(edit fruits)

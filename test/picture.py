@@ -148,3 +148,5 @@ assert check("durian") == 1
 check("watermelon", "banana", "longan", "durian", "--seed", "7", trace=300)
 check("mangosteen:40", "mango:40", "rambutan:40")
 check("fig:3", "banana", "mango", rules=RULES, trace=91)
+corn = "fruit corn 40 yellow oval\ncorn over 4 -> zigzag 1 split bite=3 corn\nbite -> eat"
+assert check("banana", "corn:2", rules=corn, trace=250) == 126

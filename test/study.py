@@ -190,6 +190,8 @@ for fruit in ("watermelon", "banana", "longan", "durian", "mango", "rambutan", "
     assert paws == (15 if fruit == "durian" else 0)
 
 assert check_fig(400, "fig -> zigzag 6 fan 5*bit\nbit -> zigzag 14 eat")[1] == 76
+corn, paws = check_fig(40, "fig over 4 -> zigzag 1 split bite=3 fig\nbite -> eat")
+assert [it.last - it.first + 1 for it in corn] == [3] * 12 + [4] and paws == 12
 check_fig(1, "fig -> zigzag 5000 eat")
 check_fig(500, "fig -> split 2*fig")
 check_fig(500, "fig -> fan 500*fig")
