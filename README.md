@@ -56,9 +56,21 @@ rule, or if no rule leads from the fruit to its piece (as when it's misspelled).
     END
     ./getaway pomelo:4 banana:3 --rules mine.rules -o pomelo.svg
 
+A share written `bite=3` is exactly three mouthfuls, however large the fruit is:
+
+    fruit corn 40 yellow oval
+      corn over 4 -> zigzag 1 split bite=3 corn
+      bite -> eat
+
+It can go anywhere in a split, a fan or a spray, and the other shares divide the rest by their
+weights. For 17 mouthfuls, `fan flesh 2*pip=3 flesh` gives 5, 3, 3 and 6. For 5, which is too little
+for both pips, nothing is grabbed, and the monkey who has the food eats it all. A share with both a
+weight and `=` is refused, and so is a fork in which every share has `=`.
+
 You can shrink a fruit and keep its rules. A rule goes unused if its piece is too small for it even
-with every share rounded up, or if only such rules lead to its piece. When the fruit is served, each
-of them gets one warning on standard error, before the summary, and the rest draw the picture.
+with every share rounded up, if fixed shares need so much that its piece is never shared out, or if
+only such rules lead to its piece. When the fruit is served, each of them gets one warning on
+standard error, before the summary, and the rest draw the picture.
 
 The exit code is 2 for a mistake in the command or the rules, and 3 if the picture can't be written.
 Half a million monkeys take about 4 seconds and 800 MB, and make a 250 MB file. Rules that make

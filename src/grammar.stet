@@ -49,6 +49,7 @@ pub data BadRules { line: Int, problem: Text }
 // What's wrong with a line, before its number is attached.
 type BadLine { problem: Text }
 
+// A study's picture names its rules' lines, so moving a rule in this file changes that picture.
 pub const house_rules: [u8] = embed "house.rules"
 
 pub fn house_fruits() -> List<Fruit> {

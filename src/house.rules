@@ -1,5 +1,4 @@
 # The house rules. Save them, change what you like, and pass the file to --rules.
-#
 #   fruit NAME MOUTHFULS CHALK SHAPE     begins a fruit, which leaves its platter as the piece NAME
 #   PIECE -> MOVE                        says what becomes of one of that fruit's pieces
 #   PIECE over N -> MOVE                 the same, but only for more than N mouthfuls
@@ -9,7 +8,6 @@
 # hidden by one above is refused, so put a piece's rules in order of their N, largest first. So is
 # a rule for a piece that no rule leads to. One that its fruit is too small for only gets a warning,
 # when that fruit is served. A MOVE is:
-#
 #   eat                                  the route ends here
 #   split SHARE SHARE ...                it forks, like the boughs of a tree
 #   fan SHARE SHARE ...                  it forks, out and then up, like fingers
@@ -20,7 +18,9 @@
 # as much as a plain share. Mouthfuls stay whole, and a share that comes to none isn't grabbed.
 # Rounding favors later shares, so their order matters. For a fig of 500 mouthfuls,
 # `fig -> split pip fig:1000` feeds one monkey, where `fig -> split fig:1000 pip` feeds 500.
-#
+# `bite=3` is exactly three mouthfuls, as in `corn -> split bite=3 corn`, and `2*pip=3` is two such
+# shares. They can't have a weight. The other shares divide the rest, so a fork needs at least one
+# without `=`. If there's too little for all of its `=` shares, the monkey who has the food eats it.
 #   CHALK: white pink red orange yellow tan green blue violet
 #   SHAPE: wedge crescent cluster spiky oval round
 

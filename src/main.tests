@@ -137,6 +137,14 @@ test "the notation says that rounding favors later shares, with a true example" 
   })
 }
 
+test "the notation explains fixed shares, with a true example" with scenarios {
+  with_tool(() => {
+    rule = "corn -> split bite=3 corn"
+    expect run_command("--show-rules").stdout.contains("exactly three mouthfuls, as in `{rule}`")
+    expect banquet_of("corn", 1, "fruit corn 30 yellow oval\n{rule}\nbite -> eat").monkeys() == 10
+  })
+}
+
 test "a fruit can be shrunk without spoiling its file of rules" with scenarios {
   with_tool(() => {
     write_file("mine", run_command("--show-rules").stdout.replace("longan 240", "longan 60"))
