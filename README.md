@@ -83,8 +83,10 @@ Proved, of every banquet that's laid, whatever its rules:
 - Each order gets its number of platters, and each platter's trunk carries all of its own fruit.
 - Every branch makes one of the moves of the first rule that applies to it, with that move's
   handoffs, kind of fork, pieces and weights. It's eaten whole only if the move says so, no rule
-  applies, or the weights would feed fewer than two monkeys. It records that rule's line and the
-  move that it made, or that it had no rule.
+  applies, there's too little for the fixed shares, or the fork would feed fewer than two monkeys.
+  It records that rule's line and the move that it made, or that it had no rule.
+- Where a branch forks, each fixed share is there, in its written place, with exactly its number of
+  mouthfuls. The weights divide the rest.
 - At every fork the shares' mouthfuls add up to their branch's, and the trunks' add up to the
   banquet's. A fork has at least two shares, and no branch is empty.
 - Every mouthful is on exactly one trunk, and on exactly one share at each fork it reaches. Tracing

@@ -34,45 +34,61 @@ pub fn share_out(fork: Fork, total: Size) -> List<Portion> {
     == if fixed_in(fork.grabs) <= total { total } else { 0 }
   claim every portion in result { portion.mouthfuls >= 1 }
 
+  // Whatever the total and the weights, no fixed share is cut short or topped up.
+  claim every portion in result {
+    any grab in fork.grabs { is_as_written(portion, grab) }
+  }
+
   rest = fork.rest_of(total) else return []
   whole = fork.whole_weight()
-  var portions = List<Portion>(), before = 0, given = 0
+  var portions = List<Portion>(), before = 0
   for at, grab in fork.grabs {
-    invariant before == weight_of(fork.grabs[..at]) and given == rest * before / whole
+    invariant before == weight_of(fork.grabs[..at])
     invariant portions == due_from(fork.grabs, total, at)
-    invariant portions.sum(portion => portion.mouthfuls) == given + fixed_in(fork.grabs[..at])
-    invariant every portion in portions { portion.mouthfuls >= 1 }
 
-    match grab.amount {
-      :fixed(mouthfuls) => portions.grow_by(grab.copies, Portion { piece: grab.piece, mouthfuls })
-      :weight(weight) if rest * weight < whole => {
-        // Each copy gets one mouthful or none, so it's enough to count those who get one.
-        proof crumbs(grab, weight, rest, whole, before, grab.copies)
-        upto = cut(rest, before + grab.copies * weight, whole)
-        portions.grow_by(upto - given, Portion { piece: grab.piece, mouthfuls: 1 })
-        given = upto
-      }
-      :weight(weight) => for done in 0..grab.copies {
-        invariant given == rest * (before + done * weight) / whole
-        invariant portions
-          == due_from(fork.grabs, total, at) + due_to_copies(grab, rest, whole, before, done)
-        invariant portions.sum(portion => portion.mouthfuls) == given + fixed_in(fork.grabs[..at])
-        invariant every portion in portions { portion.mouthfuls >= 1 }
-
-        upto = cut(rest, before + (done + 1) * weight, whole)
-        portions.push(Portion { piece: grab.piece, mouthfuls: upto - given })
-        given = upto
-      }
-    }
-
+    add_copies(edit portions, grab, rest, whole, before)
     if grab.amount is :weight(weight) { before += grab.copies * weight }
   }
 
   portions
 }
 
+// Adds the portions of one grab, which has this much weight before it.
+fn add_copies(edit portions: List<Portion>, grab: Grab, rest: Size, whole: Int, before: Int) {
+  require whole > 0 and before >= 0
+  require if grab.amount is :weight(weight) { weight <= whole }
+  claim portions == old portions + due_to_copies(grab, rest, whole, before, grab.copies)
+
+  var given = cut(rest, before, whole)
+  match grab.amount {
+    :fixed(mouthfuls) => {
+      proof bites(grab, mouthfuls, rest, whole, before, grab.copies)
+      portions.grow_by(grab.copies, Portion { piece: grab.piece, mouthfuls })
+    }
+    :weight(weight) if rest * weight < whole => {
+      // Each copy gets one mouthful or none, so it's enough to count those who get one.
+      proof crumbs(grab, weight, rest, whole, before, grab.copies)
+      upto = cut(rest, before + grab.copies * weight, whole)
+      portions.grow_by(upto - given, Portion { piece: grab.piece, mouthfuls: 1 })
+    }
+    :weight(weight) => for done in 0..grab.copies {
+      invariant given == rest * (before + done * weight) / whole
+      invariant portions == old portions + due_to_copies(grab, rest, whole, before, done)
+
+      upto = cut(rest, before + (done + 1) * weight, whole)
+      portions.push(Portion { piece: grab.piece, mouthfuls: upto - given })
+      given = upto
+    }
+  }
+}
+
 fn cut(total: Size, weight: Int, whole: Int) -> Int {
   total.mul_div(weight, whole, :floor) else panic("a weight is no more than the whole")
+}
+
+spec fn is_as_written(portion: Portion, grab: Grab) -> Bool {
+  portion.piece == grab.piece
+    and if grab.amount is :fixed(size) { portion.mouthfuls == size } else { true }
 }
 
 spec fn weight_of(grabs: [Grab]) -> Int {
@@ -85,6 +101,17 @@ spec fn fixed_in(grabs: [Grab]) -> Int {
 
 // What's due to the first `count` of the grabs.
 pub spec fn due_from(grabs: [Grab], total: Size, count: Int) -> [Portion] {
+  claim every portion in result {
+    any grab in grabs { is_as_written(portion, grab) }
+  }
+
+  claim every portion in result { portion.mouthfuls >= 1 }
+  claim if fixed_in(grabs) <= total and weight_of(grabs) > 0 and 0 <= count <= grabs.size {
+    result.sum(portion => portion.mouthfuls)
+      == fixed_in(grabs[..count])
+        + (total - fixed_in(grabs)) * weight_of(grabs[..count]) / weight_of(grabs)
+  }
+
   rest = total - fixed_in(grabs)
   if rest < 0 or not (1 <= count <= grabs.size) { return [] }
   (last, before) = (grabs[count - 1], weight_of(grabs[..count - 1]))
@@ -95,6 +122,17 @@ pub spec fn due_from(grabs: [Grab], total: Size, count: Int) -> [Portion] {
 // What's due to the first `count` copies of a grab, which has this much weight before it, when the
 // weights divide `rest`.
 spec fn due_to_copies(grab: Grab, rest: Size, whole: Int, before: Int, count: Int) -> [Portion] {
+  claim every portion in result { is_as_written(portion, grab) }
+  claim every portion in result { portion.mouthfuls >= 1 }
+  claim if count >= 0 and whole > 0 and before >= 0 {
+    given = result.sum(portion => portion.mouthfuls)
+    match grab.amount {
+      :fixed(size) => given == count * size
+      :weight(weight) =>
+        weight > whole or given == rest * (before + count * weight) / whole - rest * before / whole
+    }
+  }
+
   if count <= 0 or whole <= 0 or before < 0 { return [] }
   earlier = due_to_copies(grab, rest, whole, before, count - 1)
   match grab.amount {
@@ -128,6 +166,17 @@ proof fn crumbs(grab: Grab, weight: Int, rest: Size, whole: Int, before: Int, co
   }
 
   if count > 0 { crumbs(grab, weight, rest, whole, before, count - 1) }
+}
+
+proof fn bites(grab: Grab, mouthfuls: Size, rest: Size, whole: Int, before: Int, count: Int) {
+  require grab.amount is :fixed(own) and own == mouthfuls
+  require whole > 0 and before >= 0 and count >= 0
+  claim due_to_copies(grab, rest, whole, before, count).size == count
+  claim every portion in due_to_copies(grab, rest, whole, before, count) {
+    portion == Portion { piece: grab.piece, mouthfuls }
+  }
+
+  if count > 0 { bites(grab, mouthfuls, rest, whole, before, count - 1) }
 }
 
 // A share is less than one away from its exact fraction, total * weight / whole.
