@@ -88,6 +88,9 @@ pub fn grow(
     // Each share so far has its portion, and obeys the rules all the way up.
     invariant every at, share in shares { holds(share, portions[at]) and obeys(share, fruit) }
 
+    // Someone else gets a mouthful too, so the food shrinks at least as fast as the room does.
+    prove portion.mouthfuls < mouthfuls
+
     shares.push(grow(fruit, portion.piece, next, portion.mouthfuls, edit rng, room - 1))
     next += portion.mouthfuls
   }
