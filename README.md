@@ -65,7 +65,8 @@ A share written `bite=3` is exactly three mouthfuls, however large the fruit is:
 It can go anywhere in a split, a fan or a spray, and the other shares divide the rest by their
 weights. For 17 mouthfuls, `fan flesh 2*pip=3 flesh` gives 5, 3, 3 and 6. For 5, which is too little
 for both pips, nothing is grabbed, and the monkey who has the food eats it all. A share with both a
-weight and `=` is refused, and so is a fork in which every share has `=`.
+weight and `=` is refused, and so is a fork in which every share has `=`. Each bite is a fork, and a
+route may have 1,000 branches, so a cob of more than 3,001 mouthfuls needs larger bites.
 
 You can shrink a fruit and keep its rules. A rule goes unused if its piece is too small for it even
 with every share rounded up, if fixed shares need so much that its piece is never shared out, or if

@@ -124,6 +124,12 @@ test "rules that fork more than 1,000 deep are refused" {
   expect fig(5000, rules) fails BadRules { line: 2, .. }
 }
 
+test "each bite is a fork, so a cob has room for 999 of them" {
+  rules = "fig over 4 -> zigzag 1 split bite=3 fig\nbite -> eat"
+  expect fig(3001, rules).monkeys() == 1000
+  expect fig(each(3002, 1_000_000), rules) fails BadRules { line: 2, .. }
+}
+
 test "a route is every branch that carries the mouthful, and has just one tip" (seed: Int) {
   for fruit in grammar.house_fruits() {
     trunk = grown(fruit, seed)
