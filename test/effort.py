@@ -37,3 +37,10 @@ for _ in range(20):
     """
     seconds = seconds_to_draw(rules, timeout=20 * limit)
     assert seconds < limit, f"{seconds:.1f} s, and not under {limit:.1f} s, for {rules}"
+
+# Fixed shares cost no more, whether they all fit or there's far too little for them.
+for shares in (f"{MOUTHFULS - 1}*pip=1 pip", "1000000*pip=1000000 pip", "pip=1 1000000*pip"):
+    for first_shares in ("pip=1 bit", "5000*bit"):
+        rules = f"fig -> spray {first_shares}\nbit -> spray {shares}\npip -> eat"
+        seconds = seconds_to_draw(rules, timeout=20 * limit)
+        assert seconds < limit, f"{seconds:.1f} s, and not under {limit:.1f} s, for {rules}"

@@ -60,3 +60,16 @@ grep -qxF 'platter 2 (wide): 100,000 monkeys, mouthfuls 1001 to 101000' story
 test "$(grep 'href="#pose-' vast.svg | grep -o 'translate([^)]*)' | sort -u | wc -l)" = 100000
 "$PROGRAM" deep --study 1 --rules extreme.rules -o deep.svg 2> story
 test "$(grep -c 'href="#pose-' deep.svg)" = 1000
+
+# The largest fruit, in as many fixed shares as it can fill, and in the largest that forks.
+cat > fixed.rules <<'END'
+fruit fig 1000000 blue round
+  fig -> spray 999999*pip=1 pip
+  pip -> eat
+fruit peach 1000000 orange round
+  peach -> split pip=999999 pip
+  pip -> eat
+END
+"$PROGRAM" fig peach --rules fixed.rules --trace 1000001 > /dev/null 2> story
+grep -qxF '2 platters, 2,000,000 mouthfuls, 1,000,002 satisfied monkeys' story
+grep -qxF 'eaten as pip, mouthfuls 1000001 to 1999999' story
