@@ -82,27 +82,31 @@ about 12 seconds and 2.2 GB.
 
 Proved, of every banquet that's laid, whatever its rules:
 - Each order gets its number of platters, and each platter's trunk carries all of its own fruit.
-- Every branch makes one of the moves of the first rule that applies to it, with that move's
-  handoffs, kind of fork, pieces and weights. It's eaten whole only if the move says so, no rule
-  applies, there's too little for the fixed shares, or the fork would feed fewer than two monkeys.
-  It records that rule's line and the move that it made, or that it had no rule.
-- Where a branch forks, each fixed share is there, in its written place, with exactly its number of
-  mouthfuls. The weights divide the rest.
+- Every branch follows the first rule that applies to it. It makes one of that rule's moves, with
+  the handoffs, kind of fork and pieces that are written there.
+- Food is eaten whole only if the move says so, no rule applies, there's too little for the fixed
+  shares, or the fork would feed fewer than two monkeys.
+- At a fork, a share written `=N` has exactly N mouthfuls. The weights divide the rest, and leave
+  each share less than one mouthful from its exact fraction. Mouthfuls are numbered in the order
+  that the shares are written.
 - At every fork the shares' mouthfuls add up to their branch's, and the trunks' add up to the
   banquet's. A fork has at least two shares, and no branch is empty.
 - Every mouthful is on exactly one trunk, and on exactly one share at each fork it reaches. Tracing
   it gives an unbroken route from that trunk to a tip.
-- Dividing by weights leaves each share less than one mouthful from its exact fraction.
 
-Also proved: laying a banquet can only fail for a fruit of more than 1,000 mouthfuls, and then names
-a line of that fruit's rules. A rewritten fruit replaces the house's fruit of that name and no
-other, and no rule that's accepted is hidden by one above it. The counting behind a tally takes each
-branch once, under the rule and move that it records, and each monkey once, under its helping. The
-compiler checks that reading rules, laying a banquet, tallying it and drawing it use nothing but
-their arguments, so no clock or chance gets in.
+Also proved:
+- A rewritten fruit replaces the house's fruit of that name, and no other.
+- No rule that's accepted is hidden by one above it.
+- A fruit of up to 1,000 mouthfuls is never refused for too long a route. If a larger one is, the
+  line that's named is one of its own rules.
+- A tally counts each branch once, under the rule and the move that it followed, and each monkey
+  once, under the number of mouthfuls that it eats.
+- No clock or outside chance affects how rules are read, or how a banquet is laid, tallied or drawn.
 
 The proofs begin with rules and orders that have been read, and stop before a branch is given its
-place on the slate. These are only tested:
+place on the slate. They don't rule out a crash, or running out of memory. These are only tested:
+- That a larger fruit is refused only when a route would have more than 1,000 branches.
+- The total number of monkeys, in the summary and at the top of a tally.
 - That rules and orders are read as written. That a rule is refused if nothing leads to its piece,
   that none is refused which some seed would use, and that a fruit's size has no say in it.
 - Which rules get a warning, that no seed would use one of them, and that each gets one, in order.
@@ -111,8 +115,9 @@ place on the slate. These are only tested:
 - The drawing: each branch is as wide as its mouthfuls and in its platter's chalk, shares lie edge to
   edge at a fork, each tip has its own monkey, and a trace marks the right route. test/picture.py
   checks these from the SVG's own geometry.
-- That monkeys are neither specks nor piled up, from one of them to 10,000, and that paw prints
-  shrink only when there's no room for them (test/sizes.py).
+- That monkeys aren't specks, and that few are piled up, from one of them to 10,000. That paw
+  prints shrink only when there's no room for them (test/sizes.py). In the temple, one monkey can
+  still hide another, and a long cob's paw prints can run together (REVIEWS.md).
 - That splits, fans, sprays and zigzags each have their own shape.
 - That the routes make three towers, and that made-up rules send none into the sky around them. This
   measures a branch's middle line. The edge of a thick one can overhang its tower.
@@ -130,5 +135,5 @@ place on the slate. These are only tested:
 - That huge numbers in a rule don't make a picture slow (test/effort.py), and that long routes don't
   make it take more memory (slow/memory.py, which is run by hand).
 
-The limit of 1,000 branches on a route is checked as the tree grows. That the picture looks like
-chalk was checked by eye, in Chromium. The Python scripts need Python 3.10 or later.
+That the picture looks like chalk was checked by eye, in Chromium. The Python scripts need Python
+3.10 or later.
