@@ -78,3 +78,61 @@ Run `getaway peach --rules mine.rules --study 1`.
   took under 15 s, except a million monkeys on a stem of 999 forks, which took 90 s in the temple.
   README.md warns of that.
 - A dozen pictures, by eye, in Chromium.
+
+## 2027-01-07, a second look (23e4df2)
+
+I found two more bugs, both in the drawing, and no wrong count, crash or lost file. Mending either
+changes some pictures, so rule 6 of NOTES.md stands in the way here too.
+
+### Bugs
+
+**1. In a small meal, a whole route can be lost inside another, so that its monkey seems to come from
+the wrong platter.**
+
+    fruit peach 200 orange round
+      peach -> split flesh:2 flesh stone=4
+      flesh -> eat
+      stone -> eat
+
+Run `getaway peach:2 --rules mine.rules`. This is the ticket's peach, with 200 mouthfuls for 25.
+- Right: two forks of three shares, and six routes, each of which can be followed from its monkey to
+  its own platter (SPEC.md, and rules 2 and 4). Most of the slate is bare. The stones are thick
+  enough to see, and the stone of `getaway peach` can be followed all the way.
+- Seen: four routes reach a monkey, and two of those seem to end in two monkeys. The right peach
+  forks in two, as its stone runs inside the flesh beside it for 98% of the way. The left peach's
+  stone joins the right peach's thickest share, low down, and never comes out. So the monkey on the
+  middle summit, with mouthfuls 197 to 200 of platter 1, leads the eye back to platter 2.
+- Its title is right. Of seeds 1 to 10, five have a route that's over 95% inside another. With the
+  ticket's own 25 mouthfuls and seed 1, the right peach's stone is 87% inside.
+
+**2. In a study, a monkey can cover its own twig and fork.** This one is small.
+
+Run `getaway --study watermelon`, and find the monkey with mouthfuls 117 to 118. It's lounging just
+left of the middle, at (-78, -1012) in the SVG.
+- Right: a twig that can be pointed at for its piece and its rule (README.md), on a fork that can be
+  seen to be a split (NOTES.md, "at the twigs too").
+- Seen: the monkey seems to lie halfway along another's twig, with no fork there. In Chromium, none
+  of 199 points along its twig gives the twig's title. Seeds 3 and 6 do the same to mouthfuls 241 to
+  242, and the other seeds up to 10 are fine.
+
+### Gaps, for the owner to decide
+- A second `--rules` drops the first, with no warning. If a.rules rewrites the banana and b.rules
+  adds a peach, `getaway banana --rules a.rules --rules b.rules` draws the house's banana, and exits
+  with 0.
+- The program writes its numbers with commas, but doesn't read them so. `fruit fig 1,000 blue round`
+  is refused with "`1,000` isn't a number from 1 to 1,000,000", which doesn't say what to change.
+
+### What I tried
+- Pointing, in Chromium, at every branch and monkey of the house fruits' studies, a traced study,
+  three cobs and four other fruits, and at all 2,239 monkeys of the feast. Only bug 2 turned up,
+  there and twice in a fig that's halved down to 64 monkeys.
+- That a house fruit's monkeys are twice as tall in a study as in the feast, on 1,107 platters from
+  150 seeds. The least was 2.29 times.
+- 2,500 studies of made-up rules with fixed shares and zigzags, for monkeys or trunks that shrink to
+  nothing. None did. Also studies of 1,000 monkeys with long zigzags, and of 400 kinds of piece.
+  None took 4 s.
+- Two dozen pictures by eye, some zoomed in: meals of 3 to 16 monkeys, stout durians, 200 durians,
+  52,500 monkeys, 100,000,000 mouthfuls, forks of two of each kind, and a trace over fine zigzags.
+- Saving to a named pipe, a device, a folder and a file with another hard link, and over rules that
+  come from standard input. Other ways to spell `--out`, empty and non-UTF-8 arguments, pieces named
+  `fruit`, `eat`, `over` and `-`, and pasted arrows and spaces in the rules.
