@@ -449,3 +449,31 @@ test "a mistake in a fixed share is refused with its line" with scenarios {
     expect read_file("meal.svg") is none
   })
 }
+
+test "an option that takes a value is refused if it's given twice" with scenarios {
+  (options, name) = each(
+    ("--rules a.rules --rules b.rules", "--rules"),
+    ("--rules=a.rules -o a.svg --rules a.rules", "--rules"),
+    ("--study banana --study banana", "--study"),
+    ("--study 1 --study durian", "--study"),
+    ("-o a.svg --out b.svg", "--out"),
+    ("--out=a.svg -ob.svg", "--out"),
+    ("-o a.svg -o a.svg", "--out"),
+    ("--show-rules -o a.svg -o b.svg", "--out"),
+    ("--seed 1 --seed 1", "--seed"),
+    ("--trace 1 --trace 2", "--trace"),
+  )
+  with_tool(() => {
+    write_file("a.rules", "fruit banana 10 yellow crescent\nbanana -> eat")
+    write_file("b.rules", corn)
+    expect run_command("banana durian {options}") == refused("{name} was given twice (see --help)")
+    expect read_file("a.svg") is none and read_file("b.svg") is none
+  })
+}
+
+test "a flag or a fruit may be given twice" with scenarios {
+  with_tool(() => {
+    expect run_command("--show-rules --show-rules").stdout.bytes == grammar.house_rules
+    expect run_command("durian durian") == run_command("durian:2")
+  })
+}
