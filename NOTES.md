@@ -25,6 +25,7 @@
     another. A larger one is still drawn whole, within the frame.
 11. A monkey who grabs a share written `=N` carries off exactly N mouthfuls, whatever the weights
     beside it.
+12. An option that I give is never dropped for a later one.
 
 ## Other rules
 - `FRUIT:N` lays N platters, each with one trunk. They're spread along the tables among the others.

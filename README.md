@@ -17,7 +17,8 @@ from which platter. `--trace` goes over one mouthful's route in white, and tells
 standard error. The house has watermelon, banana, longan, durian, mango, rambutan and mangosteen.
 
 The picture is always SVG. A name for it that ends in .png, .jpg, .jpeg, .gif, .webp, .bmp, .ppm or
-.pdf, in any mix of capitals, is refused, and nothing is written.
+.pdf, in any mix of capitals, is refused, and nothing is written. So is an option that takes a value
+and is given twice, even with the same value, or once as `-o` and once as `--out`.
 
 ## Studying one platter
 
@@ -129,7 +130,7 @@ place on the slate. They don't rule out a crash, or running out of memory. These
   frame, and with up to 500 monkeys no branches cross and no monkey hides another. test/study.py
   checks these from the SVG. Also that forks keep their shapes, zigzags stay open, names are clear of
   the tree, and a house fruit's monkeys are twice as tall as in the feast.
-- That a picture isn't saved under another format's name.
+- That a picture isn't saved under another format's name, and that a repeated option is refused.
 - That the command gives the same picture for the same banquet, rules and seed. test/run.sh has the
   checksums of three temples and the house fruits' studies, so that a change to them is noticed.
 - That huge numbers in a rule don't make a picture slow (test/effort.py), and that long routes don't
