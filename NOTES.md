@@ -1,10 +1,7 @@
 # Notes
 
 ## Open questions about the spec
-- What should a fork do when there's too little food for all of its fixed shares, as when
-  `fan flesh 2*pip=3` gets 5 mouthfuls? A smaller pip would break rule 11, and a refusal rule 7. For
-  now nobody grabs anything, and the one who has the food eats it all. The other way is to hand out
-  the fixed shares that fit, which needs a rule for who goes without.
+None.
 
 ## Rules that must always hold
 1. The widths at every fork add up: no food appears or goes missing on the way up.
@@ -26,6 +23,8 @@
 11. A monkey who grabs a share written `=N` carries off exactly N mouthfuls, whatever the weights
     beside it.
 12. An option that I give is never dropped for a later one.
+13. When there's too little for all of a fork's fixed shares, nobody grabs anything, and the monkey
+    who has the food eats it.
 
 ## Other rules
 - `FRUIT:N` lays N platters, each with one trunk. They're spread along the tables among the others.

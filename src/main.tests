@@ -437,6 +437,30 @@ test "a fixed share goes on by its piece's own rules" with scenarios {
   })
 }
 
+test "with too little for all the fixed shares, nobody grabs" with scenarios {
+  with_tool(() => {
+    rules = """
+      fruit fig 20 blue round
+        fig -> split part:3 part
+        part -> fan flesh 2*pip=3
+        flesh -> eat
+        pip -> eat
+      """
+    run = run_with_rules("fig --study 1", rules)
+    expect run.exit_code == 0 and run.stderr.contains("""
+      platter 1 (fig): 4 monkeys, mouthfuls 1 to 20
+      line 2: 1 branch
+      line 3: 2 branches
+      line 4: 1 branch
+      line 5: 2 branches
+      no rule: 0 branches
+      eating 3 mouthfuls: 2 monkeys
+      eating 5 mouthfuls: 1 monkey
+      eating 9 mouthfuls: 1 monkey
+      """)
+  })
+}
+
 test "a mistake in a fixed share is refused with its line" with scenarios {
   with_tool(() => {
     expect run_with_rules("corn", corn.replace("bite=3", "bite=0"))
