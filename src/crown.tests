@@ -206,6 +206,22 @@ fn Crown.check_zigzags(self) {
   }
 }
 
+// Even the last leg, which only returns to the middle, moves sideways by the branch's full width.
+// Made-up rules can miss this with a corner that's still easy to count.
+fn Crown.check_last_legs(self) {
+  for limb in @limbs.filter(limb => limb.load.handoffs > 0) {
+    way = heading(limb.end() - limb.knots[1].at)
+    last_leg = limb.end() - limb.knots[limb.knots.size - 2].at
+    expect way.cross(last_leg).abs() > @width_of(limb.load)
+  }
+}
+
+test "the house's zigzags are open enough to count" {
+  crown = plan(banquet_of(grammar.house_fruits()[each(0..grammar.house_fruits().size)].name), 0)
+  crown.check_zigzags()
+  crown.check_last_legs()
+}
+
 test "up to 20 handoffs on a route are open enough to count" {
   rules = each(
     "fig -> zigzag 6 eat",
@@ -220,6 +236,7 @@ test "up to 20 handoffs on a route are open enough to count" {
   )
   crown = fig_crown(400, rules)
   crown.check_zigzags()
+  crown.check_last_legs()
 
   // That isn't done by thinning the tree to a hair.
   expect crown.width_of(crown.limbs[0].load) > 12
