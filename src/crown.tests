@@ -125,6 +125,31 @@ test "a trunk that's nibbled away is stout, and has twigs on both sides" {
   expect 100 < crown.seats.count(seat => crown.limbs[seat.tip].end().x < 0) < 200
 }
 
+// The shares of the limb at this position, from left to right for someone who's climbing it.
+fn Crown.lineup(self, at: Size) -> List<Load> {
+  left = routes.final_heading(@limbs[at].knots).perpendicular()
+  @limbs.filter(limb => limb.parent == at).sorted_by(it => -it.start().dot(left)).map(it => it.load)
+}
+
+test "a fan beside a stone goes from left to right" {
+  rules = """
+    fig -> split stone={each(70, 4)} flesh
+    stone -> eat
+    flesh -> fan skin=10 10*slice
+    skin -> eat
+    slice -> eat
+    """
+  crown = fig_crown(100, rules)
+  fan = crown.limbs.find_where(limb => limb.load.piece == "flesh") else panic("there's flesh")
+  expect crown.lineup(fan)[0].piece == "skin"
+}
+
+test "a cob sheds its bites on both sides" {
+  crown = fig_crown(each(40, 100), "fig over 4 -> zigzag 1 split bite=3 fig\nbite -> eat")
+  forks = List.filled_by(crown.limbs.size, at => crown.lineup(at)).filter(it => not it.is_empty())
+  expect forks.size / 3 < forks.count(shares => shares[0].piece == "bite") <= forks.size * 2 / 3
+}
+
 test "a house fruit spreads over the slate" (seed: u8) {
   crown = plan(
     banquet_of(each("watermelon", "banana", "longan", "mango", "rambutan", "mangosteen"), seed),
