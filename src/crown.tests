@@ -94,6 +94,15 @@ fn Crown.check(self) {
   // Nor is it a speck.
   expect seats.least_height(@seats) * F64(@seats.size).sqrt() > 50
 
+  // A fork goes from left to right as written. It may be turned round only if one of its own shares
+  // keeps three quarters of its food.
+  for at, limb in @limbs {
+    lineup = @lineup(at)
+    firsts = lineup.map(share => share.first)
+    may_turn = lineup.any(share => F64(share.mouthfuls) >= 0.75 * F64(limb.load.mouthfuls))
+    expect firsts.is_sorted() or (may_turn and firsts.reversed().is_sorted())
+  }
+
   // The shares lie edge to edge across their parent's end.
   for _, shares in @limbs[1..].group_by(limb => limb.parent) {
     parent = @limbs[shares[0].parent else panic("it's a share")]
