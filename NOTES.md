@@ -68,8 +68,8 @@ None.
   slate that's 3,000 wide.
 - A twig that's too thin to see has a faint trail of dust, which can be pointed at. With more than
   10,000 monkeys there are no trails, webs or bursts.
-- A fork's shares go from left to right. But a stem that keeps nearly all of its food sheds the rest
-  on each side in turn.
+- A fork may be turned round only so that a stem sheds its bites on each side in turn. The last few
+  forks of a cob, where no share keeps three quarters, all go as written.
 - The traced monkey keeps its size, so that it hides no other.
 - A house fruit's monkeys are at least twice as tall as in the house feast.
 - The line from a branch to its piece's name crosses other branches only if it has to.

@@ -28,6 +28,9 @@ platter. A split bends away like a bough, a fan is cupped and webbed, and a spra
 rays from a burst. Each kind of piece is named once, if there's room. Point at a branch to see its
 piece, its mouthfuls and the line of its rule. `--trace` works for that platter's mouthfuls.
 
+A fork's shares go from left to right, as they're written. It may be turned round only if one of its
+own shares keeps at least three quarters of its food, so that a cob sheds its bites on both sides.
+
 A tally follows the summary, on standard error:
 
     platter 2 (lime): 6 monkeys, mouthfuls 29 to 39
@@ -128,8 +131,8 @@ place on the slate. They don't rule out a crash, or running out of memory. These
   words. That a study has the branches and monkeys that its platter has in the temple.
 - A study's drawing: widths add up, monkeys and paw prints are in their places, all is within the
   frame, and with up to 500 monkeys no branches cross and no monkey hides another. test/study.py
-  checks these from the SVG. Also that forks keep their shapes, zigzags stay open, names are clear of
-  the tree, and a house fruit's monkeys are twice as tall as in the feast.
+  checks these from the SVG. Also that forks keep their shapes and their order, zigzags stay open,
+  names are clear of the tree, and a house fruit's monkeys are twice as tall as in the feast.
 - That a picture isn't saved under another format's name, and that a repeated option is refused.
 - That the command gives the same picture for the same banquet, rules and seed. test/run.sh has the
   checksums of three temples and the house fruits' studies, so that a change to them is noticed.

@@ -164,10 +164,16 @@ fn Draft.add(edit self, branch: Branch, needs: Needs, room: Room, origin: Origin
     shoot = shoots[nth]
 
     // A trunk that's only nibbled would otherwise have all of its twigs on one side.
-    is_mirrored = shoot.is_main_stem() and not origin.is_mirrored
+    share = branch.shares[shoot.at]
+    is_mirrored = shoot.is_main_stem() and keeps_most(share) and not origin.is_mirrored
     onward = Origin { parent, outset: shoot.outset, is_mirrored }
-    @add(branch.shares[shoot.at], needs.shares[shoot.at], own_room, onward)
+    @add(share, needs.shares[shoot.at], own_room, onward)
   }
+}
+
+// One share of this branch's own fork keeps at least three quarters of its food.
+fn keeps_most(branch: Branch) -> Bool {
+  branch.shares.any(share => 4 * share.load.mouthfuls >= 3 * branch.load.mouthfuls)
 }
 
 fn ends_in_tuft(branch: Branch) -> Bool {
