@@ -270,3 +270,23 @@ test "no nibbling sends a route into the sky" {
   seed = each(0..500)
   expect marks_in_the_sky(any_nibbled_banquet(seed), seed) == []
 }
+
+fn cob(mouthfuls: Int) -> Text {
+  "fruit corn {mouthfuls} yellow oval\ncorn over 4 -> zigzag 1 split bite=3 corn\nbite -> eat"
+}
+
+// Where a lone cob forks, from its platter up.
+fn bites_of(mouthfuls: Int, seed: Int) -> List<Point> {
+  climb = plan(banquet_of("corn", seed, cob(mouthfuls)), seed)
+  climb.limbs.filter(limb => limb.load.gesture is not none).map(limb => limb.end())
+}
+
+fn rises(forks: [Point]) -> List<F64> {
+  List.filled_by(forks.size - 1, at => forks[at + 1].y - forks[at].y)
+}
+
+test "a cob's 32 forks are strung along its way up a tower" (seed: u8) {
+  forks = bites_of(100, seed)
+  expect forks.size == 32 and rises(forks).all(rise => rise >= 10)
+  expect forks[31].y > 800
+}
