@@ -1,4 +1,4 @@
-import ./samples { any_banquet, any_nibbled_banquet, banquet_of }
+import ./samples { any_banquet, any_cobs, any_nibbled_banquet, banquet_of }
 
 const odd_rules = """
   fruit fig 90 violet round
@@ -251,16 +251,7 @@ test "nor do rules with fixed shares" (seed: Int) {
 }
 
 test "nor does a cob that's bitten all the way up" (seed: Int) {
-  var rng = random.new(seed)
-  bite = [1, 3, 10][rng.below(3)]
-  shares = ["bite corn", "corn bite", "bite corn bite"][rng.below(3)]
-  rules = """
-    fruit corn {bite * rng.between(2, 100)} yellow oval
-      corn over 4 -> zigzag 1 split {shares.replace("bite", "bite={bite}")}
-      bite -> eat
-    """
-  menu = "corn:{rng.between(1, 4)} {["", "banana", "watermelon:3"][rng.below(3)]}"
-  expect marks_in_the_sky(banquet_of(menu, seed, rules), seed) == []
+  expect marks_in_the_sky(any_cobs(seed), seed) == []
 }
 
 // Few of these have a trunk at the end of a gallery, so this tries more than a generated test
@@ -289,4 +280,33 @@ test "a cob's 32 forks are strung along its way up a tower" (seed: u8) {
   forks = bites_of(100, seed)
   expect forks.size == 32 and rises(forks).all(rise => rise >= 10)
   expect forks[31].y > 800
+}
+
+test "a longer cob's forks are spread as far as there's room" (seed: u8) {
+  (mouthfuls, least) = each((300, 2.5), (1500, 0.25))
+  expect rises(bites_of(mouthfuls, seed)).all(rise => rise > least)
+}
+
+// Each of a route's first 40 forks is at least 5 from the one before. That goes for a long stem
+// too, since the bites that leave it there have routes of up to 40 forks.
+fn Climb.check_forks(self) {
+  if @temple.monkeys > 500 { return }
+  var forks_below = List<Int>()
+  for limb in @limbs {
+    below = limb.parent.map(at => forks_below[at] + 1) else 0
+    forks_below.push(below)
+    if limb.parent is some(at) and limb.load.gesture is not none and below < 40 {
+      expect (limb.end() - @limbs[at].end()).length() >= 5
+    }
+  }
+}
+
+test "no fork is lost in the one before it" (menu: Menu, seed: Int) {
+  climb_of(menu, seed).check_forks()
+}
+
+test "nor is one with fixed shares, on a nibbled stem or on a cob" (seed: Int) {
+  for meal in [any_banquet(seed, has_fixed: true), any_nibbled_banquet(seed), any_cobs(seed)] {
+    plan(meal, seed).check_forks()
+  }
 }

@@ -90,3 +90,17 @@ pub fn any_nibbled_banquet(seed: Int) -> Banquet {
     """
   banquet_of(orders.join(" "), seed, rules)
 }
+
+// A few cobs of up to 100 bites, which may be beside some of the house's fruit.
+pub fn any_cobs(seed: Int) -> Banquet {
+  var rng = random.new(seed)
+  bite = [1, 3, 10][rng.below(3)]
+  shares = ["bite corn", "corn bite", "bite corn bite"][rng.below(3)]
+  rules = """
+    fruit corn {bite * rng.between(2, 100)} yellow oval
+      corn over 4 -> zigzag 1 split {shares.replace("bite", "bite={bite}")}
+      bite -> eat
+    """
+  menu = "corn:{rng.between(1, 4)} {["", "banana", "watermelon:3"][rng.below(3)]}"
+  banquet_of(menu, seed, rules)
+}
