@@ -107,3 +107,13 @@ def points_of(drawing, drawings):
 def box_area(points):
     across, down = [point.real for point in points], [point.imag for point in points]
     return (max(across) - min(across)) * (max(down) - min(down))
+
+
+def draw_with_rules(rules, *arguments):
+    with open("mine.rules", "w") as file:
+        file.write(rules)
+    return draw_picture(*arguments, "--rules", "mine.rules")
+
+
+def cross(one, other):
+    return (one.conjugate() * other).imag

@@ -1,0 +1,87 @@
+#!/usr/bin/env python3
+"""Checks that the temple's small figures don't hide one another, from their own drawings."""
+import itertools
+import random
+import re
+
+from marks import cross, draw_with_rules, marks_in, path_points, transformed
+
+COB = "fruit corn {} yellow oval\ncorn over 4 -> zigzag 1 split {}\nbite -> eat"
+
+
+def hull(points):
+    """The corners of the least convex shape around these points, in order."""
+    corners = []
+    for run in (sorted(points, key=lambda at: (at.real, at.imag), reverse=way) for way in (False, True)):
+        side = []
+        for at in run:
+            while len(side) > 1 and cross(side[-1] - side[-2], at - side[-1]) <= 0:
+                side.pop()
+            side.append(at)
+        corners += side[:-1]
+    return corners
+
+
+def sides(shape):
+    return zip(shape, shape[1:] + shape[:1])
+
+
+def are_apart(one, other):
+    return any(
+        all(cross(end - start, at - start) < 0 for at in beyond)
+        for shape, beyond in ((one, other), (other, one)) for start, end in sides(shape)
+    )
+
+
+def strokes_of(drawing, drawings):
+    """A convex shape around each stroke of a drawing, and of any that it uses."""
+    for mark in marks_in(drawing):
+        if mark.tag == "use":
+            yield from placed(mark, strokes_of(drawings[mark.style["href"]], drawings))
+        elif mark.tag == "path":
+            for stroke in re.findall("M[^M]*", mark.style["d"]):
+                yield hull([transformed(at, mark.style["transform"]) for at in path_points(stroke)])
+        else:
+            yield hull(mark.points)
+
+
+def placed(use, shapes):
+    """Where a <use> puts these shapes."""
+    at, right, down = (transformed(point, use.style["transform"]) for point in (0, 1, 1j))
+    place = lambda point: use.points[0] + (right - at) * point.real + (down - at) * point.imag
+    return [hull([place(point) for point in shape]) for shape in shapes]
+
+
+def drawings_in(picture):
+    return {"#" + drawing.get("id"): drawing for drawing in picture.findall("{*}defs/{*}g")}
+
+
+def prints_in(picture):
+    drawings = drawings_in(picture)
+    paw = hull([at for stroke in strokes_of(drawings["#sore-paw"], drawings) for at in stroke])
+    return [placed(use, [paw])[0] for use in marks_in(picture.find(".//*[@id='paws']"))]
+
+
+def check_prints(rules, *arguments, least):
+    """The prints can be counted: they're apart, and each is at least this far across."""
+    print("getaway", *arguments, rules)
+    picture = draw_with_rules(rules, *arguments)
+    prints = prints_in(picture)
+    for paw in prints:
+        across = max(abs(one - other) for one in paw for other in paw)
+        assert across > least, f"the print at {paw[0]} is a speck"
+    for one, other in itertools.combinations(prints, 2):
+        assert are_apart(one, other), f"the prints at {one[0]} and {other[0]} run together"
+    return len(prints)
+
+
+for seed in range(1, 21):
+    assert check_prints(COB.format(100, "bite=3 corn"), "corn", "--seed", str(seed), least=15) == 32
+
+# Any cob of up to 40 forks.
+draw = random.Random(1)
+for seed in range(40):
+    bite = draw.choice([1, 3, 10])
+    shares = draw.choice(["bite={0} corn", "corn bite={0}", "bite={0} corn bite={0}"]).format(bite)
+    rules = COB.format(bite * draw.randint(5, 40), shares)
+    check_prints(rules, "corn", "--seed", str(seed), least=7)
