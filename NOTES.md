@@ -25,6 +25,8 @@ None.
 12. An option that I give is never dropped for a later one.
 13. When there's too little for all of a fork's fixed shares, nobody grabs anything, and the monkey
     who has the food eats it.
+14. In a temple of up to 500 monkeys, on a route of up to 40 forks, each fork is at least 5 units
+    from the one before. Longer routes spread theirs as far as there's room.
 
 ## Other rules
 - `FRUIT:N` lays N platters, each with one trunk. They're spread along the tables among the others.
@@ -52,7 +54,12 @@ None.
 - A zigzag near the edge of a tower swings inward. Food that's bound for another tower crosses over
   low down, even if that squeezes its zigzag.
 - There's a paw print at every handoff. The more there are, the smaller they get, so that they never
-  bury the routes.
+  bury the routes. With up to 1,000 in the temple, those of one platter shrink further where they'd
+  run together, but to no less than 10 units across.
+- A long stem's first 40 forks are spaced too, since the bites that leave it there have short routes.
+- A stem that keeps four fifths of its monkeys at each fork, as a cob does, sheds its first bites to
+  the other towers, low down. Then it climbs its own, which may take it up through the doorway.
+- A trunk doesn't fork or zigzag until it's clear of the fruit on its platter.
 - A platter's label is left out when it would be too small to read.
 - `--out` may not name the file of rules.
 

@@ -20,6 +20,11 @@ The picture is always SVG. A name for it that ends in .png, .jpg, .jpeg, .gif, .
 .pdf, in any mix of capitals, is refused, and nothing is written. So is an option that takes a value
 and is given twice, even with the same value, or once as `-o` and once as `--out`.
 
+So that nothing gets lost in the temple:
+- With up to 500 monkeys, on a route of up to 40 forks, each fork is at least 5 units from the one
+  before, on a slate that's 3,000 wide. A longer route spreads the rest as far as there's room.
+  Paw prints that would run together shrink, so that a cob's can be counted.
+
 ## Studying one platter
 
 `--study PLATTER` lays the banquet as usual, and draws just that platter's getaway, spread over the
@@ -121,7 +126,9 @@ place on the slate. They don't rule out a crash, or running out of memory. These
   checks these from the SVG's own geometry.
 - That monkeys aren't specks, and that few are piled up, from one of them to 10,000. That paw
   prints shrink only when there's no room for them (test/sizes.py). In the temple, one monkey can
-  still hide another, and a long cob's paw prints can run together (REVIEWS.md).
+  still hide another (REVIEWS.md).
+- That forks keep their distance in the temple, and that the paw prints of a cob of up to 40 forks
+  are apart (test/crowds.py).
 - That splits, fans, sprays and zigzags each have their own shape.
 - That the routes make three towers, and that made-up rules send none into the sky around them. This
   measures a branch's middle line. The edge of a thick one can overhang its tower.

@@ -6,7 +6,7 @@ import ./getaway { Branch, Load }
 import ./grammar { Gesture }
 import ./plane { Point, mix, point, up }
 import ./routes { Joint, Knot }
-import ./temple { Rib, Temple, cornice_rib, crossing_height }
+import ./temple { Rib, Temple, Tower, cornice_rib, crossing_height }
 
 pub const table_top = -310.0
 
@@ -32,6 +32,12 @@ unique type Perch { at: Point, rib: Rib }
 // Where one branch's patch is, in a list of perches.
 data Span { first: Int, end: Int }
 
+fn Span.size(self) -> Size { @end - @first }
+
+// A branch's perches. Its shares' spans are within its own, and `forks` is the most on any route up
+// from it.
+data Patch { span: Span, bounds: Bounds, bearing: F64, forks: Size, shares: List<Patch> }
+
 pub fn plan(meal: Banquet, seed: Int) -> Climb {
   require not meal.trunks.is_empty()
 
@@ -44,10 +50,11 @@ pub fn plan(meal: Banquet, seed: Int) -> Climb {
   mouthful_width = min(min(1450 / F64(meal.mouthfuls), 130 / F64(stoutest)), 0.6)
   var climb = Climb { temple, mouthful_width, places, limbs: [] }
   var perches = temple.perches(edit rng).map(at => Perch { at, rib: temple.rib_at(at) })
-  for at, patch in climb.deal_to_trunks(meal.trunks, edit perches, edit rng) {
+  for at, span in climb.deal_to_trunks(meal.trunks, edit perches, edit rng) {
+    patch = deal_to_branch(meal.trunks[at], span, edit perches, edit rng)
     start = Joint { at: places[at].at, heading: up }
-    origin = Origin { platter: at, parent: none, start, gesture: :split, drift: 0 }
-    climb.add(meal.trunks[at], edit perches[patch.first..patch.end], origin, edit rng)
+    origin = Origin { platter: at, parent: none, forks: 0, start, gesture: :split, drift: 0 }
+    climb.add(meal.trunks[at], patch, perches, origin, edit rng)
   }
 
   climb
@@ -91,6 +98,49 @@ fn Climb.deal_to_trunks(
 
     end -= 1
     Span { first: end, end: end + 1 }
+  })
+}
+
+// Deals the perches in a span to a branch's shares, and so on up to its tips.
+fn deal_to_branch(branch: Branch, span: Span, edit perches: [Perch], edit rng: Rng) -> Patch {
+  edit own = perches[span.first..span.end]
+  sizes = branch.shares.map(share => share.monkeys())
+  var spans = spans_of(sizes)
+  if sizes.find_where(size => is_stem(size, own.size)) is some(stem) {
+    var bites = copy sizes
+    bites[stem] = 0
+    shed = bites.sum()
+    sort_for_shedding(edit own)
+    deal(bites.filter(size => size > 0), edit own[..shed], edit rng)
+    spans = spans_of(bites)
+    spans[stem] = Span { first: shed, end: own.size }
+  } else {
+    deal(sizes, edit own, edit rng)
+  }
+
+  (bounds, overall) = (Bounds(own), bearing(own))
+  var shares = List<Patch>()
+  for at, part in spans {
+    within = Span { first: span.first + part.first, end: span.first + part.end }
+    shares.push(deal_to_branch(branch.shares[at], within, edit perches, edit rng))
+  }
+
+  forks = shares.map(share => share.forks + 1).max() else 0
+  Patch { span, bounds, bearing: overall, forks, shares }
+}
+
+// A stem is a share that keeps most of its fork's monkeys, as a cob does when it's bitten.
+fn is_stem(kept: Size, monkeys: Size) -> Bool { 5 * kept >= 4 * monkeys }
+
+// A stem can't climb its tower while it has monkeys to leave on another, or to leave lower down. So
+// it first sheds the other towers' perches, from the outside in, and then its own from the bottom.
+fn sort_for_shedding(edit perches: [Perch]) {
+  middle = bearing(perches)
+  home = (perches.min_by(it => (it.rib.order() - middle).abs()) else panic("it has some")).rib.tower
+  lean = perches.sum(perch => (Int(perch.rib.tower) - Int(home)).sign())
+  perches.sort_by(perch => {
+    if perch.rib.tower == home { return (1, perch.at.y) }
+    (0, if lean > 0 { -perch.rib.order() } else { perch.rib.order() })
   })
 }
 
@@ -142,21 +192,54 @@ fn Bounds.new(perches: [Perch]) -> Bounds {
 fn Bounds.width(self) -> F64 { @high.x - @low.x }
 fn Bounds.height(self) -> F64 { @high.y - @low.y }
 fn Bounds.spans_towers(self) -> Bool { @left.tower != @right.tower }
+fn Bounds.is_on(self, tower: Tower) -> Bool { @left.tower == tower and @right.tower == tower }
 fn Bounds.spans_middle(self) -> Bool { @left.across < 0 and @right.across > 0 }
 
 fn Bounds.spans_door(self) -> Bool {
   (@spans_middle() or @right.order() - @left.order() > 4) and @low.y < 620
 }
 
+// The highest that a patch's fork can be, for a branch that's on this tower. It's below all of its
+// monkeys, and below the sky if any of them is on another tower.
+fn Climb.ceiling(self, patch: Patch, tower: Tower) -> F64 {
+  below = patch.bounds.low.y - min(0.4 * @temple.spacing, 60)
+  if patch.bounds.is_on(tower) { below } else { min(below, crossing_height) }
+}
+
+// The longest even step by which all of a patch's forks can climb from this height. Its first fork
+// is this many steps up.
+fn Climb.pace(self, patch: Patch, tower: Tower, y: F64, steps: F64 = 1) -> F64 {
+  if patch.forks == 0 { return F64.infinity() }
+  var pace = (@ceiling(patch, tower) - y) / steps
+  for share in patch.shares { pace = min(pace, @pace(share, tower, y, steps + 1)) }
+  pace
+}
+
+// The highest that a patch's first fork can be, and leave this step for each of the later ones.
+fn Climb.latest(self, patch: Patch, tower: Tower, step: F64) -> F64 {
+  if patch.forks == 0 { return F64.infinity() }
+  var latest = @ceiling(patch, tower)
+  for share in patch.shares { latest = min(latest, @latest(share, tower, step) - step) }
+  latest
+}
+
+// A route's first forks are more than 5 apart, however many come after them.
+const spaced_forks = 40
+const least_step = 5.2
+
+// They're at least this far apart where there's room.
+const roomy_step = 15.0
+
 // Where a branch ends: at its perch, or at a fork from which its shares can reach their patch.
-fn Climb.goal(self, branch: Branch, patch: [Perch], origin: Origin) -> Point {
-  gesture = branch.load.gesture else return patch[0].at
+fn Climb.goal(self, load: Load, patch: Patch, perches: [Perch], origin: Origin) -> Point {
+  own = perches[patch.span.first..patch.span.end]
+  gesture = load.gesture else return own[0].at
   from = origin.start.at
-  width = @width_of(branch.load)
-  bounds = Bounds(patch)
+  width = @width_of(load)
+  (bounds, tower) = (patch.bounds, @temple.rib_at(from).tower)
 
   // Forks are spaced evenly along the climb, but a fan or a spray holds off to open more widely.
-  even = mix(from.y, bounds.low.y, 1 / (F64(branch.forks_ahead()) * 0.8 + 1))
+  even = mix(from.y, bounds.low.y, 1 / (F64(patch.forks) * 0.8 + 1))
   late = bounds.low.y - 0.3 * bounds.width() - 0.4 * @temple.spacing
   patience = match gesture {
     :split => 0.0
@@ -168,7 +251,7 @@ fn Climb.goal(self, branch: Branch, patch: [Perch], origin: Origin) -> Point {
 
   // Shares that are bound for both sides of a doorway or a gap have to part before they reach it,
   // and a branch that has yet to get to its tower has to stay below the sky.
-  has_to_cross = bounds.spans_towers() or @temple.rib_at(from).tower != bounds.left.tower
+  has_to_cross = not bounds.is_on(tower)
   if bounds.spans_door() {
     y = min(y, mix(from.y, 0, 0.4))
   } else if has_to_cross {
@@ -177,13 +260,24 @@ fn Climb.goal(self, branch: Branch, patch: [Perch], origin: Origin) -> Point {
     y = max(y, min(@temple.door_top(bounds.left.tower) + 30, bounds.low.y - 30))
   }
 
-  // A zigzag needs room for its corners, but not the sky. Any other branch just mustn't come down.
+  // A zigzag needs room for its corners, but not the sky.
   ceiling = if has_to_cross { min(bounds.low.y, crossing_height) } else { bounds.low.y }
-  zigzag_top = min(from.y + F64(branch.load.handoffs) * width, mix(from.y, ceiling, 0.7))
-  y = max(y, max(zigzag_top, from.y + 0.01))
+  foot = origin.foot().y
+  y = max(y, min(foot + F64(load.handoffs) * width, mix(foot, ceiling, 0.7)))
+
+  // Whatever it would like, it takes a step and leaves one for each later fork. A long stem's steps
+  // are as long as there's room for.
+  pace = max(@pace(patch, tower, from.y), 0.01)
+  is_long_stem = patch.forks > 6 and patch.shares.any(it => is_stem(it.span.size(), own.size))
+  step = if is_long_stem { pace } else { min(pace, roomy_step) }
+  y = max(min(y, @latest(patch, tower, step)), from.y + step)
+  match origin.parent {
+    none => y = max(y, foot + roomy_step)
+    some(at) => if origin.forks < spaced_forks { y = max(y, @limbs[at].end().y + least_step) }
+  }
 
   // Where there's sky beside a tower, drift takes a branch no farther out than a cornice goes.
-  below_patch = patch.sum(perch => @temple.on_rib(perch.rib, y).x) / F64(patch.size)
+  below_patch = own.sum(perch => @temple.on_rib(perch.rib, y).x) / F64(own.size)
   var aim = below_patch + origin.drift
   if y > crossing_height {
     left = @temple.on_rib(Rib { ..bounds.left, across: min(bounds.left.across, -cornice_rib) }, y)
@@ -192,21 +286,53 @@ fn Climb.goal(self, branch: Branch, patch: [Perch], origin: Origin) -> Point {
   }
 
   // A thick branch can't turn sharply, so it leaves some of the way across to its shares. But it
-  // has to turn before it gets to the sky.
+  // has to turn before it gets to the sky. A long stem's short steps add up to a slant.
   rise = y - from.y
-  sidestep = rise * min(rise / width * 0.5, 2.4)
+  sidestep = rise * (rise / width * 0.5).clamp(if is_long_stem { 1.0 } else { 0.0 }, 2.4)
   @temple.draw_in(point(aim.clamp(from.x - sidestep, from.x + sidestep), y), width)
 }
 
 // `drift` holds a branch to one side, so that shares bound the same way run beside each other and
-// don't hide each other's width.
-data Origin { platter: Size, parent: Size?, start: Joint, gesture: Gesture, drift: F64 }
+// don't hide each other's width. `forks` is how many its route has passed.
+data Origin {
+  platter: Size,
+  parent: Size?,
+  forks: Size,
+  start: Joint,
+  gesture: Gesture,
+  drift: F64,
+}
 
-fn Climb.add(edit self, branch: Branch, edit patch: [Perch], origin: Origin, edit rng: Rng) {
+// Where a branch comes into view. A trunk first has to clear the fruit on its platter.
+fn Origin.foot(self) -> Point {
+  if @parent is none { @start.at + up * 60 } else { @start.at }
+}
+
+// A zigzag takes up the swing of one just below, so that a cob's prints are on each side in turn.
+fn Climb.zigzag(self, load: Load, origin: Origin, goal: Point, edit rng: Rng) -> List<Knot> {
+  var side: F64? = none
+  if origin.parent is some(at) and @limbs[at].load.handoffs > 0 {
+    side = -routes.corners(@limbs[at].knots.last_items(5), 1)[0].heading.x
+  }
+
+  start = Joint { ..origin.start, at: origin.foot() }
+  var knots = routes.zigzag(@temple, start, goal, load.handoffs, @width_of(load), edit rng, side)
+  knots[0].at = origin.start.at
+  knots
+}
+
+fn Climb.add(
+  edit self,
+  branch: Branch,
+  patch: Patch,
+  perches: [Perch],
+  origin: Origin,
+  edit rng: Rng,
+) {
   load = branch.load
-  goal = @goal(branch, patch, origin)
+  goal = @goal(load, patch, perches, origin)
   knots = if load.handoffs > 0 {
-    routes.zigzag(@temple, origin.start, goal, load.handoffs, @width_of(load), edit rng)
+    @zigzag(load, origin, goal, edit rng)
   } else {
     routes.sweep(@temple, origin.start, goal, origin.gesture, branch.is_tip())
   }
@@ -215,20 +341,17 @@ fn Climb.add(edit self, branch: Branch, edit patch: [Perch], origin: Origin, edi
   onward = routes.final_heading(knots)
   @limbs.push(Limb { platter: origin.platter, parent: origin.parent, load, knots })
   gesture = load.gesture else return
-  sizes = branch.shares.map(share => share.monkeys())
-  deal(sizes, edit patch, edit rng)
-  spans = spans_of(sizes)
 
   // The shares leave side by side across the end of this branch, in the order of their patches.
-  bearings = spans.map(span => bearing(patch[span.first..span.end]))
+  in_order = List.filled_by(branch.shares.size, at => at).sorted_by(at => patch.shares[at].bearing)
   var edge = -F64(load.mouthfuls) / 2
-  for at in List.filled_by(spans.size, nth => nth).sorted_by(nth => bearings[nth]) {
-    (share, span) = (branch.shares[at], spans[at])
+  for at in in_order {
+    share = branch.shares[at]
     aside = (edge + F64(share.load.mouthfuls) / 2) * @mouthful_width
     start = Joint { at: goal + point(onward.y, -onward.x) * aside, heading: onward }
     drift = origin.drift * 0.6 + aside * 1.3
-    fork = Origin { ..origin, parent, start, gesture, drift }
-    @add(share, edit patch[span.first..span.end], fork, edit rng)
+    fork = Origin { ..origin, parent, forks: origin.forks + 1, start, gesture, drift }
+    @add(share, patch.shares[at], perches, fork, edit rng)
     edge += F64(share.load.mouthfuls)
   }
 }

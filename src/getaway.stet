@@ -39,11 +39,6 @@ pub fn Branch.monkeys(self) -> Size {
   if @is_tip() { 1 } else { @shares.sum(share => share.monkeys()) }
 }
 
-// The most forks on any route up from here.
-pub fn Branch.forks_ahead(self) -> Size {
-  @shares.map(share => share.forks_ahead() + 1).max() else 0
-}
-
 const longest_route = 1000
 
 // Grows the getaway of a piece of fruit, whose routes have `room` for this many more branches.

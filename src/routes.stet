@@ -101,6 +101,7 @@ pub fn zigzag(
   handoffs: Size,
   width: F64,
   edit rng: Rng,
+  first_side: F64? = none,
 ) -> List<Knot> {
   var knots: List<Knot> = [Knot { at: start.at }]
   stride = (goal - start.at).length() / F64(handoffs + 1)
@@ -112,7 +113,7 @@ pub fn zigzag(
   // A thick zigzag with sharp corners would close up into a blot.
   widest = stride * min(stride / width * 0.6, 3)
   has_to_cross = temple.rib_at(start.at).tower != temple.rib_at(goal).tower
-  var side = if rng.chance(0.5) { 1.0 } else { -1.0 }
+  var side = first_side else if rng.chance(0.5) { 1.0 } else { -1.0 }
   for handoff in 1..=handoffs {
     var y = mix(start.at.y, goal.y, (F64(handoff) + wobble(edit rng, 0.12)) / F64(handoffs + 1))
 

@@ -4,7 +4,7 @@ import markup
 import random { Rng }
 import ./climb { Climb }
 import ./grammar { Chalk }
-import ./plane { point, wobble }
+import ./plane { Point, point, wobble }
 import ./routes
 import ./svg { number, pair }
 
@@ -48,22 +48,59 @@ pub fn dust(plan: Climb, edit rng: Rng) -> Html {
 // The routes can still be followed under this many paw prints of size 1.
 const room_for_paws = 80.0
 
-// A sore paw's print at each corner of a zigzag. The more there are, the smaller they're made.
-pub fn paw_prints(plan: Climb) -> Html {
+// Each print is compared with all the others, which would be slow for more than this many. So many
+// are small already.
+const most_compared = 1000
+
+// A sore paw's print. It stands beside a zigzag's corner, and faces left (-1) or right (1).
+data Print { platter: Size, at: Point, facing: F64, size: F64 }
+
+// The greatest size at which two prints are clear of each other. One of size 1 is 42 high, and
+// reaches 50 ahead.
+fn Print.room_beside(self, other: Print) -> F64 {
+  step = other.at - @at
+  reaching = [step.x * @facing, -step.x * other.facing].count(it => it >= 0)
+  if reaching == 0 { return F64.infinity() }
+  max(step.y.abs() / 42, step.x.abs() / (50 * F64(reaching)))
+}
+
+// There's a print at each corner of a zigzag. The more there are, the smaller they're made.
+fn prints(plan: Climb) -> List<Print> {
   paws = plan.limbs.sum(limb => limb.load.handoffs)
   size = min((plan.temple.spacing / 60).clamp(0.75, 1.3), (room_for_paws / F64(paws)).sqrt())
-  var prints = List<Html>()
+  var all = List<Print>()
   for limb in plan.limbs {
     for corner in routes.corners(limb.knots, limb.load.handoffs) {
-      edge = corner.at + corner.heading * (plan.width_of(limb.load) / 2)
-      place =
-        "translate({pair(edge)}) scale({number(size * corner.heading.x, 4)} {number(size, 4)})"
-      prints.push("<use href=\"#sore-paw\" transform=\"{place}\"/>")
+      at = corner.at + corner.heading * (plan.width_of(limb.load) / 2)
+      all.push(Print { platter: limb.platter, at, facing: corner.heading.x, size })
     }
   }
 
+  if paws > most_compared { return all }
+
+  // Where one getaway's prints would run together they shrink further, but never to nothing.
+  List.filled_by(paws, nth => {
+    var room = size
+    for at, other in all {
+      if at != nth and other.platter == all[nth].platter {
+        room = min(room, all[nth].room_beside(other))
+      }
+    }
+
+    Print { ..all[nth], size: max(room, 0.2) }
+  })
+}
+
+pub fn paw_prints(plan: Climb) -> Html {
+  marks = prints(plan).map(print => {
+    scale = "{number(print.size * print.facing, 4)} {number(print.size, 4)}"
+    mark: Html =
+      "<use href=\"#sore-paw\" transform=\"translate({pair(print.at)}) scale({scale})\"/>"
+    mark
+  })
+
   """
-    <g id="paws" fill="{Chalk.white.color}" stroke="{Chalk.white.color}" opacity=".85">{prints}</g>
+    <g id="paws" fill="{Chalk.white.color}" stroke="{Chalk.white.color}" opacity=".85">{marks}</g>
     """
 }
 

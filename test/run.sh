@@ -17,9 +17,9 @@ fruit pomelo 210 blue round
   half -> zigzag 3 fan 5*segment
   segment over 3 -> split 2*segment | spray 4*segment
 END
-test "$(cksum < meal.svg)" = '2570370795 119723'
-test "$("$PROGRAM" | cksum)" = '2589633069 946018'
-test "$("$PROGRAM" pomelo:4 banana:3 --rules pomelo.rules --seed 7 | cksum)" = '2060305343 325132'
+test "$(cksum < meal.svg)" = '4212495829 119773'
+test "$("$PROGRAM" | cksum)" = '2300820824 946641'
+test "$("$PROGRAM" pomelo:4 banana:3 --rules pomelo.rules --seed 7 | cksum)" = '1508891627 325411'
 
 # A study names the lines of its rules, so these change if a rule of house.rules moves.
 for fruit in watermelon banana longan durian mango rambutan mangosteen; do
