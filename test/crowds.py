@@ -3,8 +3,11 @@
 import itertools
 import random
 import re
+from collections import namedtuple
 
-from marks import cross, draw_with_rules, marks_in, path_points, transformed
+from marks import along, cross, draw_with_rules, marks_in, path_points, transformed
+
+Monkey = namedtuple("Monkey", "at face strokes")
 
 COB = "fruit corn {} yellow oval\ncorn over 4 -> zigzag 1 split {}\nbite -> eat"
 
@@ -62,6 +65,35 @@ def prints_in(picture):
     return [placed(use, [paw])[0] for use in marks_in(picture.find(".//*[@id='paws']"))]
 
 
+def monkeys_in(picture):
+    """Each monkey, from the back to the front."""
+    drawings = drawings_in(picture)
+    strokes = {name: list(strokes_of(drawing, drawings)) for name, drawing in drawings.items()}
+    [mask] = [it.points for it in marks_in(drawings["#head"]) if it.style.get("fill") == "#fffaf0"]
+    face = [along(mask[at:at + 4], step / 4) for at in range(0, len(mask) - 1, 3) for step in range(4)]
+    uses = list(marks_in(picture.find(".//*[@id='troop']")))
+    for pose, food in zip(uses[::2], uses[1::2], strict=True):
+        [head] = [it for it in marks_in(drawings[pose.style["href"]]) if it.tag == "use"]
+        yield Monkey(
+            pose.points[0],
+            placed(pose, placed(head, [face]))[0],
+            placed(pose, strokes[pose.style["href"]]) + placed(food, strokes[food.style["href"]]),
+        )
+
+
+def covers(monkey, shape):
+    return abs(monkey.at - shape[0]) < 220 and not all(are_apart(it, shape) for it in monkey.strokes)
+
+
+def check_faces(*arguments, rules=""):
+    """No part of a monkey, or of its food, is drawn over another's face."""
+    print("getaway", *arguments, rules)
+    monkeys = list(monkeys_in(draw_with_rules(rules, *arguments)))
+    assert len(monkeys) <= 500
+    for behind, in_front in itertools.combinations(monkeys, 2):
+        assert not covers(in_front, behind.face), f"the face of the monkey at {behind.at} is hidden"
+
+
 def check_prints(rules, *arguments, least):
     """The prints can be counted: they're apart, and each is at least this far across."""
     print("getaway", *arguments, rules)
@@ -85,3 +117,5 @@ for seed in range(40):
     shares = draw.choice(["bite={0} corn", "corn bite={0}", "bite={0} corn bite={0}"]).format(bite)
     rules = COB.format(bite * draw.randint(5, 40), shares)
     check_prints(rules, "corn", "--seed", str(seed), least=7)
+
+check_faces("mango", "--seed", "4")

@@ -117,3 +117,8 @@ def draw_with_rules(rules, *arguments):
 
 def cross(one, other):
     return (one.conjugate() * other).imag
+
+
+def along(leg, t):
+    """The point that's this far along a line or a curve, given by its ends and handles."""
+    return leg[0] if len(leg) == 1 else along([a + (b - a) * t for a, b in zip(leg, leg[1:])], t)
