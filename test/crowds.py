@@ -119,3 +119,18 @@ for seed in range(40):
     check_prints(rules, "corn", "--seed", str(seed), least=7)
 
 check_faces("mango", "--seed", "4")
+
+# From a snack to 500 monkeys, with plump ones among the lean.
+for seed in range(1, 9):
+    for menu in ("mango", "rambutan", "durian:12", "watermelon banana longan durian", "banana:5"):
+        check_faces(*menu.split(), "--seed", str(seed))
+for seed in range(40):
+    monkeys = draw.choice([draw.randint(4, 40), draw.randint(40, 500), 500])
+    plump = draw.randint(1, monkeys // 2)
+    rules = f"""
+        fruit fig {draw.choice([1, 30, 5000])} blue {draw.choice(["round", "spiky", "oval"])}
+          fig -> eat
+        fruit date {monkeys - plump} tan {draw.choice(["wedge", "crescent", "cluster"])}
+          date -> split 2*date | fan 5*date
+    """
+    check_faces(f"fig:{plump}", "date", "--seed", str(seed), rules=rules)
