@@ -27,6 +27,8 @@ None.
     who has the food eats it.
 14. In a temple of up to 500 monkeys, on a route of up to 40 forks, each fork is at least 5 units
     from the one before. Longer routes spread theirs as far as there's room.
+15. In a temple of up to 500 monkeys, every monkey's face shows. Bodies may overlap a little, and the
+    traced monkey may be large and in front.
 
 ## Other rules
 - `FRUIT:N` lays N platters, each with one trunk. They're spread along the tables among the others.
@@ -60,6 +62,9 @@ None.
 - A stem that keeps four fifths of its monkeys at each fork, as a cob does, sheds its first bites to
   the other towers, low down. Then it climbs its own, which may take it up through the doorway.
 - A trunk doesn't fork or zigzag until it's clear of the fruit on its platter.
+- A monkey takes another pose to show a neighbor's face or a paw print. If no pose will show a face,
+  the larger of the two monkeys shrinks.
+- The traced monkey takes the pose that hides the fewest others, who stay as they are without it.
 - A platter's label is left out when it would be too small to read.
 - `--out` may not name the file of rules.
 

@@ -24,6 +24,8 @@ So that nothing gets lost in the temple:
 - With up to 500 monkeys, on a route of up to 40 forks, each fork is at least 5 units from the one
   before, on a slate that's 3,000 wide. A longer route spreads the rest as far as there's room.
   Paw prints that would run together shrink, so that a cob's can be counted.
+- With up to 500 monkeys, every monkey's face shows, though bodies may overlap a little. But a traced
+  monkey is large and in front, so in a crowd it may hide its neighbors.
 
 ## Studying one platter
 
@@ -125,10 +127,9 @@ place on the slate. They don't rule out a crash, or running out of memory. These
   edge at a fork, each tip has its own monkey, and a trace marks the right route. test/picture.py
   checks these from the SVG's own geometry.
 - That monkeys aren't specks, and that few are piled up, from one of them to 10,000. That paw
-  prints shrink only when there's no room for them (test/sizes.py). In the temple, one monkey can
-  still hide another (REVIEWS.md).
-- That forks keep their distance in the temple, and that the paw prints of a cob of up to 40 forks
-  are apart (test/crowds.py).
+  prints shrink only when there's no room for them (test/sizes.py).
+- That forks keep their distance in the temple. That every face shows there, and that the paw prints
+  of a cob of up to 40 forks are apart (test/crowds.py).
 - That splits, fans, sprays and zigzags each have their own shape.
 - That the routes make three towers, and that made-up rules send none into the sky around them. This
   measures a branch's middle line. The edge of a thick one can overhang its tower.

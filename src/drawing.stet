@@ -12,6 +12,7 @@ import ./tables
 // If a mouthful is traced, the tree is dimmed and that one route is gone over in white.
 pub fn draw(meal: Banquet, seed: Int, traced: Int? = none) -> Text uses nothing {
   plan = climb.plan(meal, seed)
+  prints = slate.place_prints(plan)
   var rng = random.stream(seed, 2)
   route: Html = if traced is some(mouthful) {
     highlight(plan.limbs, plan.mouthful_width, mouthful)
@@ -29,8 +30,8 @@ pub fn draw(meal: Banquet, seed: Int, traced: Int? = none) -> Text uses nothing 
     <g filter="url(#pointed)">
     {tables.draw(meal, plan, edit rng)}
     {route}
-    {slate.paw_prints(plan)}
-    {monkeys.troop(meal, plan, traced, edit rng)}
+    {slate.paw_prints(prints)}
+    {monkeys.troop(meal, plan, prints, traced, edit rng)}
     </g>
     {slate.frame}
     </svg>

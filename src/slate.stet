@@ -53,7 +53,11 @@ const room_for_paws = 80.0
 const most_compared = 1000
 
 // A sore paw's print. It stands beside a zigzag's corner, and faces left (-1) or right (1).
-data Print { platter: Size, at: Point, facing: F64, size: F64 }
+pub data Print { platter: Size, at: Point, facing: F64, size: F64 }
+
+// The circle around its palm and fingers.
+pub fn Print.middle(self) -> Point { @at + point(20 * @facing, 3) * @size }
+pub fn Print.radius(self) -> F64 { 14 * @size }
 
 // The greatest size at which two prints are clear of each other. One of size 1 is 42 high, and
 // reaches 50 ahead.
@@ -65,7 +69,7 @@ fn Print.room_beside(self, other: Print) -> F64 {
 }
 
 // There's a print at each corner of a zigzag. The more there are, the smaller they're made.
-fn prints(plan: Climb) -> List<Print> {
+pub fn place_prints(plan: Climb) -> List<Print> {
   paws = plan.limbs.sum(limb => limb.load.handoffs)
   size = min((plan.temple.spacing / 60).clamp(0.75, 1.3), (room_for_paws / F64(paws)).sqrt())
   var all = List<Print>()
@@ -91,8 +95,8 @@ fn prints(plan: Climb) -> List<Print> {
   })
 }
 
-pub fn paw_prints(plan: Climb) -> Html {
-  marks = prints(plan).map(print => {
+pub fn paw_prints(prints: [Print]) -> Html {
+  marks = prints.map(print => {
     scale = "{number(print.size * print.facing, 4)} {number(print.size, 4)}"
     mark: Html =
       "<use href=\"#sore-paw\" transform=\"translate({pair(print.at)}) scale({scale})\"/>"

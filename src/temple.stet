@@ -51,6 +51,9 @@ const door_shoulder = 0.21
 const door_apex = 0.325
 const door_half = 0.29
 
+// With up to this many monkeys, care is taken that none hides another, or a cob's paw print.
+pub const most_shown = 500
+
 // `grandeur` runs from 0 for a snack to 1 for a feast, and `spacing` is the usual distance between
 // two monkeys.
 pub data Temple { grandeur: F64, spacing: F64, monkeys: Size }

@@ -7,7 +7,7 @@ from collections import namedtuple
 
 from marks import along, cross, draw_with_rules, marks_in, path_points, transformed
 
-Monkey = namedtuple("Monkey", "at face strokes")
+Monkey = namedtuple("Monkey", "at reach face strokes")
 
 COB = "fruit corn {} yellow oval\ncorn over 4 -> zigzag 1 split {}\nbite -> eat"
 
@@ -52,7 +52,8 @@ def placed(use, shapes):
     """Where a <use> puts these shapes."""
     at, right, down = (transformed(point, use.style["transform"]) for point in (0, 1, 1j))
     place = lambda point: use.points[0] + (right - at) * point.real + (down - at) * point.imag
-    return [hull([place(point) for point in shape]) for shape in shapes]
+    order = 1 if cross(right - at, down - at) > 0 else -1
+    return [[place(point) for point in shape[::order]] for shape in shapes]
 
 
 def drawings_in(picture):
@@ -74,15 +75,15 @@ def monkeys_in(picture):
     uses = list(marks_in(picture.find(".//*[@id='troop']")))
     for pose, food in zip(uses[::2], uses[1::2], strict=True):
         [head] = [it for it in marks_in(drawings[pose.style["href"]]) if it.tag == "use"]
-        yield Monkey(
-            pose.points[0],
-            placed(pose, placed(head, [face]))[0],
-            placed(pose, strokes[pose.style["href"]]) + placed(food, strokes[food.style["href"]]),
-        )
+        at = pose.points[0]
+        own = placed(pose, strokes[pose.style["href"]]) + placed(food, strokes[food.style["href"]])
+        reach = max(abs(point - at) for stroke in own for point in stroke)
+        yield Monkey(at, reach, placed(pose, placed(head, [hull(face)]))[0], own)
 
 
 def covers(monkey, shape):
-    return abs(monkey.at - shape[0]) < 220 and not all(are_apart(it, shape) for it in monkey.strokes)
+    is_near = abs(monkey.at - shape[0]) < monkey.reach + 40  # No face is as wide as that.
+    return is_near and not all(are_apart(stroke, shape) for stroke in monkey.strokes)
 
 
 def check_faces(*arguments, rules=""):
@@ -119,6 +120,8 @@ for seed in range(40):
     check_prints(rules, "corn", "--seed", str(seed), least=7)
 
 check_faces("mango", "--seed", "4")
+for mouthful in (26, 28):
+    check_faces("mango", "--seed", "4", "--trace", str(mouthful))
 
 # From a snack to 500 monkeys, with plump ones among the lean.
 for seed in range(1, 9):

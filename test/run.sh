@@ -17,7 +17,7 @@ fruit pomelo 210 blue round
   half -> zigzag 3 fan 5*segment
   segment over 3 -> split 2*segment | spray 4*segment
 END
-test "$(cksum < meal.svg)" = '4212495829 119773'
+test "$(cksum < meal.svg)" = '2907707685 119773'
 test "$("$PROGRAM" | cksum)" = '2300820824 946641'
 test "$("$PROGRAM" pomelo:4 banana:3 --rules pomelo.rules --seed 7 | cksum)" = '1508891627 325411'
 
