@@ -105,11 +105,16 @@ def check_prints(rules, *arguments, least):
         assert across > least, f"the print at {paw[0]} is a speck"
     for one, other in itertools.combinations(prints, 2):
         assert are_apart(one, other), f"the prints at {one[0]} and {other[0]} run together"
-    return len(prints)
+    return picture
 
 
 for seed in range(1, 21):
-    assert check_prints(COB.format(100, "bite=3 corn"), "corn", "--seed", str(seed), least=15) == 32
+    cob = check_prints(COB.format(100, "bite=3 corn"), "corn", "--seed", str(seed), least=15)
+    paws, eaters = list(marks_in(cob.find(".//*[@id='paws']"))), list(monkeys_in(cob))
+    assert len(paws) == 32
+    for paw in paws:
+        [palm] = placed(paw, [[22, 17 + 5j, 12, 17 - 5j]])
+        assert not any(covers(it, palm) for it in eaters), f"a monkey sits on the print at {palm[0]}"
 
 # Any cob of up to 40 forks.
 draw = random.Random(1)
