@@ -61,6 +61,8 @@ None.
 - A long stem's first 40 forks are spaced too, since the bites that leave it there have short routes.
 - A stem that keeps four fifths of its monkeys at each fork, as a cob does, sheds its first bites to
   the other towers, low down. Then it climbs its own, which may take it up through the doorway.
+- With up to 500 monkeys, a zigzag with one corner swings less, or the other way, if its paw print
+  would be behind a monkey.
 - A trunk doesn't fork or zigzag until it's clear of the fruit on its platter.
 - A monkey takes another pose to show a neighbor's face or a paw print. If no pose will show a face,
   the larger of the two monkeys shrinks.

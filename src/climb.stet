@@ -6,7 +6,7 @@ import ./getaway { Branch, Load }
 import ./grammar { Gesture }
 import ./plane { Point, mix, point, up }
 import ./routes { Joint, Knot }
-import ./temple { Rib, Temple, Tower, cornice_rib, crossing_height }
+import ./temple { Rib, Temple, Tower, cornice_rib, crossing_height, most_shown }
 
 pub const table_top = -310.0
 
@@ -309,14 +309,42 @@ fn Origin.foot(self) -> Point {
 }
 
 // A zigzag takes up the swing of one just below, so that a cob's prints are on each side in turn.
-fn Climb.zigzag(self, load: Load, origin: Origin, goal: Point, edit rng: Rng) -> List<Knot> {
-  var side: F64? = none
-  if origin.parent is some(at) and @limbs[at].load.handoffs > 0 {
-    side = -routes.corners(@limbs[at].knots.last_items(5), 1)[0].heading.x
+fn Climb.zigzag(
+  self,
+  load: Load,
+  origin: Origin,
+  goal: Point,
+  perches: [Perch],
+  edit rng: Rng,
+) -> List<Knot> {
+  side = if origin.parent is some(at) and @limbs[at].load.handoffs > 0 {
+    -routes.corners(@limbs[at].knots.last_items(5), 1)[0].heading.x
+  } else if rng.chance(0.5) {
+    1.0
+  } else {
+    -1.0
   }
 
-  start = Joint { ..origin.start, at: origin.foot() }
-  var knots = routes.zigzag(@temple, start, goal, load.handoffs, @width_of(load), edit rng, side)
+  // A lone corner swings less, or the other way, if its print would be behind a monkey.
+  may_dodge = load.handoffs == 1 and @temple.monkeys <= most_shown
+  swings: List<F64> = if may_dodge { [1, 0.5, -1, -0.5, 0.2, -0.2] } else { [1] }
+  (start, width) = (Joint { ..origin.start, at: origin.foot() }, @width_of(load))
+  var courses = List<List<Knot>>()
+  for swing in swings {
+    courses.push(routes.zigzag(@temple, start, goal, load.handoffs, width, side * swing, edit rng))
+  }
+
+  clearest = courses.find_min_by(knots => {
+    corner = routes.corners(knots, 1)[0]
+    print = corner.at + corner.heading * (width / 2 + 25)
+    if may_dodge {
+      perches.sum(it => max(60 - (it.at + up * 20 - print).length(), 0))
+    } else {
+      0
+    }
+  })
+
+  var knots = courses.swap_remove(clearest else panic("there's a swing"))
   knots[0].at = origin.start.at
   knots
 }
@@ -332,7 +360,7 @@ fn Climb.add(
   load = branch.load
   goal = @goal(load, patch, perches, origin)
   knots = if load.handoffs > 0 {
-    @zigzag(load, origin, goal, edit rng)
+    @zigzag(load, origin, goal, perches, edit rng)
   } else {
     routes.sweep(@temple, origin.start, goal, origin.gesture, branch.is_tip())
   }

@@ -224,7 +224,7 @@ test "a thin share of a thick branch doesn't drift into the sky" {
 test "a zigzag from a fork that faces the sky turns back in time" (seed: Int) {
   var rng = random.new(seed)
   start = Joint { at: each(point(300, 500), point(375, 697)), heading: point(0.8, 0.6) }
-  knots = routes.zigzag(Temple(500), start, point(0, 1450), 1, 1, edit rng)
+  knots = routes.zigzag(Temple(500), start, point(0, 1450), 1, 1, each(-1.0, 1.0), edit rng)
   expect not knots.any(knot => is_sky(knot.at))
 }
 

@@ -93,15 +93,16 @@ fn on_the_way(temple: Temple, from: Point, goal: Point, y: F64) -> Point {
 }
 
 // A course with a corner at each handoff. The fewer monkeys there are, the wider it swings, and
-// with the temple to itself it spans a whole tower.
+// with the temple to itself it spans a whole tower. `first_swing` is 1 to set out to the right, -1
+// to the left, and in between for a narrower zigzag.
 pub fn zigzag(
   temple: Temple,
   start: Joint,
   goal: Point,
   handoffs: Size,
   width: F64,
+  first_swing: F64,
   edit rng: Rng,
-  first_side: F64? = none,
 ) -> List<Knot> {
   var knots: List<Knot> = [Knot { at: start.at }]
   stride = (goal - start.at).length() / F64(handoffs + 1)
@@ -113,7 +114,7 @@ pub fn zigzag(
   // A thick zigzag with sharp corners would close up into a blot.
   widest = stride * min(stride / width * 0.6, 3)
   has_to_cross = temple.rib_at(start.at).tower != temple.rib_at(goal).tower
-  var side = first_side else if rng.chance(0.5) { 1.0 } else { -1.0 }
+  var side = first_swing
   for handoff in 1..=handoffs {
     var y = mix(start.at.y, goal.y, (F64(handoff) + wobble(edit rng, 0.12)) / F64(handoffs + 1))
 
