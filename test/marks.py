@@ -122,3 +122,17 @@ def cross(one, other):
 def along(leg, t):
     """The point that's this far along a line or a curve, given by its ends and handles."""
     return leg[0] if len(leg) == 1 else along([a + (b - a) * t for a, b in zip(leg, leg[1:])], t)
+
+
+def middle_line(mark, step):
+    """Points about a step apart, along a path of lines and curves."""
+    stops = [
+        [transformed(point, mark.style["transform"]) for point in path_points(command)]
+        for command in re.findall("[MLC][^MLC]*", mark.style["d"])
+    ]
+    points = stops[0][:]
+    for before, after in zip(stops, stops[1:]):
+        leg = [before[-1], *after]
+        steps = math.ceil(sum(abs(b - a) for a, b in zip(leg, leg[1:])) / step)
+        points += [along(leg, (nth + 1) / steps) for nth in range(steps)]
+    return points
