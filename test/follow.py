@@ -1,7 +1,12 @@
 #!/usr/bin/env python3
-"""Checks that each route in a small temple can be followed, from what's painted over what."""
+"""Checks that each route in a small temple can be followed, from what's painted over what.
+
+To try more made-up meals by hand, in an empty folder: PROGRAM=... test/follow.py FIRST_SEED END_SEED
+"""
 import itertools
 import math
+import random
+import sys
 from collections import defaultdict, namedtuple
 
 from marks import cross, draw_with_rules, marks_in, middle_line, transformed
@@ -90,6 +95,48 @@ def check(*arguments, rules=""):
     return len(stretches)
 
 
+def made_up(seed):
+    """The arguments and rules for a meal of up to 30 monkeys, who may all have the same chalk."""
+    draw = random.Random(seed)
+    rules, orders, seats = [], [], draw.choice([6, 12, 20, 30, 30])
+    for name in ["fig", "date", "plum"][:draw.randint(1, 3)]:
+        zigzag = lambda: draw.choice([""] * 6 + [f"zigzag {n}" for n in (1, 3, 15, 50, 200)])
+        fork = lambda: f"{zigzag()} {draw.choice(['split', 'split', 'fan', 'spray'])}"
+        count, size = draw.randint(2, 30), draw.choice([30, 60, 200, 200, 1000])
+        monkeys, mouthfuls, moves = draw.choice([
+            (1, size, f"FRUIT -> {zigzag()} eat"),
+            (3, size, f"FRUIT -> {fork()} bit:2 bit bit=4\nbit -> {zigzag()} eat"),
+            (count, size, f"FRUIT -> {fork()} {count}*bit\nbit -> {zigzag()} eat"),
+            (count, size, f"FRUIT -> {fork()} bit {count - 1}*bit=1\nbit -> eat"),
+            (count, size, f"FRUIT over {size - count + 1} -> {fork()} bit=1 FRUIT\nbit -> eat"),
+            (count, 3 * count, f"FRUIT over 4 -> {fork()} bit=3 FRUIT\nbit -> eat"),
+            (count, count, f"FRUIT -> {fork()} 2*FRUIT | {fork()} FRUIT:3 2*FRUIT"),
+            (8, size, f"FRUIT -> {fork()} half:3 half\nhalf -> {fork()} bit:3 3*bit\nbit -> eat"),
+        ])
+        if monkeys <= seats:
+            platters = draw.randint(1, seats // monkeys)
+            seats -= platters * monkeys
+            rules.append(f"fruit {name} {mouthfuls} {draw.choice(['blue', 'blue', 'red'])} round")
+            rules.append(moves.replace("FRUIT", name))
+            orders.append(f"{name}:{platters}")
+    return (*(orders or [f"durian:{seats}"]), "--seed", str(seed)), "\n".join(rules)
+
+
+def check_made_up(first_seed, end_seed):
+    for seed in range(first_seed, end_seed):
+        arguments, rules = made_up(seed)
+        check(*arguments, rules=rules)
+
+
+if len(sys.argv) > 1:
+    check_made_up(*map(int, sys.argv[1:]))
+    sys.exit()
+
 PEACH = "fruit peach {} orange round\npeach -> split flesh:2 flesh stone=4\nflesh -> eat\nstone -> eat"
 
-assert check("peach:2", rules=PEACH.format(200)) == 8
+for seed in range(1, 11):
+    assert check("peach:2", "--seed", str(seed), rules=PEACH.format(200)) == 8
+assert check("peach:2", rules=PEACH.format(25)) == 8
+assert check("peach:10", rules=PEACH.format(200)) == 40
+assert check("durian:30") == 30
+check_made_up(0, 40)
