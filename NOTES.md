@@ -63,6 +63,8 @@ None.
   the other towers, low down. Then it climbs its own, which may take it up through the doorway.
 - With up to 500 monkeys, a zigzag with one corner swings less, or the other way, if its paw print
   would be behind a monkey.
+- With up to 30 monkeys, the trunks are together at most 800 wide, and routes bend aside for one
+  another and for other routes' monkeys. That can blur the shape of a split, a fan or a spray.
 - A trunk doesn't fork or zigzag until it's clear of the fruit on its platter.
 - A monkey takes another pose to show a neighbor's face or a paw print. If no pose will show a face,
   the larger of the two monkeys shrinks.

@@ -4,9 +4,10 @@ import random { Rng }
 import ./banquet { Banquet }
 import ./getaway { Branch, Load }
 import ./grammar { Gesture }
+import ./lanes
 import ./plane { Point, mix, point, up }
 import ./routes { Joint, Knot }
-import ./temple { Rib, Temple, Tower, cornice_rib, crossing_height, most_shown }
+import ./temple { Rib, Temple, Tower, cornice_rib, crossing_height, most_followed, most_shown }
 
 pub const table_top = -310.0
 
@@ -46,8 +47,10 @@ pub fn plan(meal: Banquet, seed: Int) -> Climb {
   places = set_places(meal)
 
   // The trunks take up about half of the tables, unless that would make them too stout to bend.
+  // A few routes take less, so that there's room to follow each.
+  all_trunks = if temple.monkeys <= most_followed { 800.0 } else { 1450.0 }
   stoutest = meal.trunks.map(trunk => trunk.load.mouthfuls).max() else panic("there's a trunk")
-  mouthful_width = min(min(1450 / F64(meal.mouthfuls), 130 / F64(stoutest)), 0.6)
+  mouthful_width = min(min(all_trunks / F64(meal.mouthfuls), 130 / F64(stoutest)), 0.6)
   var climb = Climb { temple, mouthful_width, places, limbs: [] }
   var perches = temple.perches(edit rng).map(at => Perch { at, rib: temple.rib_at(at) })
   for at, span in climb.deal_to_trunks(meal.trunks, edit perches, edit rng) {
@@ -57,6 +60,7 @@ pub fn plan(meal: Banquet, seed: Int) -> Climb {
     climb.add(meal.trunks[at], patch, perches, origin, edit rng)
   }
 
+  lanes.spread(edit climb)
   climb
 }
 
@@ -234,7 +238,7 @@ const roomy_step = 15.0
 fn Climb.goal(self, load: Load, patch: Patch, perches: [Perch], origin: Origin) -> Point {
   own = perches[patch.span.first..patch.span.end]
   gesture = load.gesture else return own[0].at
-  from = origin.start.at
+  from = if load.handoffs > 0 { origin.foot() } else { origin.start.at }
   width = @width_of(load)
   (bounds, tower) = (patch.bounds, @temple.rib_at(from).tower)
 
@@ -262,8 +266,7 @@ fn Climb.goal(self, load: Load, patch: Patch, perches: [Perch], origin: Origin) 
 
   // A zigzag needs room for its corners, but not the sky.
   ceiling = if has_to_cross { min(bounds.low.y, crossing_height) } else { bounds.low.y }
-  foot = origin.foot().y
-  y = max(y, min(foot + F64(load.handoffs) * width, mix(foot, ceiling, 0.7)))
+  y = max(y, min(from.y + F64(load.handoffs) * width, mix(from.y, ceiling, 0.7)))
 
   // Whatever it would like, it takes a step and leaves one for each later fork. A long stem's steps
   // are as long as there's room for.
@@ -272,7 +275,7 @@ fn Climb.goal(self, load: Load, patch: Patch, perches: [Perch], origin: Origin) 
   step = if is_long_stem { pace } else { min(pace, roomy_step) }
   y = max(min(y, @latest(patch, tower, step)), from.y + step)
   match origin.parent {
-    none => y = max(y, foot + roomy_step)
+    none => y = max(y, origin.foot().y + roomy_step)
     some(at) => if origin.forks < spaced_forks { y = max(y, @limbs[at].end().y + least_step) }
   }
 

@@ -19,6 +19,9 @@ pub data Load {
 pub fn Load.end(self) -> Int { @first + @mouthfuls }
 pub fn Load.carries(self, mouthful: Int) -> Bool { @first <= mouthful < @end() }
 
+// Two loads that share a mouthful are on one route.
+pub fn Load.overlaps(self, other: Load) -> Bool { @first < other.end() and other.first < @end() }
+
 pub type Branch { pub readonly load: Load, pub readonly shares: List<Branch> }
   claim @load.mouthfuls >= 1
   claim if @load.gesture is none { @shares.is_empty() } else { @shares.size >= 2 }

@@ -51,6 +51,9 @@ const door_shoulder = 0.21
 const door_apex = 0.325
 const door_half = 0.29
 
+// With up to this many monkeys, each route can be followed. With more, they run in bundles.
+pub const most_followed = 30
+
 // With up to this many monkeys, care is taken that none hides another, or a cob's paw print.
 pub const most_shown = 500
 
@@ -128,7 +131,7 @@ pub fn Temple.perches(self, edit rng: Rng) -> List<Point> {
   )
   for at, tower in Tower.all {
     for level, count in divide(for_towers[at], room) {
-      @fill_storey(tower, storeys[level], count, edit perches, edit rng)
+      @fill_storey(tower, level, count, edit perches, edit rng)
     }
   }
 
@@ -142,11 +145,12 @@ fn weight(amount: F64) -> Size {
 fn Temple.fill_storey(
   self,
   tower: Tower,
-  floor: Storey,
+  level: Size,
   count: Size,
   edit perches: List<Point>,
   edit rng: Rng,
 ) {
+  floor = storeys[level]
   height = @height(if floor.is_shared() { :south } else { tower })
   tall = (floor.top - floor.bottom) * height
   wide = (floor.lower_half + floor.upper_half) * tower.radius
@@ -159,7 +163,11 @@ fn Temple.fill_storey(
     ledge = mix(floor.bottom, floor.top, rises[row]) * height
     door = doorway(tower, ledge / @height(tower))
     for seat in 0..seats {
-      across = seat_across(seat, seats, door > 0) + wobble(edit rng, 0.25 / F64(seats))
+      // Lone seats are a little to each side in turn. In the middle, their routes would all be one
+      // line.
+      lone = min(45 / halves[row], 0.9) * if (level + row) % 2 == 0 { 1.0 } else { -1.0 }
+      usual = if seats == 1 { lone } else { seat_across(seat, seats, door > 0) }
+      across = usual + wobble(edit rng, 0.25 / F64(seats))
       out = mix(door, halves[row], min(across.abs(), 1))
       upturn = if floor.has_upturned_corners() {
         0.6 * tall * rises[row] * across.powi(8)

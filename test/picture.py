@@ -150,3 +150,5 @@ check("mangosteen:40", "mango:40", "rambutan:40")
 check("fig:3", "banana", "mango", rules=RULES, trace=91)
 corn = "fruit corn 40 yellow oval\ncorn over 4 -> zigzag 1 split bite=3 corn\nbite -> eat"
 assert check("banana", "corn:2", rules=corn, trace=250) == 126
+peach = "fruit peach 200 orange round\npeach -> split flesh:2 flesh stone=4\nflesh -> eat\nstone -> eat"
+assert check("peach:2", rules=peach, trace=197) == 6
