@@ -29,6 +29,8 @@ None.
     from the one before. Longer routes spread theirs as far as there's room.
 15. In a temple of up to 500 monkeys, every monkey's face shows. Bodies may overlap a little, and the
     traced monkey may be large and in front.
+16. With up to 30 monkeys in the temple, every route that's thick enough to see can be followed from
+    monkey to platter. Routes may cross, but one that runs along inside another is plain to see there.
 
 ## Other rules
 - `FRUIT:N` lays N platters, each with one trunk. They're spread along the tables among the others.
@@ -65,6 +67,8 @@ None.
   would be behind a monkey.
 - With up to 30 monkeys, the trunks are together at most 800 wide, and routes bend aside for one
   another and for other routes' monkeys. That can blur the shape of a split, a fan or a spray.
+- Where two of those routes touch, the thinner is on top, and up to 5 units of the other are rubbed
+  out on each side of it. A trace's white line goes over all of that.
 - A trunk doesn't fork or zigzag until it's clear of the fruit on its platter.
 - A monkey takes another pose to show a neighbor's face or a paw print. If no pose will show a face,
   the larger of the two monkeys shrinks.

@@ -21,6 +21,9 @@ The picture is always SVG. A name for it that ends in .png, .jpg, .jpeg, .gif, .
 and is given twice, even with the same value, or once as `-o` and once as `--out`.
 
 So that nothing gets lost in the temple:
+- With up to 30 monkeys, every route that's thick enough to see can be followed from its monkey to
+  its platter. Routes may cross, but they keep apart where there's room, and one that has to run
+  inside another is drawn on top, with a dark seam along each side.
 - With up to 500 monkeys, on a route of up to 40 forks, each fork is at least 5 units from the one
   before, on a slate that's 3,000 wide. A longer route spreads the rest as far as there's room.
   Paw prints that would run together shrink, so that a cob's can be counted.
@@ -128,6 +131,9 @@ place on the slate. They don't rule out a crash, or running out of memory. These
   checks these from the SVG's own geometry.
 - That monkeys aren't specks, and that few are piled up, from one of them to 10,000. That paw
   prints shrink only when there's no room for them (test/sizes.py).
+- That a small temple's routes can be followed. test/follow.py lets one that's half a unit wide, or
+  more, go unseen for less than 100 units, as it does at a shallow crossing. About 1 made-up meal in
+  400 misses that, mostly where some 20 routes leave one fork for the same towers.
 - That forks keep their distance in the temple. That every face shows there, and that the paw prints
   of a cob of up to 40 forks are apart (test/crowds.py).
 - That splits, fans, sprays and zigzags each have their own shape.

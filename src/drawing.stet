@@ -5,6 +5,7 @@ import ./banquet { Banquet }
 import ./climb { Climb, Limb }
 import ./grammar { Chalk }
 import ./monkeys
+import ./seams
 import ./slate
 import ./svg
 import ./tables
@@ -26,7 +27,7 @@ pub fn draw(meal: Banquet, seed: Int, traced: Int? = none) -> Text uses nothing 
     <defs>{slate.definitions}{monkeys.definitions()}</defs>
     {slate.background(edit rng)}
     {slate.dust(plan, edit rng)}
-    <g filter="url(#dragged)" opacity="{if traced is none { 1.0 } else { 0.5 }}">{tree(meal, plan)}</g>
+    <g filter="url(#dragged)" opacity="{if traced is none { 1.0 } else { 0.5 }}">{tree(meal, plan)}{seams.draw(meal, plan)}</g>
     <g filter="url(#pointed)">
     {tables.draw(meal, plan, edit rng)}
     {route}

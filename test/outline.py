@@ -7,7 +7,9 @@ picture.py checks that the branches join up, and that the monkeys sit at their t
 import random
 import re
 
-from marks import NUMBER, TEMPLE_AREA, box_area, draw_picture, marks_in, numbers, tag_of, transformed
+from marks import (
+    NUMBER, TEMPLE_AREA, box_area, draw_picture, marks_in, middle_line, numbers, tag_of, transformed,
+)
 
 SLATE = [complex(-1500, -1850), complex(1500, 550)]
 FILTER_STEPS = {
@@ -68,8 +70,23 @@ def is_dust(mark, tips):
     return are_smudges or are_crumbs
 
 
+def is_seam(mark, branches):
+    """A branch gone over exactly as it was, or a little rubbed out beside one."""
+    width = lambda mark: float(mark.style["stroke-width"]) * scale_of(mark)
+    if mark.style["stroke"] != "#1d2427":
+        looks = lambda mark: (mark.points, mark.style["stroke"], width(mark), mark.style["fill"])
+        return any(looks(mark) == looks(branch) for branch in branches)
+    return mark.style["fill"] == "none" and any(
+        all(is_near(at, line, 8) for at in mark.points)
+        for line in (middle_line(it, 10) for it in branches if 0 < width(mark) - width(it) < 10.1)
+    )
+
+
 def check_cover(picture, marks):
-    """Monkeys aside, all that's drawn over the routes could hide no more than a tenth of them."""
+    """Monkeys aside, all that's drawn over the routes could hide no more than a tenth of them.
+
+    follow.py checks what the seams leave of them.
+    """
     figures = {
         "#" + figure.get("id"): box_area([at for mark in marks_in(figure) for at in mark.points])
         for figure in picture.findall("{*}defs/{*}g")
@@ -79,7 +96,7 @@ def check_cover(picture, marks):
         figures[mark.style["href"]] * scale_of(mark) ** 2 if mark.tag == "use"
         else box_area(mark.points)
         for mark in marks[last_branch + 1:]
-        if not {"troop", "route"} & set(mark.within)
+        if not {"troop", "route", "seams"} & set(mark.within)
         and not is_off_the_temple(mark)
         and not (mark.points == SLATE and mark.style["fill"] == "none")
     ]
@@ -113,6 +130,8 @@ def check(*arguments):
     def has_a_reason(mark):
         if "tree" in mark.within or "route" in mark.within:
             return mark.tag == "path" and mark.style["fill"] == "none"
+        if "seams" in mark.within:
+            return is_seam(mark, branches)
         if "troop" in mark.within:
             return is_small(mark) and is_near(transformed(0, mark.style["transform"]), tips, 0.5)
         if "paws" in mark.within:
@@ -134,6 +153,7 @@ def check(*arguments):
 
 check()
 check("durian")
+check("durian:6")
 check("banana")
 check("watermelon", "banana", "longan", "durian", "--seed", "7", "--trace", "300")
 
