@@ -22,23 +22,29 @@ pub fn draw(meal: Banquet, plan: Climb) -> Html {
     lanes.dashes(limbs[at].knots, plan.width_of(limbs[at].load), dash_length)
   })
 
-  var marks = List<Html>()
-  for at, host in limbs {
-    path = svg.course(host.knots, plan.mouthful_width)
-    color = meal.platters[host.platter].chalk.color
-    marks.push(
-      "<path stroke=\"{color}\" stroke-width=\"{host.load.mouthfuls}\" transform=\"scale({plan.mouthful_width})\" d=\"{path}\"/>\n"
-    )
-    traffic = Traffic(courses[at])
+  rubbed = List.filled_by(limbs.size, at => {
+    (host, traffic) = (limbs[at].load, Traffic(courses[at]))
+    var strokes = List<Html>()
     for later in at + 1..limbs.size {
       width = plan.width_of(limbs[later].load)
-      aside = margin(width, plan.width_of(host.load))
-      if aside < 0.5 or limbs[later].load.overlaps(host.load) { continue }
-      marks.extend(seams(courses[later], traffic, width + 2 * aside))
+      aside = margin(width, plan.width_of(host))
+      if aside < 0.5 or limbs[later].load.overlaps(host) { continue }
+      strokes.extend(seams(courses[later], traffic, width + 2 * aside))
     }
+
+    strokes
+  })
+
+  if rubbed.all(strokes => strokes.is_empty()) { return "" }
+  var marks = List<Html>()
+  for at, limb in limbs {
+    (color, unit) = (meal.platters[limb.platter].chalk.color, plan.mouthful_width)
+    marks.push("""
+      <path stroke="{color}" stroke-width="{limb.load.mouthfuls}" transform="scale({unit})" d="{svg.course(limb.knots, unit)}"/>
+      {rubbed[at]}
+      """)
   }
 
-  if marks.size == limbs.size { return "" }
   "<g id=\"seams\" fill=\"none\" stroke=\"#1d2427\" stroke-linejoin=\"round\">\n{marks}</g>"
 }
 
