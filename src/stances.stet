@@ -75,7 +75,10 @@ pub fn make_room(edit crowd: [Stance], prints: [Print]) {
   if crowd.size > most_shown { return }
   everyone = List.filled_by(crowd.size, nth => nth)
   neighbors = crowd.map(it => everyone.filter(other => it.is_beside(crowd[other])))
-  underfoot = crowd.map(it => prints.filter(print => (print.at - it.at).length() < it.height + 70))
+
+  // Prints that come by the thousand are too small to move for.
+  large = prints.filter(print => print.size > 0.3)
+  underfoot = crowd.map(it => large.filter(print => (print.at - it.at).length() < it.height + 70))
   loop {
     var is_settled = true
     for nth, near in neighbors {
