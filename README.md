@@ -132,8 +132,8 @@ place on the slate. They don't rule out a crash, or running out of memory. These
 - That monkeys aren't specks, and that few are piled up, from one of them to 10,000. That paw
   prints shrink only when there's no room for them (test/sizes.py).
 - That a small temple's routes can be followed. test/follow.py lets one that's half a unit wide, or
-  more, go unseen for less than 100 units, as it does at a shallow crossing. About 1 made-up meal in
-  400 misses that, mostly where some 20 routes leave one fork for the same towers.
+  more, go unseen for less than 100 units, as it does at a shallow crossing. Of 2,000 made-up meals,
+  5 missed that, by up to 40 units, in a tangle of zigzags at the foot of the temple.
 - That forks keep their distance in the temple. That every face shows there, and that the paw prints
   of a cob of up to 40 forks are apart (test/crowds.py).
 - That splits, fans, sprays and zigzags each have their own shape.

@@ -114,14 +114,17 @@ pub fn zigzag(
   // A thick zigzag with sharp corners would close up into a blot.
   widest = stride * min(stride / width * 0.6, 3)
   has_to_cross = temple.rib_at(start.at).tower != temple.rib_at(goal).tower
+
+  // It has got across by this height, which leaves room for its neighbors' legs on the way.
+  across_by = max(start.at.y + 1, (start.at.y + 150).clamp(60, 220))
   var side = first_swing
   for handoff in 1..=handoffs {
     var y = mix(start.at.y, goal.y, (F64(handoff) + wobble(edit rng, 0.12)) / F64(handoffs + 1))
 
     // The way to another tower is along the galleries, however few corners there are to spare.
-    if handoff == 1 and has_to_cross { y = min(y, max(start.at.y + 1, crossing_height)) }
+    if handoff == 1 and has_to_cross { y = min(y, max(across_by, crossing_height)) }
 
-    ramp = ease(start.at.y, min(goal.y, max(start.at.y + 1, 60)), y)
+    ramp = ease(start.at.y, min(goal.y, across_by), y)
     middle = point(mix(start.at.x, goal.x, ramp), y)
     usual_swing = min(widest, temple.spacing * 0.4 + stride * 0.3)
     knots.push(Knot { at: swing(temple, middle, side * usual_swing) })

@@ -140,3 +140,7 @@ assert check("peach:2", rules=PEACH.format(25)) == 8
 assert check("peach:10", rules=PEACH.format(200)) == 40
 assert check("durian:30") == 30
 check_made_up(0, 40)
+
+# These zigzags have to reach their towers from a fork that's already high.
+rules = "fruit fig 200 blue round\nfig -> zigzag 3 split 20*bit\nbit -> zigzag 15 eat"
+assert check("fig", "--seed", "1833", rules=rules) == 21
