@@ -90,7 +90,7 @@ standard error, before the summary, and the rest draw the picture.
 The exit code is 2 for a mistake in the command or the rules, and 3 if the picture can't be written.
 Half a million monkeys take about 4 seconds and 800 MB, and make a 250 MB file. Rules that make
 every route hundreds of forks long take about ten times as long. A study of a million monkeys takes
-about 12 seconds and 2.2 GB.
+about 12 seconds and 2.2 GB. Parting the routes of a small meal usually takes under 0.2 seconds.
 
 ## What's proved, and what's tested
 
@@ -149,7 +149,7 @@ place on the slate. They don't rule out a crash, or running out of memory. These
   names are clear of the tree, and a house fruit's monkeys are twice as tall as in the feast.
 - That a picture isn't saved under another format's name, and that a repeated option is refused.
 - That the command gives the same picture for the same banquet, rules and seed. test/run.sh has the
-  checksums of three temples and the house fruits' studies, so that a change to them is noticed.
+  checksums of seven temples and eight studies, so that a change to them is noticed.
 - That huge numbers in a rule don't make a picture slow (test/effort.py), and that long routes don't
   make it take more memory (slow/memory.py, which is run by hand).
 

@@ -21,6 +21,21 @@ test "$(cksum < meal.svg)" = '2907707685 119773'
 test "$("$PROGRAM" | cksum)" = '2300820824 946641'
 test "$("$PROGRAM" pomelo:4 banana:3 --rules pomelo.rules --seed 7 | cksum)" = '1508891627 325411'
 
+# So do small meals, whose routes and monkeys make room for one another.
+cat > small.rules <<'END'
+fruit peach 200 orange round
+  peach -> split flesh:2 flesh stone=4
+  flesh -> eat
+  stone -> eat
+fruit corn 100 yellow oval
+  corn over 4 -> zigzag 1 split bite=3 corn
+  bite -> eat
+END
+for meal in peach:2 peach:10 corn 'mango --seed 4' 'corn --study 1'; do
+  "$PROGRAM" $meal --rules small.rules 2> story
+done > small
+test "$(cksum < small)" = '1737510935 233912'
+
 # A study names the lines of its rules, so these change if a rule of house.rules moves.
 for fruit in watermelon banana longan durian mango rambutan mangosteen; do
   "$PROGRAM" --study "$fruit" 2> story
