@@ -1,7 +1,9 @@
 # Notes
 
 ## Open questions about the spec
-None.
+- May a trace hide what rules 15 and 16 ask to see? For now it may. The traced monkey is large and in
+  front, so in a crowd it covers its neighbors' faces, and the white line covers a route that runs
+  inside the traced one. The other way is to keep the monkey at its own size, as a study does.
 
 ## Rules that must always hold
 1. The widths at every fork add up: no food appears or goes missing on the way up.
@@ -68,7 +70,7 @@ None.
 - With up to 30 monkeys, the trunks are together at most 800 wide, and routes bend aside for one
   another and for other routes' monkeys. That can blur the shape of a split, a fan or a spray.
 - Where two of those routes touch, the thinner is on top, and up to 5 units of the other are rubbed
-  out on each side of it. A trace's white line goes over all of that.
+  out on each side of it.
 - A trunk doesn't fork or zigzag until it's clear of the fruit on its platter.
 - A monkey takes another pose to show a neighbor's face or a paw print. If no pose will show a face,
   the larger of the two monkeys shrinks.
