@@ -92,6 +92,15 @@ Half a million monkeys take about 4 seconds and 800 MB, and make a 250 MB file. 
 every route hundreds of forks long take about ten times as long. A study of a million monkeys takes
 about 12 seconds and 2.2 GB. Parting the routes of a small meal usually takes under 0.2 seconds.
 
+## Limits
+
+- A very thin share, such as `stone=4` of 25,000, can't be seen in the temple without `--trace`.
+- In a study, a monkey can cover its own twig.
+- If a fork would feed fewer than two monkeys, the one who has the food eats it all. So under
+  `corn -> split bite=3 corn`, a cob's last bite is eaten as corn, and skips the bite's rules.
+- Numbers are written without commas, and a share has no spaces in it.
+- A vast banquet isn't refused, and can run out of memory.
+
 ## What's proved, and what's tested
 
 Proved, of every banquet that's laid, whatever its rules:
