@@ -78,7 +78,10 @@ test "such a name is refused whether or not it could be saved" with scenarios {
 }
 
 test "a picture that can't be saved is reported" with scenarios {
-  with_tool(() => { expect run_command("durian -o lost/meal.svg").exit_code == 3 })
+  with_tool(() => {
+    run = run_command("durian -o lost/meal.svg")
+    expect run.exit_code == 3 and run.stdout == "" and run.stderr.contains("lost/meal.svg")
+  })
 }
 
 test "a name that's too long to save isn't blamed on the rules" with scenarios {
@@ -499,5 +502,74 @@ test "a flag or a fruit may be given twice" with scenarios {
   with_tool(() => {
     expect run_command("--show-rules --show-rules").stdout.bytes == grammar.house_rules
     expect run_command("durian durian") == run_command("durian:2")
+  })
+}
+
+test "the rules aren't overwritten by their picture, even under another spelling" with scenarios {
+  with_tool(() => {
+    write_file("mine.rules", corn)
+    expect run_command("corn --rules mine.rules -o ./mine.rules")
+      == refused("--out would overwrite the rules")
+    expect read_file("mine.rules") == corn
+  })
+}
+
+test "a mouthful is traced to its platter among another order's" with scenarios {
+  with_tool(() => {
+    expect run_command("Mangoes:2 durian --trace 181 -o meal.svg") == reported("""
+      3 platters, 388 mouthfuls, 151 satisfied monkeys
+      mouthful 181 was
+      eaten as durian, mouthfuls 181 to 208, after 15 sore paws
+      stolen from platter 2 (durian)
+      """)
+  })
+}
+
+test "a trace past the last platter's last mouthful is refused" with scenarios {
+  with_tool(() => {
+    expect run_command("durian:2 --trace 57") == refused("--trace needs a mouthful from 1 to 56")
+  })
+}
+
+test "a hidden rule is refused with its line, however the lines end" with scenarios {
+  with_tool(() => {
+    rules = "# My fig.\rfruit fig 12 blue round\r  fig over 4 -> split 2*fig\r\n"
+    expect run_with_rules("fig", rules + "  fig over 8 -> fan 3*fig\n")
+      == refused("mine.rules, line 4: this rule can never be used, as line 3 always applies first")
+  })
+}
+
+test "a cob with too many bites for one route is refused with its line" with scenarios {
+  with_tool(() => {
+    expect run_with_rules("corn", corn.replace("corn 40", "corn 3002"))
+      == refused("mine.rules, line 2: this rule takes a route past 1,000 branches")
+  })
+}
+
+test "a cob's last bite is eaten as corn, and skips the bite's rules" with scenarios {
+  with_tool(() => {
+    rules = """
+      fruit corn 9 yellow oval
+        corn -> split bite=3 corn
+        bite -> fan 3*kernel
+        kernel -> eat
+      """
+    expect run_with_rules("corn --trace 8", rules) == reported("""
+      1 platter, 9 mouthfuls, 7 satisfied monkeys
+      mouthful 8 was
+      eaten as corn, mouthfuls 7 to 9
+      grabbed in a split from corn, mouthfuls 4 to 9
+      grabbed in a split from corn, mouthfuls 1 to 9
+      stolen from platter 1 (corn)
+      """)
+  })
+}
+
+test "a piece that the fixed shares leave nothing for gets a warning" with scenarios {
+  with_tool(() => {
+    rules = "fruit fig 12 blue round\nfig -> fan flesh 4*pip=3\nflesh -> eat\npip -> eat"
+    starved = warning(3, "there's never enough food to share out flesh")
+    expect run_with_rules("fig", rules)
+      == reported(starved + "1 platter, 12 mouthfuls, 4 satisfied monkeys")
   })
 }
