@@ -5,23 +5,11 @@ import ./banquet { Banquet }
 import ./getaway { Branch, Load }
 import ./grammar { Gesture }
 import ./lanes
+import ./limbs { Limb }
 import ./plane { Point, mix, point, up }
 import ./routes { Joint, Knot }
+import ./tables { Place, table_top }
 import ./temple { Rib, Temple, Tower, cornice_rib, crossing_height, most_followed, most_shown }
-
-pub const table_top = -310.0
-
-// A branch with a course. `parent` is a position in the list of limbs, and is none for a trunk.
-pub data Limb { platter: Size, parent: Size?, load: Load, knots: List<Knot> }
-
-pub fn Limb.start(self) -> Point { @knots[0].at }
-pub fn Limb.end(self) -> Point { @knots[@knots.size - 1].at }
-
-// Where a platter stands, and how much of the tables it has.
-pub data Place { at: Point, width: F64 }
-
-pub fn Place.left(self) -> F64 { @at.x - @width / 2 }
-pub fn Place.right(self) -> F64 { @at.x + @width / 2 }
 
 pub data Climb { temple: Temple, mouthful_width: F64, places: List<Place>, limbs: List<Limb> }
 

@@ -4,12 +4,13 @@
 import math { pi }
 import ./banquet { Banquet }
 import ./boughs { Outset, angle, countable, turned }
-import ./climb { Limb, Place, table_top }
 import ./getaway { Branch, Load }
+import ./limbs { Limb }
 import ./plane { Point, heading, mix, point, up }
 import ./room { Room }
 import ./routes { Joint, Knot }
 import ./seats { Seat }
+import ./tables { Place, table_top }
 
 pub const place = Place { at: point(0, table_top + 26), width: 520 }
 

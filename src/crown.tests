@@ -1,7 +1,7 @@
 import random
 import ./banquet { Order }
-import ./samples { any_fruit, banquet_of }
 import ./grammar
+import ./samples { any_fruit, banquet_of }
 
 // Rules that strain a layout, each for a fig of 500 mouthfuls.
 const hard_rules: List<Text> = [

@@ -2,8 +2,9 @@
 import markup
 import random
 import ./banquet { Banquet }
-import ./climb { Climb, Limb }
+import ./climb { Climb }
 import ./grammar { Chalk }
+import ./limbs { Limb }
 import ./monkeys
 import ./seams
 import ./slate
@@ -29,7 +30,7 @@ pub fn draw(meal: Banquet, seed: Int, traced: Int? = none) -> Text uses nothing 
     {slate.dust(plan, edit rng)}
     <g filter="url(#dragged)" opacity="{if traced is none { 1.0 } else { 0.5 }}">{tree(meal, plan)}{seams.draw(meal, plan)}</g>
     <g filter="url(#pointed)">
-    {tables.draw(meal, plan, edit rng)}
+    {tables.draw(meal, plan.places, edit rng)}
     {route}
     {slate.paw_prints(prints)}
     {monkeys.troop(meal, plan, prints, traced, edit rng)}

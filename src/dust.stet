@@ -2,9 +2,9 @@
 import markup
 import math { tau }
 import ./boughs
-import ./climb { Limb }
 import ./crown { Crown }
 import ./grammar { Chalk, Gesture }
+import ./limbs { Limb }
 import ./plane { Point, point }
 import ./routes { Knot }
 import ./svg { number, pair }

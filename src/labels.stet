@@ -1,10 +1,10 @@
 // Finds a bare spot on a study's slate for the name of each kind of piece.
 import math
 import ./boughs
-import ./climb { Limb }
 import ./crown { Crown }
 import ./dust
 import ./lettering
+import ./limbs { Limb }
 import ./plane { Point, heading, point }
 import ./routes
 

@@ -1,7 +1,7 @@
 import random
 import ./banquet { Order }
-import ./samples { any_fruit, banquet_of }
 import ./routes
+import ./samples { any_fruit, banquet_of }
 
 fn marks_of(limb: Limb) -> List<Point> {
   var marks = List<Point>()

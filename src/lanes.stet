@@ -1,7 +1,8 @@
 // In a small temple every route is there to be followed, so those that would run along together are
 // nudged apart. Their forks and perches stay where they are.
-import ./climb { Climb, Limb }
+import ./climb { Climb }
 import ./getaway { Load }
+import ./limbs { Limb }
 import ./plane { Point, ease, heading, point, up }
 import ./routes { Knot }
 import ./temple { Temple, most_followed }

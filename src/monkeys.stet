@@ -2,7 +2,8 @@
 import markup
 import random { Rng }
 import ./banquet { Banquet }
-import ./climb { Climb, Limb }
+import ./climb { Climb }
+import ./limbs { Limb }
 import ./plane { wobble }
 import ./slate { Print }
 import ./stances { Pose, Stance, any_stance }

@@ -1,7 +1,7 @@
 // Shortens a study's twigs, where that gives their monkeys more room, and sizes each monkey so that
 // it hides no other.
 import ./boughs
-import ./climb { Limb }
+import ./limbs { Limb }
 import ./plane { Point }
 
 // `tip` is a position in the list of limbs.

@@ -7,6 +7,7 @@ import ./grammar { Chalk }
 import ./plane { Point, point, wobble }
 import ./routes
 import ./svg { number, pair }
+import ./tables { table_top }
 
 pub const definitions: Html = embed "chalk.svg"
 
@@ -33,7 +34,7 @@ pub fn dust(plan: Climb, edit rng: Rng) -> Html {
   for limb in plan.limbs {
     if limb.load.gesture is not none { continue }
     smudges.add("M{pair(limb.end() - point(reach, 0))}h{number(2 * reach)}")
-    fall = rng.float().powi(3) * (limb.end().y - climb.table_top)
+    fall = rng.float().powi(3) * (limb.end().y - table_top)
     crumbs.add("M{pair(limb.end() + point(rng.normal() * (20 + fall * 0.1), -fall))}h.1")
   }
 

@@ -3,7 +3,6 @@ import markup
 import random { Rng }
 import ./banquet { Banquet }
 import ./boughs { Outset }
-import ./climb { Limb }
 import ./crown { Crown }
 import ./drawing
 import ./dust

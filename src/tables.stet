@@ -2,27 +2,33 @@
 import markup
 import random { Rng }
 import ./banquet { Banquet, Platter }
-import ./climb { Climb, Place, table_top }
 import ./grammar { Chalk }
 import ./lettering
-import ./plane { point, wobble }
+import ./plane { Point, point, wobble }
 import ./svg { number, pair }
 
+pub const table_top = -310.0
 const cloth_drop = 92.0
 const usual_table = 560.0
 
-pub fn draw(meal: Banquet, plan: Climb, edit rng: Rng) -> Html {
-  var parts = List<Html>(), left = plan.places[0].left()
-  for at, place in plan.places {
+// Where a platter stands, and how much of the tables it has.
+pub data Place { at: Point, width: F64 }
+
+pub fn Place.left(self) -> F64 { @at.x - @width / 2 }
+pub fn Place.right(self) -> F64 { @at.x + @width / 2 }
+
+pub fn draw(meal: Banquet, places: [Place], edit rng: Rng) -> Html {
+  var parts = List<Html>(), left = places[0].left()
+  for at, place in places {
     // A table ends between two platters, unless that would leave a stub of a table at the end.
-    is_last = at == plan.places.size - 1
+    is_last = at == places.size - 1
     if is_last or (place.right() - left > usual_table and place.right() < 1050) {
       parts.push(table_between(left + 7, place.right() - 7, edit rng))
       left = place.right()
     }
   }
 
-  for at, place in plan.places { parts.push(platter(meal, at, place, edit rng)) }
+  for at, place in places { parts.push(platter(meal, at, place, edit rng)) }
 
   grouped(parts + captions(meal, edit rng))
 }
