@@ -1,6 +1,6 @@
+import ./climb
 import ./drawing
 import ./samples { any_banquet, banquet_of }
-import ./climb
 
 fn titles_in(picture: Str) -> List<Text> {
   picture.split_text("<title>").list()[1..].map(it => "{it.cut('<').0}")
