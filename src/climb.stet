@@ -1,6 +1,7 @@
 // Gives each branch its place on the temple. It's dealt a patch of perches, and forks just below.
 import random { Rng }
 import ./banquet { Banquet }
+import ./forks { Approach, Base }
 import ./getaway { Branch, Load }
 import ./grammar { Gesture }
 import ./lanes
@@ -9,7 +10,7 @@ import ./patches { Patch, Perch }
 import ./plane { Point, mix, point, up }
 import ./routes { Joint, Knot }
 import ./tables { Place, table_top }
-import ./temple { Rib, Temple, Tower, cornice_rib, crossing_height, most_followed, most_shown }
+import ./temple { Temple, most_followed, most_shown }
 
 pub data Climb { temple: Temple, mouthful_width: F64, places: List<Place>, limbs: List<Limb> }
 
@@ -54,96 +55,25 @@ fn set_places(meal: Banquet) -> List<Place> {
   places
 }
 
-// The highest that a patch's fork can be, for a branch that's on this tower. It's below all of its
-// monkeys, and below the sky if any of them is on another tower.
-fn Climb.ceiling(self, patch: Patch, tower: Tower) -> F64 {
-  below = patch.bounds.low.y - min(0.4 * @temple.spacing, 60)
-  if patch.bounds.is_on(tower) { below } else { min(below, crossing_height) }
-}
-
-// The longest even step by which all of a patch's forks can climb from this height. Its first fork
-// is this many steps up.
-fn Climb.pace(self, patch: Patch, tower: Tower, y: F64, steps: F64 = 1) -> F64 {
-  if patch.forks == 0 { return F64.infinity() }
-  var pace = (@ceiling(patch, tower) - y) / steps
-  for share in patch.shares { pace = min(pace, @pace(share, tower, y, steps + 1)) }
-  pace
-}
-
-// The highest that a patch's first fork can be, and leave this step for each of the later ones.
-fn Climb.latest(self, patch: Patch, tower: Tower, step: F64) -> F64 {
-  if patch.forks == 0 { return F64.infinity() }
-  var latest = @ceiling(patch, tower)
-  for share in patch.shares { latest = min(latest, @latest(share, tower, step) - step) }
-  latest
-}
-
-// A route's first forks are more than 5 apart, however many come after them.
-const spaced_forks = 40
-const least_step = 5.2
-
-// They're at least this far apart where there's room.
-const roomy_step = 15.0
-
 // Where a branch ends: at its perch, or at a fork from which its shares can reach their patch.
 fn Climb.goal(self, load: Load, patch: Patch, perches: [Perch], origin: Origin) -> Point {
   own = perches[patch.span.first..patch.span.end]
   gesture = load.gesture else return own[0].at
-  from = if load.handoffs > 0 { origin.foot() } else { origin.start.at }
-  width = @width_of(load)
-  (bounds, tower) = (patch.bounds, @temple.rib_at(from).tower)
-
-  // Forks are spaced evenly along the climb, but a fan or a spray holds off to open more widely.
-  even = mix(from.y, bounds.low.y, 1 / (F64(patch.forks) * 0.8 + 1))
-  late = bounds.low.y - 0.3 * bounds.width() - 0.4 * @temple.spacing
-  patience = match gesture {
-    :split => 0.0
-    :fan => 0.7
-    :spray => 1.0
+  base: Base = match origin.parent {
+    none => :fruit(origin.foot().y)
+    some(at) => :fork(@limbs[at].end().y, origin.forks)
   }
 
-  var y = mix(even, max(even, late), patience)
-
-  // Shares that are bound for both sides of a doorway or a gap have to part before they reach it,
-  // and a branch that has yet to get to its tower has to stay below the sky.
-  has_to_cross = not bounds.is_on(tower)
-  if bounds.spans_door() {
-    y = min(y, mix(from.y, 0, 0.4))
-  } else if has_to_cross {
-    y = min(y, mix(from.y, crossing_height, 0.4))
-  } else if bounds.spans_middle() {
-    y = max(y, min(@temple.door_top(bounds.left.tower) + 30, bounds.low.y - 30))
+  approach = Approach {
+    base,
+    from: if load.handoffs > 0 { origin.foot() } else { origin.start.at },
+    drift: origin.drift,
+    width: @width_of(load),
+    handoffs: load.handoffs,
+    gesture,
   }
 
-  // A zigzag needs room for its corners, but not the sky.
-  ceiling = if has_to_cross { min(bounds.low.y, crossing_height) } else { bounds.low.y }
-  y = max(y, min(from.y + F64(load.handoffs) * width, mix(from.y, ceiling, 0.7)))
-
-  // Whatever it would like, it takes a step and leaves one for each later fork. A long stem's steps
-  // are as long as there's room for.
-  pace = max(@pace(patch, tower, from.y), 0.01)
-  is_long_stem = patch.forks > 6 and patch.has_stem()
-  step = if is_long_stem { pace } else { min(pace, roomy_step) }
-  y = max(min(y, @latest(patch, tower, step)), from.y + step)
-  match origin.parent {
-    none => y = max(y, origin.foot().y + roomy_step)
-    some(at) => if origin.forks < spaced_forks { y = max(y, @limbs[at].end().y + least_step) }
-  }
-
-  // Where there's sky beside a tower, drift takes a branch no farther out than a cornice goes.
-  below_patch = own.sum(perch => @temple.on_rib(perch.rib, y).x) / F64(own.size)
-  var aim = below_patch + origin.drift
-  if y > crossing_height {
-    left = @temple.on_rib(Rib { ..bounds.left, across: min(bounds.left.across, -cornice_rib) }, y)
-    right = @temple.on_rib(Rib { ..bounds.right, across: max(bounds.right.across, cornice_rib) }, y)
-    aim = aim.clamp(left.x, right.x)
-  }
-
-  // A thick branch can't turn sharply, so it leaves some of the way across to its shares. But it
-  // has to turn before it gets to the sky. A long stem's short steps add up to a slant.
-  rise = y - from.y
-  sidestep = rise * (rise / width * 0.5).clamp(if is_long_stem { 1.0 } else { 0.0 }, 2.4)
-  @temple.draw_in(point(aim.clamp(from.x - sidestep, from.x + sidestep), y), width)
+  forks.place(@temple, patch, own, approach)
 }
 
 // `drift` holds a branch to one side, so that shares bound the same way run beside each other and
