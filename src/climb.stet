@@ -10,7 +10,8 @@ import ./patches { Patch, Perch }
 import ./plane { Point, mix, point, up }
 import ./routes { Joint, Knot }
 import ./tables { Place, table_top }
-import ./temple { Temple, most_followed, most_shown }
+import ./temple { Temple, most_followed }
+import ./zigzags { Zigzag }
 
 pub data Climb { temple: Temple, mouthful_width: F64, places: List<Place>, limbs: List<Limb> }
 
@@ -93,42 +94,32 @@ fn Origin.foot(self) -> Point {
 }
 
 // A zigzag takes up the swing of one just below, so that a cob's prints are on each side in turn.
-fn Climb.zigzag(
+fn Climb.first_side(self, origin: Origin, edit rng: Rng) -> F64 {
+  if origin.parent is some(at) and @limbs[at].load.handoffs > 0 {
+    return -zigzags.last_corner(@limbs[at].knots).heading.x
+  }
+
+  if rng.chance(0.5) { 1.0 } else { -1.0 }
+}
+
+fn Climb.course(
   self,
-  load: Load,
+  branch: Branch,
   origin: Origin,
   goal: Point,
   perches: [Perch],
   edit rng: Rng,
 ) -> List<Knot> {
-  side = if origin.parent is some(at) and @limbs[at].load.handoffs > 0 {
-    -routes.corners(@limbs[at].knots.last_items(5), 1)[0].heading.x
-  } else if rng.chance(0.5) {
-    1.0
-  } else {
-    -1.0
+  handoffs = branch.load.handoffs
+  if handoffs == 0 {
+    return routes.sweep(@temple, origin.start, goal, origin.gesture, branch.is_tip())
   }
 
-  // A lone corner swings less, or the other way, if its print would be behind a monkey.
-  may_dodge = load.handoffs == 1 and @temple.monkeys <= most_shown
-  swings: List<F64> = if may_dodge { [1, 0.5, -1, -0.5, 0.2, -0.2] } else { [1] }
-  (start, width) = (Joint { ..origin.start, at: origin.foot() }, @width_of(load))
-  var courses = List<List<Knot>>()
-  for swing in swings {
-    courses.push(routes.zigzag(@temple, start, goal, load.handoffs, width, side * swing, edit rng))
-  }
-
-  clearest = courses.find_min_by(knots => {
-    corner = routes.corners(knots, 1)[0]
-    print = corner.at + corner.heading * (width / 2 + 25)
-    if may_dodge {
-      perches.sum(it => max(60 - (it.at + up * 20 - print).length(), 0))
-    } else {
-      0
-    }
-  })
-
-  var knots = courses.swap_remove(clearest else panic("there's a swing"))
+  // It zigzags from where it comes into view, but still begins at its fork or its platter.
+  start = Joint { ..origin.start, at: origin.foot() }
+  zigzag = Zigzag { start, goal, handoffs, width: @width_of(branch.load) }
+  side = @first_side(origin, edit rng)
+  var knots = zigzag.lay(@temple, side, perches, edit rng)
   knots[0].at = origin.start.at
   knots
 }
@@ -143,12 +134,7 @@ fn Climb.add(
 ) {
   load = branch.load
   goal = @goal(load, patch, perches, origin)
-  knots = if load.handoffs > 0 {
-    @zigzag(load, origin, goal, perches, edit rng)
-  } else {
-    routes.sweep(@temple, origin.start, goal, origin.gesture, branch.is_tip())
-  }
-
+  knots = @course(branch, origin, goal, perches, edit rng)
   parent = @limbs.size
   onward = routes.final_heading(knots)
   @limbs.push(Limb { platter: origin.platter, parent: origin.parent, load, knots })

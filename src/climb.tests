@@ -119,7 +119,7 @@ test "a split bends away like a bough, a fan goes out and then up, and a spray i
 
 // How far a zigzag goes to the right, from each of its corners above this height to the next.
 fn swings(limb: Limb, above: F64) -> List<F64> {
-  corners = routes.corners(limb.knots, limb.load.handoffs).filter(it => it.at.y > above)
+  corners = zigzags.corners(limb.knots, limb.load.handoffs).filter(it => it.at.y > above)
   List.filled_by(corners.size - 1, at => corners[at + 1].at.x - corners[at].at.x)
 }
 
@@ -224,7 +224,8 @@ test "a thin share of a thick branch doesn't drift into the sky" {
 test "a zigzag from a fork that faces the sky turns back in time" (seed: Int) {
   var rng = random.new(seed)
   start = Joint { at: each(point(300, 500), point(375, 697)), heading: point(0.8, 0.6) }
-  knots = routes.zigzag(Temple(500), start, point(0, 1450), 1, 1, each(-1.0, 1.0), edit rng)
+  zigzag = Zigzag { start, goal: point(0, 1450), handoffs: 1, width: 1 }
+  knots = zigzag.course(Temple(500), each(-1.0, 1.0), edit rng)
   expect not knots.any(knot => is_sky(knot.at))
 }
 

@@ -5,9 +5,9 @@ import random { Rng }
 import ./climb { Climb }
 import ./grammar { Chalk }
 import ./plane { Point, point, wobble }
-import ./routes
 import ./svg { number, pair }
 import ./tables { table_top }
+import ./zigzags
 
 pub const definitions: Html = embed "chalk.svg"
 
@@ -75,7 +75,7 @@ pub fn place_prints(plan: Climb) -> List<Print> {
   size = min((plan.temple.spacing / 60).clamp(0.75, 1.3), (room_for_paws / F64(paws)).sqrt())
   var all = List<Print>()
   for limb in plan.limbs {
-    for corner in routes.corners(limb.knots, limb.load.handoffs) {
+    for corner in zigzags.corners(limb.knots, limb.load.handoffs) {
       at = corner.at + corner.heading * (plan.width_of(limb.load) / 2)
       all.push(Print { platter: limb.platter, at, facing: corner.heading.x, size })
     }
