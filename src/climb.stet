@@ -5,7 +5,7 @@ import ./forks { Approach, Base }
 import ./getaway { Branch, Load }
 import ./grammar { Gesture }
 import ./lanes
-import ./limbs { Limb }
+import ./limbs { Limb, width_of }
 import ./patches { Patch, Perch }
 import ./plane { Point, mix, point, up }
 import ./routes { Joint, Knot }
@@ -14,8 +14,6 @@ import ./temple { Temple, most_followed }
 import ./zigzags { Zigzag }
 
 pub data Climb { temple: Temple, mouthful_width: F64, places: List<Place>, limbs: List<Limb> }
-
-pub fn Climb.width_of(self, load: Load) -> F64 { F64(load.mouthfuls) * @mouthful_width }
 
 pub fn plan(meal: Banquet, seed: Int) -> Climb {
   require not meal.trunks.is_empty()
@@ -69,7 +67,7 @@ fn Climb.goal(self, load: Load, patch: Patch, perches: [Perch], origin: Origin) 
     base,
     from: if load.handoffs > 0 { origin.foot() } else { origin.start.at },
     drift: origin.drift,
-    width: @width_of(load),
+    width: width_of(load, @mouthful_width),
     handoffs: load.handoffs,
     gesture,
   }
@@ -117,7 +115,7 @@ fn Climb.course(
 
   // It zigzags from where it comes into view, but still begins at its fork or its platter.
   start = Joint { ..origin.start, at: origin.foot() }
-  zigzag = Zigzag { start, goal, handoffs, width: @width_of(branch.load) }
+  zigzag = Zigzag { start, goal, handoffs, width: width_of(branch.load, @mouthful_width) }
   side = @first_side(origin, edit rng)
   var knots = zigzag.lay(@temple, side, perches, edit rng)
   knots[0].at = origin.start.at
@@ -137,7 +135,8 @@ fn Climb.add(
   knots = @course(branch, origin, goal, perches, edit rng)
   parent = @limbs.size
   onward = routes.final_heading(knots)
-  @limbs.push(Limb { platter: origin.platter, parent: origin.parent, load, knots })
+  width = width_of(load, @mouthful_width)
+  @limbs.push(Limb { platter: origin.platter, parent: origin.parent, load, width, knots })
   gesture = load.gesture else return
 
   // The shares leave side by side across the end of this branch, in the order of their patches.

@@ -26,13 +26,14 @@ fn climb_of(menu: Menu, seed: Int) -> Climb {
 test "the tips are exactly the temple's perches" (menu: Menu, seed: Int) {
   climb = climb_of(menu, seed)
   var rng = random.stream(seed, 1)
-  tips = climb.limbs.filter(limb => limb.load.gesture is none).map(limb => limb.end())
+  tips = climb.limbs.filter(limb => limb.is_tip()).map(limb => limb.end())
   expect tips.sorted_by(it => (it.x, it.y))
     == climb.temple.perches(edit rng).sorted_by(it => (it.x, it.y))
 }
 
 test "at a fork the shares lie edge to edge across their parent's end" (menu: Menu, seed: Int) {
   climb = climb_of(menu, seed)
+  expect climb.limbs.all(limb => limb.width == F64(limb.load.mouthfuls) * climb.mouthful_width)
   for _, shares in climb.limbs
       .filter(limb => limb.parent is not none)
       .group_by(limb => limb.parent) {
@@ -134,7 +135,7 @@ test "a durian zigzags upward, by several times its own width" (seed: u8) {
   for durian in climb.limbs.filter(limb => limb.load.piece == "durian") {
     on_the_tower = swings(durian, above: 100)
     expect on_the_tower.size >= 9
-    expect is_zigzag(on_the_tower, least: max(3 * climb.width_of(durian.load), 60))
+    expect is_zigzag(on_the_tower, least: max(3 * durian.width, 60))
     expect durian.knots.map(knot => knot.at.y).is_sorted()
   }
 }
@@ -270,7 +271,7 @@ fn cob(mouthfuls: Int) -> Text {
 // Where a lone cob forks, from its platter up.
 fn bites_of(mouthfuls: Int, seed: Int) -> List<Point> {
   climb = plan(banquet_of("corn", seed, cob(mouthfuls)), seed)
-  climb.limbs.filter(limb => limb.load.gesture is not none).map(limb => limb.end())
+  climb.limbs.filter(limb => not limb.is_tip()).map(limb => limb.end())
 }
 
 fn rises(forks: [Point]) -> List<F64> {
@@ -296,7 +297,7 @@ fn Climb.check_forks(self) {
   for limb in @limbs {
     below = limb.parent.map(at => forks_below[at] + 1) else 0
     forks_below.push(below)
-    if limb.parent is some(at) and limb.load.gesture is not none and below < 40 {
+    if limb.parent is some(at) and not limb.is_tip() and below < 40 {
       expect (limb.end() - @limbs[at].end()).length() >= 5
     }
   }

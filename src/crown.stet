@@ -4,8 +4,8 @@
 import math { pi }
 import ./banquet { Banquet }
 import ./boughs { Outset, angle, countable, turned }
-import ./getaway { Branch, Load }
-import ./limbs { Limb }
+import ./getaway { Branch }
+import ./limbs { Limb, width_of }
 import ./plane { Point, heading, mix, point, up }
 import ./room { Room }
 import ./routes { Joint, Knot }
@@ -15,8 +15,6 @@ import ./tables { Place, table_top }
 pub const place = Place { at: point(0, table_top + 26), width: 520 }
 
 pub data Crown { mouthful_width: F64, limbs: List<Limb>, seats: List<Seat> }
-
-pub fn Crown.width_of(self, load: Load) -> F64 { F64(load.mouthfuls) * @mouthful_width }
 
 // A dome, which comes to a point at the platter and leaves the slate's corners for the captions.
 fn whole_room() -> Room {
@@ -94,7 +92,7 @@ fn fit(trunk: Branch, needs: Needs, platter: Size, habit: Habit) -> Crown {
     seated = seats.settle(edit draft.limbs)
 
     // A tree isn't thinned to nothing for the sake of zigzags that are too long to count.
-    trunk_width = mouthful_width * F64(trunk.load.mouthfuls)
+    trunk_width = draft.limbs[0].width
     for_zigzags = draft.zigzag_strain()
     strain = max(
       draft.strain,
@@ -116,8 +114,9 @@ fn largest_helping(branch: Branch) -> Size {
 fn Draft.zigzag_strain(self) -> F64 {
   var strain = 0.0
   for limb in @limbs {
-    width = F64(limb.load.mouthfuls) * @mouthful_width
-    for corner in boughs.corners(limb.knots) { strain = max(strain, 2 * width / corner.opening()) }
+    for corner in boughs.corners(limb.knots) {
+      strain = max(strain, 2 * limb.width / corner.opening())
+    }
   }
 
   strain
@@ -132,10 +131,10 @@ data Shoot { at: Size, part: F64, outset: Outset, width: F64 }
 fn Shoot.is_main_stem(self) -> Bool { @part > 0.8 }
 
 fn Draft.add(edit self, branch: Branch, needs: Needs, room: Room, origin: Origin) {
-  width = F64(branch.load.mouthfuls) * @mouthful_width
+  width = width_of(branch.load, @mouthful_width)
   knots = @course(branch, needs, room, origin.outset)
   parent = @limbs.size
-  @limbs.push(Limb { platter: @platter, parent: origin.parent, load: branch.load, knots })
+  @limbs.push(Limb { platter: @platter, parent: origin.parent, load: branch.load, width, knots })
   gesture = branch.load.gesture else return
   fork = Joint { at: knots[knots.size - 1].at, heading: routes.final_heading(knots) }
   length = (fork.at - origin.outset.door()).length()
@@ -149,7 +148,8 @@ fn Draft.add(edit self, branch: Branch, needs: Needs, room: Room, origin: Origin
   if ends_in_tuft(branch) {
     for nth, twig in boughs.tuft(room, outset.door(), shoots.map(shoot => shoot.outset)) {
       load = branch.shares[shoots[nth].at].load
-      @limbs.push(Limb { platter: @platter, parent, load, knots: twig })
+      twig_width = width_of(load, @mouthful_width)
+      @limbs.push(Limb { platter: @platter, parent, load, width: twig_width, knots: twig })
     }
 
     return
@@ -205,7 +205,7 @@ fn Draft.course(self, branch: Branch, needs: Needs, room: Room, outset: Outset) 
   if is_trunk and ends_in_tuft(branch) { usual /= 2 }
 
   // A thick branch needs some length to turn in, and the trunk has to rise clear of its platter.
-  width = F64(branch.load.mouthfuls) * @mouthful_width
+  width = width_of(branch.load, @mouthful_width)
   turn = angle(outset.fork.heading, way).abs()
   least = if is_trunk { 240 } else { 1.2 * width * turn }
   length = min(max(usual * depth, least), 0.6 * depth)

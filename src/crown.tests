@@ -1,5 +1,6 @@
 import random
 import ./banquet { Order }
+import ./getaway { Load }
 import ./grammar
 import ./samples { any_fruit, banquet_of }
 
@@ -78,7 +79,7 @@ fn Crown.check(self) {
   }
 
   // Every tip has a monkey, whose box is in the frame and clear of the others.
-  expect @seats.map(seat => @limbs[seat.tip]) == @limbs.filter(limb => limb.load.gesture is none)
+  expect @seats.map(seat => @limbs[seat.tip]) == @limbs.filter(limb => limb.is_tip())
   boxes = @seats.map(seat => {
     at = @limbs[seat.tip].end()
     (at - point(0.62, 0.45) * seat.height, at + point(0.62, 0.99) * seat.height)
@@ -104,6 +105,7 @@ fn Crown.check(self) {
   }
 
   // The shares lie edge to edge across their parent's end.
+  expect @limbs.all(limb => limb.width == F64(limb.load.mouthfuls) * @mouthful_width)
   for _, shares in @limbs[1..].group_by(limb => limb.parent) {
     parent = @limbs[shares[0].parent else panic("it's a share")]
     across = routes.final_heading(parent.knots).perpendicular() * (-@mouthful_width / 2)
@@ -130,7 +132,7 @@ test "so do the deepest, widest and most lopsided" {
 
 test "a trunk that's nibbled away is stout, and has twigs on both sides" {
   crown = fig_crown(300, "fig -> split fig:1000 pip\npip -> eat")
-  expect crown.width_of(crown.limbs[0].load) > 100
+  expect crown.limbs[0].width > 100
   expect 100 < crown.seats.count(seat => crown.limbs[seat.tip].end().x < 0) < 200
 }
 
@@ -185,7 +187,7 @@ test "a split bends away, a fan goes out and then up, and a spray is straight, t
   gesture = each(grammar.Gesture.all)
   (ways, mouthfuls) = each((2, 64), (3, 81), (5, 125), (13, 169), (40, 40))
   crown = fig_crown(mouthfuls, "fig -> {gesture.name} {ways}*fig")
-  twigs = crown.limbs.filter(limb => limb.load.gesture is none).filter_map(it => crown.swerve(it))
+  twigs = crown.limbs.filter(limb => limb.is_tip()).filter_map(it => crown.swerve(it))
   expect twigs.size > mouthfuls / 4
   match gesture {
     :split => { expect twigs.all(it => it > 0.04) }
@@ -193,8 +195,7 @@ test "a split bends away, a fan goes out and then up, and a spray is straight, t
     :spray => { expect twigs.all(it => it.abs() < 0.01) }
   }
 
-  lower =
-    crown.limbs.filter(limb => limb.load.gesture is not none).filter_map(it => crown.swerve(it))
+  lower = crown.limbs.filter(limb => not limb.is_tip()).filter_map(it => crown.swerve(it))
   if ways > 5 { return }
   usual = lower.sum() / F64(lower.size)
   match gesture {
@@ -222,7 +223,7 @@ test "a house fruit's monkeys are twice as tall as in the feast" {
 fn Crown.check_zigzags(self) {
   for limb in @limbs {
     expect limb.knots.size == limb.load.handoffs + 3
-    (stops, width) = (limb.knots[1..].map(knot => knot.at), @width_of(limb.load))
+    (stops, width) = (limb.knots[1..].map(knot => knot.at), limb.width)
     way = heading(limb.end() - stops[0])
     asides = stops.map(at => way.cross(at - stops[0]))
     for at in 1..=limb.load.handoffs {
@@ -246,7 +247,7 @@ fn Crown.check_last_legs(self) {
   for limb in @limbs.filter(limb => limb.load.handoffs > 0) {
     way = heading(limb.end() - limb.knots[1].at)
     last_leg = limb.end() - limb.knots[limb.knots.size - 2].at
-    expect way.cross(last_leg).abs() > @width_of(limb.load)
+    expect way.cross(last_leg).abs() > limb.width
   }
 }
 
@@ -273,7 +274,7 @@ test "up to 20 handoffs on a route are open enough to count" {
   crown.check_last_legs()
 
   // That isn't done by thinning the tree to a hair.
-  expect crown.width_of(crown.limbs[0].load) > 12
+  expect crown.limbs[0].width > 12
 }
 
 test "so are those of made-up rules" (seed: Int) {

@@ -16,11 +16,7 @@ pub fn draw(meal: Banquet, seed: Int, traced: Int? = none) -> Text uses nothing 
   plan = climb.plan(meal, seed)
   prints = slate.place_prints(plan)
   var rng = random.stream(seed, 2)
-  route: Html = if traced is some(mouthful) {
-    highlight(plan.limbs, plan.mouthful_width, mouthful)
-  } else {
-    ""
-  }
+  route: Html = if traced is some(mouthful) { highlight(plan.limbs, mouthful) } else { "" }
 
   picture: Html = """
     <svg xmlns="http://www.w3.org/2000/svg" viewBox="-1500 -1850 3000 2400">
@@ -65,11 +61,11 @@ fn tree(meal: Banquet, plan: Climb) -> Html {
 
 // The branches that carry a mouthful. A twig is gone over more thickly than it's drawn, so that it
 // can be found.
-pub fn highlight(limbs: [Limb], mouthful_width: F64, mouthful: Int) -> Html {
+pub fn highlight(limbs: [Limb], mouthful: Int) -> Html {
   var marks = List<Html>()
   for limb in limbs {
     if not limb.load.carries(mouthful) { continue }
-    width = svg.number(max(F64(limb.load.mouthfuls) * mouthful_width, 5))
+    width = svg.number(max(limb.width, 5))
     marks.push("<path stroke-width=\"{width}\" d=\"{svg.course(limb.knots)}\"/>\n")
   }
 

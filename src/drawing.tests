@@ -25,7 +25,7 @@ test "the prints of 200 durians are smaller than their branches are wide" {
   expect sizes.size == 3000
 
   // A paw is 24 across, from its thumb to its last finger.
-  width = climb.plan(meal, 1).width_of(meal.trunks[0].load)
+  width = climb.plan(meal, 1).limbs[0].width
   expect sizes.all(size => 0 < 24 * size.abs() < width)
 }
 

@@ -18,7 +18,7 @@ pub fn draw(plan: Crown, chalk: Chalk, title: fn(Limb) -> Text) -> Html {
   for limb in plan.limbs {
     var width = widest
     for corner in boughs.corners(limb.knots) { width = min(width, corner.opening() / 3) }
-    if width <= plan.width_of(limb.load) { continue }
+    if width <= limb.width { continue }
     trails.push("""
       <path stroke-width="{number(width, 3)}" d="{svg.course(limb.knots, 1, 3)}"><title>{title(limb)}</title></path>
 
@@ -29,7 +29,7 @@ pub fn draw(plan: Crown, chalk: Chalk, title: fn(Limb) -> Text) -> Html {
   for parent, shares in plan.limbs[1..].group_by(limb => limb.parent) {
     stem = plan.limbs[parent else panic("it's a share")]
     gesture = stem.load.gesture else panic("it forks")
-    marks.push(fork_mark(gesture, stem.end(), plan.width_of(stem.load), shares.map(it => it.knots)))
+    marks.push(fork_mark(gesture, stem.end(), stem.width, shares.map(it => it.knots)))
   }
 
   """

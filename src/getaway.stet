@@ -16,6 +16,7 @@ pub data Load {
   choice: Choice?,    // This is none if no rule applies.
 }
 
+pub fn Load.is_tip(self) -> Bool { @gesture is none }
 pub fn Load.end(self) -> Int { @first + @mouthfuls }
 pub fn Load.carries(self, mouthful: Int) -> Bool { @first <= mouthful < @end() }
 
@@ -36,7 +37,7 @@ pub spec fn are_in_turn(branches: [Branch], first: Int, end: Int) -> Bool {
     and every at in 1..branches.size { branches[at].load.first == branches[at - 1].load.end() }
 }
 
-pub fn Branch.is_tip(self) -> Bool { @shares.is_empty() }
+pub fn Branch.is_tip(self) -> Bool { @load.is_tip() }
 
 pub fn Branch.monkeys(self) -> Size {
   if @is_tip() { 1 } else { @shares.sum(share => share.monkeys()) }

@@ -135,6 +135,6 @@ test "a route is every branch that carries the mouthful, and has just one tip" (
     trunk = grown(fruit, seed)
     mouthful = 1 + seed.floor_mod(fruit.mouthfuls)
     expect trunk.route(mouthful) == loads(trunk).filter(load => load.carries(mouthful))
-    expect trunk.route(mouthful).count(load => load.gesture is none) == 1
+    expect trunk.route(mouthful).count(load => load.is_tip()) == 1
   }
 }

@@ -63,10 +63,10 @@ fn Label.line(self) -> List<Point> {
 
 // A label beside a branch's first curve, at this fraction of the way along, on its left (1) or
 // right.
-fn beside(plan: Crown, limb: Limb, t: F64, side: F64, height: F64, gap: F64) -> Label {
+fn beside(limb: Limb, t: F64, side: F64, height: F64, gap: F64) -> Label {
   at = routes.along(limb.knots[1], limb.knots[2], t)
   out = heading(routes.along(limb.knots[1], limb.knots[2], t + 0.01) - at).perpendicular() * side
-  from = at + out * (plan.width_of(limb.load) / 2)
+  from = at + out * (limb.width / 2)
   label = Label { piece: limb.load.piece, middle: from, height, from, to: from + out * gap }
   Label {
     ..label,
@@ -86,7 +86,7 @@ fn Occupancy.find_spot(
       for at in carriers {
         for t in spots {
           for side in [1.0, -1.0] {
-            label = beside(plan, plan.limbs[at], t, side, height, gap)
+            label = beside(plan.limbs[at], t, side, height, gap)
             if @has_room_for(label, may_cross) { return label }
           }
         }
@@ -133,7 +133,7 @@ fn Occupancy.new(plan: Crown) -> Occupancy {
 
   stride = max(cell / 2, all_legs / 1e7)
   for limb in plan.limbs {
-    radius = plan.width_of(limb.load) / 2
+    radius = limb.width / 2
     for nth in 1..limb.knots.size {
       (from, to) = (limb.knots[nth - 1], limb.knots[nth])
       count = steps((to.at - from.at).length(), stride) + 1

@@ -29,12 +29,12 @@ fn checked_pieces(plan: Crown) -> List<Text> {
     )
     expect plan.limbs.any(limb => {
       limb.load.piece == label.piece
-        and marks_of(limb).any(at => (at - label.from).length() < plan.width_of(limb.load) / 2 + 1)
+        and marks_of(limb).any(at => (at - label.from).length() < limb.width / 2 + 1)
     })
 
     expect label.meets(label.to, point(1, 1) * (label.height / 2))
     expect not plan.limbs.any(limb => {
-      marks_of(limb).any(at => label.meets(at, point(0.35, 0.35) * plan.width_of(limb.load)))
+      marks_of(limb).any(at => label.meets(at, point(0.35, 0.35) * limb.width))
     })
 
     expect not plan.seats.any(seat => {

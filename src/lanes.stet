@@ -59,12 +59,7 @@ const nudges: List<F64> = [50, 32, 20, 12, 16, 7, 4, 2]
 pub fn spread(edit plan: Climb) {
   if plan.temple.monkeys > most_followed { return }
   lanes = plan.limbs.map(limb => {
-    Lane {
-      temple: plan.temple,
-      load: limb.load,
-      width: plan.width_of(limb.load),
-      home: with_midpoints(limb),
-    }
+    Lane { temple: plan.temple, load: limb.load, width: limb.width, home: with_midpoints(limb) }
   })
 
   var courses = lanes.map(lane => lane.home), taken = lanes.map(lane => lane.taken_by(lane.home))
@@ -111,7 +106,7 @@ data Lane { temple: Temple, load: Load, width: F64, home: List<Knot> }
 // What the others have to keep clear of: the branch, and any monkey at its end.
 fn Lane.taken_by(self, knots: [Knot]) -> List<Dash> {
   var taken = dashes(knots, @width, dash_length)
-  if @load.gesture is none {
+  if @load.is_tip() {
     taken.push(Dash { at: knots[knots.size - 1].at + up * 25, way: up, length: 70, width: 40 })
   }
 
@@ -136,7 +131,7 @@ data Run { first: Int, end: Int, ways: List<Point> }
 fn Lane.runs(self) -> List<Run> {
   is_zigzag = @load.handoffs > 0
   low = if is_zigzag { 2 } else { 1 }
-  high = @home.size - if is_zigzag and @load.gesture is not none { 2 } else { 1 }
+  high = @home.size - if is_zigzag and not @load.is_tip() { 2 } else { 1 }
   any_way: List<Point> = [point(1, 0), point(-1, 0), up, -up]
   var runs: List<Run> = [Run { first: low, end: high, ways: any_way }]
   if is_zigzag {

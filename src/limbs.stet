@@ -3,8 +3,12 @@ import ./getaway { Load }
 import ./plane { Point }
 import ./routes { Knot }
 
-// A branch with a course. `parent` is a position in the list of limbs, and is none for a trunk.
-pub data Limb { platter: Size, parent: Size?, load: Load, knots: List<Knot> }
+// A branch is as thick as the food that it carries.
+pub fn width_of(load: Load, mouthful_width: F64) -> F64 { F64(load.mouthfuls) * mouthful_width }
 
+// A branch with a course. `parent` is a position in the list of limbs, and is none for a trunk.
+pub data Limb { platter: Size, parent: Size?, load: Load, width: F64, knots: List<Knot> }
+
+pub fn Limb.is_tip(self) -> Bool { @load.is_tip() }
 pub fn Limb.start(self) -> Point { @knots[0].at }
 pub fn Limb.end(self) -> Point { @knots[@knots.size - 1].at }

@@ -24,7 +24,7 @@ pub fn troop(meal: Banquet, plan: Climb, prints: [Print], traced: Int?, edit rng
   usual_height = min(plan.temple.spacing * 0.68, 64)
 
   // The lower monkeys are drawn last, so that they sit in front.
-  tips = plan.limbs.filter(limb => limb.load.gesture is none).sorted_by(tip => -tip.end().y)
+  tips = plan.limbs.filter(limb => limb.is_tip()).sorted_by(tip => -tip.end().y)
   odds = Pose.all.map(it => it.likelihood)
   var crowd = List<Stance>()
   for tip in tips {

@@ -19,16 +19,16 @@ pub fn draw(meal: Banquet, plan: Climb) -> Html {
   if plan.temple.monkeys > most_followed { return "" }
   limbs = plan.limbs.sorted_by(limb => (-limb.load.mouthfuls, -limb.end().y))
   courses = List.filled_by(limbs.size, at => {
-    lanes.dashes(limbs[at].knots, plan.width_of(limbs[at].load), dash_length)
+    lanes.dashes(limbs[at].knots, limbs[at].width, dash_length)
   })
 
   rubbed = List.filled_by(limbs.size, at => {
-    (host, traffic) = (limbs[at].load, Traffic(courses[at]))
+    (host, traffic) = (limbs[at], Traffic(courses[at]))
     var strokes = List<Html>()
     for later in at + 1..limbs.size {
-      width = plan.width_of(limbs[later].load)
-      aside = margin(width, plan.width_of(host))
-      if aside < 0.5 or limbs[later].load.overlaps(host) { continue }
+      width = limbs[later].width
+      aside = margin(width, host.width)
+      if aside < 0.5 or limbs[later].load.overlaps(host.load) { continue }
       strokes.extend(seams(courses[later], traffic, width + 2 * aside))
     }
 

@@ -39,7 +39,7 @@ pub fn are_roomy(seats: [Seat]) -> Bool {
 pub fn settle(edit limbs: [Limb]) -> List<Seat> {
   var tips = List<Size>()
   for at, limb in limbs {
-    if limb.load.gesture is none { tips.push(at) }
+    if limb.is_tip() { tips.push(at) }
   }
 
   wanted = wanted_height(tips.size)

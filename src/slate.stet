@@ -32,7 +32,7 @@ pub fn dust(plan: Climb, edit rng: Rng) -> Html {
   reach = min(plan.temple.spacing * 0.6, 46)
   var smudges = "", crumbs = ""
   for limb in plan.limbs {
-    if limb.load.gesture is not none { continue }
+    if not limb.is_tip() { continue }
     smudges.add("M{pair(limb.end() - point(reach, 0))}h{number(2 * reach)}")
     fall = rng.float().powi(3) * (limb.end().y - table_top)
     crumbs.add("M{pair(limb.end() + point(rng.normal() * (20 + fall * 0.1), -fall))}h.1")
@@ -76,7 +76,7 @@ pub fn place_prints(plan: Climb) -> List<Print> {
   var all = List<Print>()
   for limb in plan.limbs {
     for corner in zigzags.corners(limb.knots, limb.load.handoffs) {
-      at = corner.at + corner.heading * (plan.width_of(limb.load) / 2)
+      at = corner.at + corner.heading * (limb.width / 2)
       all.push(Print { platter: limb.platter, at, facing: corner.heading.x, size })
     }
   }

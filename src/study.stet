@@ -24,11 +24,7 @@ pub fn draw(meal: Banquet, at: Size, seed: Int, traced: Int? = none) -> Text use
   plan = crown.plan(meal, at)
   chalk = meal.platters[at].chalk
   var rng = random.stream(seed, 3)
-  route: Html = if traced is some(mouthful) {
-    drawing.highlight(plan.limbs, plan.mouthful_width, mouthful)
-  } else {
-    ""
-  }
+  route: Html = if traced is some(mouthful) { drawing.highlight(plan.limbs, mouthful) } else { "" }
 
   picture: Html = """
     <svg xmlns="http://www.w3.org/2000/svg" viewBox="-1500 -1850 3000 2400">
@@ -87,7 +83,7 @@ fn paw_prints(plan: Crown) -> Html {
     corners = boughs.corners(limb.knots)
     size = boughs.paw_size(corners)
     for corner in corners {
-      edge = corner.at + corner.outward * (plan.width_of(limb.load) / 2)
+      edge = corner.at + corner.outward * (limb.width / 2)
       facing = if corner.outward.x < 0 { -1.0 } else { 1.0 }
       tilt = svg.number(-boughs.angle(point(facing, 0), corner.outward).to_degrees(), 0)
       scale = "{svg.number(size * facing, 6)} {svg.number(size, 6)}"
