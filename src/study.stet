@@ -4,7 +4,6 @@ import random { Rng }
 import ./banquet { Banquet }
 import ./boughs { Outset }
 import ./crown { Crown }
-import ./drawing
 import ./dust
 import ./getaway { Load }
 import ./grammar { Chalk, Gesture }
@@ -14,9 +13,10 @@ import ./monkeys
 import ./plane { point, up }
 import ./room { Room }
 import ./routes { Joint }
-import ./slate
+import ./slate { Picture }
 import ./svg
 import ./tables
+import ./trace
 
 // Draws the platter at this position. If a mouthful is traced, the rest is dimmed, as in the
 // temple.
@@ -24,30 +24,24 @@ pub fn draw(meal: Banquet, at: Size, seed: Int, traced: Int? = none) -> Text use
   plan = crown.plan(meal, at)
   chalk = meal.platters[at].chalk
   var rng = random.stream(seed, 3)
-  route: Html = if traced is some(mouthful) { drawing.highlight(plan.limbs, mouthful) } else { "" }
+  picture = Picture {
+    subject: "a study of {meal.platter_label(at)}",
+    backdrop: [slate.background(edit rng)],
+    branches: slate.on_own_lines([
+      key(chalk, edit rng),
+      dust.draw(plan, chalk, limb => branch_title(limb.load)),
+      tree(plan, chalk),
+    ]),
+    figures: [
+      "<g pointer-events=\"none\">{trace.highlight(plan.limbs, traced)}</g>",
+      tables.draw_one(meal, at, crown.place, captions(meal, at, edit rng), edit rng),
+      names(plan, edit rng),
+      paw_prints(plan),
+      troop(meal, plan, traced, edit rng),
+    ],
+  }
 
-  picture: Html = """
-    <svg xmlns="http://www.w3.org/2000/svg" viewBox="-1500 -1850 3000 2400">
-    <title>The Great Fruit Getaway: a study of {meal.platter_label(at)}</title>
-    <defs>{slate.definitions}{monkeys.definitions()}</defs>
-    {slate.background(edit rng)}
-    <g filter="url(#dragged)" opacity="{if traced is none { 1.0 } else { 0.5 }}">
-    {key(chalk, edit rng)}
-    {dust.draw(plan, chalk, limb => branch_title(limb.load))}
-    {tree(plan, chalk)}
-    </g>
-    <g filter="url(#pointed)">
-    <g pointer-events="none">{route}</g>
-    {tables.draw_one(meal, at, crown.place, captions(meal, at, edit rng), edit rng)}
-    {names(plan, edit rng)}
-    {paw_prints(plan)}
-    {troop(meal, plan, traced, edit rng)}
-    </g>
-    {slate.frame}
-    </svg>
-
-    """
-  picture.into_text()
+  picture.into_svg(traced)
 }
 
 fn branch_title(load: Load) -> Text {
