@@ -24,7 +24,7 @@ pub fn draw(meal: Banquet, seed: Int, traced: Int? = none) -> Text uses nothing 
       tables.draw(meal, plan.places, edit rng),
       trace.highlight(plan.limbs, traced),
       slate.paw_prints(prints),
-      monkeys.troop(meal, plan, prints, traced, edit rng),
+      monkeys.draw(meal, plan, prints, traced, edit rng),
     ],
   }
 

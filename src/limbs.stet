@@ -10,5 +10,10 @@ pub fn width_of(load: Load, mouthful_width: F64) -> F64 { F64(load.mouthfuls) * 
 pub data Limb { platter: Size, parent: Size?, load: Load, width: F64, knots: List<Knot> }
 
 pub fn Limb.is_tip(self) -> Bool { @load.is_tip() }
+
+pub fn Limb.is_traced(self, traced: Int?) -> Bool {
+  traced is some(mouthful) and @load.carries(mouthful)
+}
+
 pub fn Limb.start(self) -> Point { @knots[0].at }
 pub fn Limb.end(self) -> Point { @knots[@knots.size - 1].at }

@@ -18,8 +18,8 @@ pub fn definitions() -> Html {
     """
 }
 
-// The monkey who eats the traced mouthful is drawn large, and the rest are dimmed.
-pub fn troop(meal: Banquet, plan: Climb, prints: [Print], traced: Int?, edit rng: Rng) -> Html {
+// The monkey who eats the traced mouthful is drawn large.
+pub fn draw(meal: Banquet, plan: Climb, prints: [Print], traced: Int?, edit rng: Rng) -> Html {
   usual_share = F64(meal.mouthfuls) / F64(plan.temple.monkeys)
   usual_height = min(plan.temple.spacing * 0.68, 64)
 
@@ -34,33 +34,36 @@ pub fn troop(meal: Banquet, plan: Climb, prints: [Print], traced: Int?, edit rng
   }
 
   stances.make_room(edit crowd, prints)
-  var monkeys = List<Html>(), in_front = List<Html>()
+  var troop = Troop(traced, places: 1)
   for nth, tip in tips {
-    if traced is some(mouthful) and tip.load.carries(mouthful) {
-      in_front.push(figure(meal, tip, stances.enlarged(crowd, nth, 105), places: 1))
-    } else {
-      monkeys.push(figure(meal, tip, crowd[nth], places: 1))
-    }
+    stance = if tip.is_traced(traced) { stances.enlarged(crowd, nth, 105) } else { crowd[nth] }
+    troop.add(meal, tip, stance)
   }
 
-  gathered(monkeys, in_front, traced is not none)
+  troop.draw()
 }
 
-pub fn gathered(monkeys: [Html], in_front: [Html], is_dimmed: Bool) -> Html {
-  opacity = if is_dimmed { 0.4 } else { 1.0 }
+// The monkey who eats the traced mouthful is drawn in front, and the others are dimmed.
+pub type Troop { traced: Int?, places: Int, others: List<Html>, in_front: List<Html> }
+
+// `places` is how many decimal places the monkeys' positions have.
+pub fn Troop.new(traced: Int?, places: Int) -> Troop {
+  Troop { traced, places, others: [], in_front: [] }
+}
+
+pub fn Troop.add(edit self, meal: Banquet, tip: Limb, stance: Stance) {
+  edit row = if tip.is_traced(@traced) { @in_front } else { @others }
+  row.push(figure(meal, tip, stance, @places))
+}
+
+pub fn Troop.draw(self) -> Html {
+  opacity = if @traced is none { 1.0 } else { 0.4 }
   """
     <g id="troop" fill="#ebe3d1" stroke="#1d2427" stroke-width="1.6" stroke-linecap="round" stroke-linejoin="round">
-    <g opacity="{opacity}">{monkeys}</g>{in_front}</g>
+    <g opacity="{opacity}">{@others}</g>{@in_front}</g>
     """
 }
 
-// A monkey who sits on top of its tip, nearly upright. In a vast study, tips can be very close.
-pub fn seated(meal: Banquet, tip: Limb, height: F64, edit rng: Rng) -> Html {
-  odds = Pose.all.map(it => if it == :hanging { 0 } else { it.likelihood })
-  figure(meal, tip, any_stance(tip.end(), height, odds, 4, edit rng), places: 3)
-}
-
-// `places` is how many decimal places its position has.
 fn figure(meal: Banquet, tip: Limb, stance: Stance, places: Int) -> Html {
   (platter, pose, size) = (meal.platters[tip.platter], stance.pose, stance.size())
   scale = "{number(size * stance.facing, 3)} {number(size, 3)}"

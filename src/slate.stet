@@ -5,6 +5,7 @@ import random { Rng }
 import ./climb { Climb }
 import ./grammar { Chalk }
 import ./monkeys
+import ./paws
 import ./plane { Point, point, wobble }
 import ./svg { number, pair }
 import ./tables { table_top }
@@ -130,14 +131,10 @@ pub fn place_prints(plan: Climb) -> List<Print> {
 pub fn paw_prints(prints: [Print]) -> Html {
   marks = prints.map(print => {
     scale = "{number(print.size * print.facing, 4)} {number(print.size, 4)}"
-    mark: Html =
-      "<use href=\"#sore-paw\" transform=\"translate({pair(print.at)}) scale({scale})\"/>"
-    mark
+    paws.print("translate({pair(print.at)}) scale({scale})")
   })
 
-  """
-    <g id="paws" fill="{Chalk.white.color}" stroke="{Chalk.white.color}" opacity=".85">{marks}</g>
-    """
+  paws.group(marks, catches_pointer: true)
 }
 
 const frame: Html = """

@@ -9,11 +9,13 @@ import ./getaway { Load }
 import ./grammar { Chalk, Gesture }
 import ./labels
 import ./lettering
-import ./monkeys
+import ./monkeys { Troop }
+import ./paws
 import ./plane { point, up }
 import ./room { Room }
 import ./routes { Joint }
 import ./slate { Picture }
+import ./stances { Pose, any_stance }
 import ./svg
 import ./tables
 import ./trace
@@ -37,7 +39,7 @@ pub fn draw(meal: Banquet, at: Size, seed: Int, traced: Int? = none) -> Text use
       tables.draw_one(meal, at, crown.place, captions(meal, at, edit rng), edit rng),
       names(plan, edit rng),
       paw_prints(plan),
-      troop(meal, plan, traced, edit rng),
+      draw_monkeys(meal, plan, traced, edit rng),
     ],
   }
 
@@ -82,13 +84,11 @@ fn paw_prints(plan: Crown) -> Html {
       tilt = svg.number(-boughs.angle(point(facing, 0), corner.outward).to_degrees(), 0)
       scale = "{svg.number(size * facing, 6)} {svg.number(size, 6)}"
       place = "translate({svg.pair(edge, 3)}) rotate({tilt}) scale({scale})"
-      prints.push("<use href=\"#sore-paw\" transform=\"{place}\"/>")
+      prints.push(paws.print(place))
     }
   }
 
-  """
-    <g id="paws" fill="{Chalk.white.color}" stroke="{Chalk.white.color}" opacity=".85" pointer-events="none">{prints}</g>
-    """
+  paws.group(prints, catches_pointer: false)
 }
 
 fn names(plan: Crown, edit rng: Rng) -> Html {
@@ -110,20 +110,17 @@ fn names(plan: Crown, edit rng: Rng) -> Html {
     """
 }
 
-// The traced monkey keeps its size, since a larger one might hide another.
-fn troop(meal: Banquet, plan: Crown, traced: Int?, edit rng: Rng) -> Html {
-  var others = List<Html>(), in_front = List<Html>()
+// Each monkey sits on top of its tip, nearly upright. The traced one keeps its size, since a larger
+// one might hide another.
+fn draw_monkeys(meal: Banquet, plan: Crown, traced: Int?, edit rng: Rng) -> Html {
+  odds = Pose.all.map(it => if it == :hanging { 0 } else { it.likelihood })
+  var troop = Troop(traced, places: 3)  // In a vast study, tips can be very close.
   for seat in plan.seats {
     tip = plan.limbs[seat.tip]
-    figure = monkeys.seated(meal, tip, seat.height, edit rng)
-    if traced is some(mouthful) and tip.load.carries(mouthful) {
-      in_front.push(figure)
-    } else {
-      others.push(figure)
-    }
+    troop.add(meal, tip, any_stance(tip.end(), seat.height, odds, 4, edit rng))
   }
 
-  monkeys.gathered(others, in_front, traced is not none)
+  troop.draw()
 }
 
 // The platter is named and counted to the left of its table.

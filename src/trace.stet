@@ -6,10 +6,10 @@ import ./svg
 
 // A twig is gone over more thickly than it's drawn, so that it can be found.
 pub fn highlight(limbs: [Limb], traced: Int?) -> Html {
-  mouthful = traced else return ""
+  if traced is none { return "" }
   var marks = List<Html>()
   for limb in limbs {
-    if not limb.load.carries(mouthful) { continue }
+    if not limb.is_traced(traced) { continue }
     width = svg.number(max(limb.width, 5))
     marks.push("<path stroke-width=\"{width}\" d=\"{svg.course(limb.knots)}\"/>\n")
   }
