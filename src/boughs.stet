@@ -1,19 +1,14 @@
 // The course that one branch of a study takes through its room.
+import ./curves { Joint, Knot }
 import ./grammar { Gesture }
-import ./plane { Point, heading }
+import ./plane { Point, angle, heading, point, turned }
 import ./room { Room }
-import ./routes { Joint, Knot }
 
 // Where a branch leaves its fork. It first runs straight on for the length of `stub`, which rounds
 // off its turn, and only then is in its own room.
 pub data Outset { fork: Joint, stub: F64, gesture: Gesture }
 
 pub fn Outset.door(self) -> Point { @fork.at + @fork.heading * @stub }
-
-// The angle from one direction to another, counterclockwise.
-pub fn angle(from: Point, to: Point) -> F64 { from.cross(to).atan2(from.dot(to)) }
-
-pub fn turned(way: Point, angle: F64) -> Point { way.rotate(plane.point(angle.cos(), angle.sin())) }
 
 // Goes from a point in the room toward another, and stops short of any wall.
 fn toward(room: Room, from: Point, to: Point) -> Point {
@@ -83,7 +78,7 @@ pub fn tuft(room: Room, hub: Point, outsets: [Outset]) -> List<List<Knot>> {
     bend = match outset.gesture {
       :split => out * curl
       :fan => onward * curl
-      :spray => plane.point(0, 0)
+      :spray => point(0, 0)
     }
 
     (door, step) = (outset.door(), out + onward - bend)
@@ -168,7 +163,7 @@ pub fn corners(knots: [Knot]) -> List<Corner> {
 
 // Where a twig would end if it were shortened.
 pub fn short_end(knots: [Knot], kept: F64) -> Point {
-  if knots.size == 3 { return routes.along(knots[1], knots[2], kept) }
+  if knots.size == 3 { return curves.along(knots[1], knots[2], kept) }
   knots[1].at.mix(knots[knots.size - 1].at, kept.sqrt())
 }
 

@@ -1,6 +1,7 @@
 // Gives each branch its place on the temple. It's dealt a patch of perches, and forks just below.
 import random { Rng }
 import ./banquet { Banquet }
+import ./curves { Joint, Knot }
 import ./forks { Approach, Base }
 import ./getaway { Branch, Load }
 import ./grammar { Gesture }
@@ -8,7 +9,7 @@ import ./lanes
 import ./limbs { Limb, width_of }
 import ./patches { Patch, Perch }
 import ./plane { Point, mix, point, up }
-import ./routes { Joint, Knot }
+import ./routes
 import ./tables { Place, table_top }
 import ./temple { Temple, most_followed }
 import ./zigzags { Zigzag }
@@ -134,7 +135,7 @@ fn Climb.add(
   goal = @goal(load, patch, perches, origin)
   knots = @course(branch, origin, goal, perches, edit rng)
   parent = @limbs.size
-  onward = routes.final_heading(knots)
+  onward = curves.final_heading(knots)
   width = width_of(load, @mouthful_width)
   @limbs.push(Limb { platter: origin.platter, parent: origin.parent, load, width, knots })
   gesture = load.gesture else return

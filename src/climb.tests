@@ -38,7 +38,7 @@ test "at a fork the shares lie edge to edge across their parent's end" (menu: Me
       .filter(limb => limb.parent is not none)
       .group_by(limb => limb.parent) {
     parent = climb.limbs[shares[0].parent else panic("it's a share")]
-    across = routes.final_heading(parent.knots).perpendicular() * (-climb.mouthful_width / 2)
+    across = curves.final_heading(parent.knots).perpendicular() * (-climb.mouthful_width / 2)
     var edge = parent.end() - across * F64(parent.load.mouthfuls)
     for share in shares {
       expect (share.start() - across * F64(share.load.mouthfuls) - edge).length() < 1e-6
@@ -83,7 +83,7 @@ fn slanting_shares(climb: Climb, gesture: Gesture) -> List<Limb> {
     parent = climb.limbs[limb.parent else return false]
     chord = limb.end() - limb.start()
     parent.load.gesture == gesture
-      and routes.final_heading(parent.knots).y > 0.98
+      and curves.final_heading(parent.knots).y > 0.98
       and limb.knots.size == 2
       and chord.x.abs() > chord.y / 2
   })
@@ -95,7 +95,7 @@ fn bows(shares: [Limb], t: F64) -> List<F64> {
   shares
     .map(share => {
       chord = share.end() - share.start()
-      step = routes.along(share.knots[0], share.knots[1], t) - share.start()
+      step = curves.along(share.knots[0], share.knots[1], t) - share.start()
       to_the_left = (chord.x * step.y - chord.y * step.x) / chord.dot(chord)
       if chord.x < 0 { -to_the_left } else { to_the_left }
     })
@@ -160,7 +160,7 @@ fn chalk_marks(climb: Climb) -> List<Point> {
   for limb in climb.limbs {
     for at in 1..limb.knots.size {
       (from, to) = (limb.knots[at - 1], limb.knots[at])
-      for step in 0..8 { marks.push(routes.along(from, to, F64(step) / 8)) }
+      for step in 0..8 { marks.push(curves.along(from, to, F64(step) / 8)) }
     }
   }
 

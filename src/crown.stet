@@ -3,12 +3,12 @@
 // branch can cross another.
 import math { pi }
 import ./banquet { Banquet }
-import ./boughs { Outset, angle, countable, turned }
+import ./boughs { Outset, countable }
+import ./curves { Joint, Knot }
 import ./getaway { Branch }
 import ./limbs { Limb, width_of }
-import ./plane { Point, heading, mix, point, up }
+import ./plane { Point, angle, heading, mix, point, turned, up }
 import ./room { Room }
-import ./routes { Joint, Knot }
 import ./seats { Seat }
 import ./tables { Place, table_top }
 
@@ -136,7 +136,7 @@ fn Draft.add(edit self, branch: Branch, needs: Needs, room: Room, origin: Origin
   parent = @limbs.size
   @limbs.push(Limb { platter: @platter, parent: origin.parent, load: branch.load, width, knots })
   gesture = branch.load.gesture else return
-  fork = Joint { at: knots[knots.size - 1].at, heading: routes.final_heading(knots) }
+  fork = Joint { at: knots[knots.size - 1].at, heading: curves.final_heading(knots) }
   length = (fork.at - origin.outset.door()).length()
   stub = min(min(width, length), room.reach(fork.at, fork.heading)) * 0.02
   outset = Outset { fork, stub, gesture }

@@ -37,7 +37,7 @@ fn Limb.marks(self, fineness: Int = 12) -> List<Point> {
   for at in 1..@knots.size {
     (from, to) = (@knots[at - 1], @knots[at])
     steps = if from.ahead.length() + to.back.length() == 0 { 1 } else { fineness }
-    for step in 1..steps { marks.push(routes.along(from, to, F64(step) / F64(steps))) }
+    for step in 1..steps { marks.push(curves.along(from, to, F64(step) / F64(steps))) }
     marks.push(to.at)
   }
 
@@ -108,7 +108,7 @@ fn Crown.check(self) {
   expect @limbs.all(limb => limb.width == F64(limb.load.mouthfuls) * @mouthful_width)
   for _, shares in @limbs[1..].group_by(limb => limb.parent) {
     parent = @limbs[shares[0].parent else panic("it's a share")]
-    across = routes.final_heading(parent.knots).perpendicular() * (-@mouthful_width / 2)
+    across = curves.final_heading(parent.knots).perpendicular() * (-@mouthful_width / 2)
     var edge = parent.end() - across * F64(parent.load.mouthfuls)
     for share in shares {
       expect (share.start() - across * F64(share.load.mouthfuls) - edge).length() < 1e-6
@@ -138,7 +138,7 @@ test "a trunk that's nibbled away is stout, and has twigs on both sides" {
 
 // The shares of the limb at this position, from left to right for someone who's climbing it.
 fn Crown.lineup(self, at: Size) -> List<Load> {
-  left = routes.final_heading(@limbs[at].knots).perpendicular()
+  left = curves.final_heading(@limbs[at].knots).perpendicular()
   @limbs.filter(limb => limb.parent == at).sorted_by(it => -it.start().dot(left)).map(it => it.load)
 }
 
@@ -177,9 +177,9 @@ test "a house fruit spreads over the slate" (seed: u8) {
 // faces, as a fraction of that line's length. It's none for a share that goes nearly straight on.
 fn Crown.swerve(self, share: Limb) -> F64? {
   chord = share.end() - share.start()
-  slant = angle(heading(chord), routes.final_heading(@limbs[try share.parent].knots))
+  slant = angle(heading(chord), curves.final_heading(@limbs[try share.parent].knots))
   if slant.abs() < 0.3 { return none }
-  middle = routes.along(share.knots[1], share.knots[2], 0.5) - share.knots[1].at
+  middle = curves.along(share.knots[1], share.knots[2], 0.5) - share.knots[1].at
   chord.cross(middle) / chord.dot(chord) * if slant > 0 { 1.0 } else { -1.0 }
 }
 

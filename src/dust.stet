@@ -3,10 +3,10 @@ import markup
 import math { tau }
 import ./boughs
 import ./crown { Crown }
+import ./curves { Knot }
 import ./grammar { Chalk, Gesture }
 import ./limbs { Limb }
-import ./plane { Point, point }
-import ./routes { Knot }
+import ./plane { Point, point, turned }
 import ./svg { number, pair }
 
 // A twig may be too thin to see or to point at, so it leaves a faint trail with the same title. In
@@ -66,7 +66,7 @@ fn web(shares: [List<Knot>], reaches: [F64]) -> Html {
   "<path class=\"web\" d=\"M{path}z\" fill=\"currentColor\" stroke=\"none\" opacity=\".2\"/>\n"
 }
 
-fn out_on(knots: [Knot], t: F64) -> Point { routes.along(knots[1], knots[2], t) }
+fn out_on(knots: [Knot], t: F64) -> Point { curves.along(knots[1], knots[2], t) }
 
 const largest_spark = 30.0
 
@@ -75,7 +75,7 @@ pub fn burst_reach(width: F64) -> F64 { max(0.62 * width, largest_spark) + large
 
 fn burst(hub: Point, radius: F64) -> Html {
   sparks = List.filled_by(14, nth => {
-    way = boughs.turned(point(1, 0), tau * F64(nth) / 14)
+    way = turned(point(1, 0), tau * F64(nth) / 14)
     length = min(radius, largest_spark) * if nth % 2 == 0 { 1.0 } else { 0.55 }
     spark: Text = "M{pair(hub + way * radius)}l{pair(way * length)}"
     spark

@@ -2,11 +2,11 @@
 import math
 import ./boughs
 import ./crown { Crown }
+import ./curves
 import ./dust
 import ./lettering
 import ./limbs { Limb }
-import ./plane { Point, heading, point }
-import ./routes
+import ./plane { Point, heading, point, turned }
 
 // A short line leads from the edge of a branch to the piece's name, which is centered on `middle`.
 pub data Label { piece: Text, middle: Point, height: F64, from: Point, to: Point }
@@ -64,8 +64,8 @@ fn Label.line(self) -> List<Point> {
 // A label beside a branch's first curve, at this fraction of the way along, on its left (1) or
 // right.
 fn beside(limb: Limb, t: F64, side: F64, height: F64, gap: F64) -> Label {
-  at = routes.along(limb.knots[1], limb.knots[2], t)
-  out = heading(routes.along(limb.knots[1], limb.knots[2], t + 0.01) - at).perpendicular() * side
+  at = curves.along(limb.knots[1], limb.knots[2], t)
+  out = heading(curves.along(limb.knots[1], limb.knots[2], t + 0.01) - at).perpendicular() * side
   from = at + out * (limb.width / 2)
   label = Label { piece: limb.load.piece, middle: from, height, from, to: from + out * gap }
   Label {
@@ -138,7 +138,7 @@ fn Occupancy.new(plan: Crown) -> Occupancy {
       (from, to) = (limb.knots[nth - 1], limb.knots[nth])
       count = steps((to.at - from.at).length(), stride) + 1
       for step in 0..=count {
-        slate.fill_disk(:branch, routes.along(from, to, F64(step) / F64(count)), radius)
+        slate.fill_disk(:branch, curves.along(from, to, F64(step) / F64(count)), radius)
       }
     }
 
@@ -182,7 +182,7 @@ fn Occupancy.fill_disk(edit self, mark: Mark, middle: Point, radius: F64) {
   count = steps(radius, cell)
   for band in 0..count {
     // Boxes with their corners on the rim, from the widest to the tallest.
-    half = boughs.turned(point(radius, 0), math.pi / 2 * (F64(band) + 0.5) / F64(count))
+    half = turned(point(radius, 0), math.pi / 2 * (F64(band) + 0.5) / F64(count))
     @fill(mark, middle - half, middle + half)
   }
 }

@@ -1,13 +1,13 @@
 import random
 import ./banquet { Order }
-import ./routes
+import ./curves
 import ./samples { any_fruit, banquet_of }
 
 fn marks_of(limb: Limb) -> List<Point> {
   var marks = List<Point>()
   for at in 1..limb.knots.size {
     for step in 0..=100 {
-      marks.push(routes.along(limb.knots[at - 1], limb.knots[at], F64(step) / 100))
+      marks.push(curves.along(limb.knots[at - 1], limb.knots[at], F64(step) / 100))
     }
   }
 

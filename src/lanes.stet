@@ -1,10 +1,10 @@
 // In a small temple every route is there to be followed, so those that would run along together are
 // nudged apart. Their forks and perches stay where they are.
 import ./climb { Climb }
+import ./curves { Knot }
 import ./getaway { Load }
 import ./limbs { Limb }
 import ./plane { Point, ease, heading, point, up }
-import ./routes { Knot }
 import ./temple { Temple, most_followed }
 
 // A short, straight piece of a branch.
@@ -20,7 +20,7 @@ pub fn dashes(knots: [Knot], width: F64, length: F64) -> List<Dash> {
     if (after.at - from).length() < length / 2 and nth < knots.size - 1 { continue }
     count = ((after.at - before.at).length() / length).to_int() else panic("it's on the slate")
     for step in 1..=count + 1 {
-      to = routes.along(before, after, F64(step) / F64(count + 1))
+      to = curves.along(before, after, F64(step) / F64(count + 1))
       way = heading(to - from)
       cut.push(Dash { at: from.mix(to, 0.5), way, length: (to - from).dot(way), width })
       from = to
@@ -93,7 +93,7 @@ fn with_midpoints(limb: Limb) -> List<Knot> {
 
     ahead = ((next.at - last.at) * 2 + next.back - last.ahead) * 0.125
     knots[knots.size - 1].ahead = last.ahead * 0.5
-    knots.push(Knot { at: routes.along(last, next, 0.5), back: -ahead, ahead })
+    knots.push(Knot { at: curves.along(last, next, 0.5), back: -ahead, ahead })
     knots.push(Knot { ..next, back: next.back * 0.5 })
   }
 

@@ -1,7 +1,7 @@
 // A getaway's branches, once they have their places on the slate.
+import ./curves { Knot }
 import ./getaway { Load }
 import ./plane { Point }
-import ./routes { Knot }
 
 // A branch is as thick as the food that it carries.
 pub fn width_of(load: Load, mouthful_width: F64) -> F64 { F64(load.mouthfuls) * mouthful_width }

@@ -19,6 +19,11 @@ pub fn ease(from: F64, to: F64, value: F64) -> F64 {
 // The direction of a step. A step that goes nowhere counts as going up.
 pub fn heading(step: Point) -> Point { step.normalize() else up }
 
+// The angle from one direction to another, counterclockwise.
+pub fn angle(from: Point, to: Point) -> F64 { from.cross(to).atan2(from.dot(to)) }
+
+pub fn turned(way: Point, angle: F64) -> Point { way.rotate(point(angle.cos(), angle.sin())) }
+
 pub fn wobble(edit rng: Rng, reach: F64) -> F64 { (rng.float() * 2 - 1) * reach }
 
 expect [ease(2, 4, 0), ease(2, 4, 3), ease(2, 4, 9), ease(4, 2, 2)] == [0, 0.5, 1, 1]

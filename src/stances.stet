@@ -1,7 +1,6 @@
 // How a monkey holds itself, and how a crowd of them shifts about until every face shows.
 import random { Rng }
-import ./boughs { turned }
-import ./plane { Point, point, wobble }
+import ./plane { Point, point, turned, wobble }
 import ./slate { Print }
 import ./temple { most_shown }
 

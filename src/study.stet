@@ -4,6 +4,7 @@ import random { Rng }
 import ./banquet { Banquet }
 import ./boughs { Outset }
 import ./crown { Crown }
+import ./curves { Joint }
 import ./dust
 import ./getaway { Load }
 import ./grammar { Chalk, Gesture }
@@ -11,9 +12,8 @@ import ./labels
 import ./lettering
 import ./monkeys { Troop }
 import ./paws
-import ./plane { point, up }
+import ./plane { angle, point, up }
 import ./room { Room }
-import ./routes { Joint }
 import ./slate { Picture }
 import ./stances { Pose, any_stance }
 import ./svg
@@ -81,7 +81,7 @@ fn paw_prints(plan: Crown) -> Html {
     for corner in corners {
       edge = corner.at + corner.outward * (limb.width / 2)
       facing = if corner.outward.x < 0 { -1.0 } else { 1.0 }
-      tilt = svg.number(-boughs.angle(point(facing, 0), corner.outward).to_degrees(), 0)
+      tilt = svg.number(-angle(point(facing, 0), corner.outward).to_degrees(), 0)
       scale = "{svg.number(size * facing, 6)} {svg.number(size, 6)}"
       place = "translate({svg.pair(edge, 3)}) rotate({tilt}) scale({scale})"
       prints.push(paws.print(place))

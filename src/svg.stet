@@ -1,6 +1,6 @@
 // Writing the slate's points in SVG, where y runs downward.
+import ./curves { Knot }
 import ./plane { Point }
-import ./routes { Knot }
 
 pub fn number(value: F64, places: Int = 1) -> Text {
   "{value.to_fixed(places)}".without_trailing_zeros()
