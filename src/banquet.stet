@@ -156,11 +156,16 @@ pub fn Banquet.follow(self, mouthful: Int) -> Trail? {
   Trail { platter, loads: @trunks[platter].route(mouthful) }
 }
 
-pub fn Banquet.summary(self) -> Text {
-  platters = @platters.size.with_noun("platter", "platters")
-  mouthfuls = @mouthfuls.with_noun("mouthful", "mouthfuls")
-  "{platters}, {mouthfuls}, {@monkeys().with_noun("satisfied monkey", "satisfied monkeys")}"
+// Its platters, mouthfuls and monkeys, in words.
+pub fn Banquet.counts(self) -> List<Text> {
+  [
+    @platters.size.with_noun("platter", "platters"),
+    @mouthfuls.with_noun("mouthful", "mouthfuls"),
+    @monkeys().with_noun("satisfied monkey", "satisfied monkeys"),
+  ]
 }
+
+pub fn Banquet.summary(self) -> Text { @counts().join(", ") }
 
 pub fn Banquet.platter_label(self, at: Size) -> Text { "platter {at + 1} ({@platters[at].fruit})" }
 

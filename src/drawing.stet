@@ -1,30 +1,33 @@
 // The picture, as SVG.
 import markup
-import random
+import random { Rng }
 import ./banquet { Banquet }
 import ./climb { Climb }
-import ./grammar { Chalk }
-import ./monkeys
+import ./crowd
+import ./lettering
+import ./plane { point }
+import ./prints
 import ./seams
 import ./slate { Picture }
+import ./smudges
 import ./svg
-import ./tables
+import ./tables { Place }
 import ./trace
 
 // If a mouthful is traced, the tree is dimmed and that one route is gone over in white.
 pub fn draw(meal: Banquet, seed: Int, traced: Int? = none) -> Text uses nothing {
   plan = climb.plan(meal, seed)
-  prints = slate.place_prints(plan)
+  paw_prints = prints.place(plan)
   var rng = random.stream(seed, 2)
   picture = Picture {
     subject: meal.summary(),
-    backdrop: [slate.background(edit rng), slate.dust(plan, edit rng)],
+    backdrop: [slate.background(edit rng), smudges.draw(plan, edit rng)],
     branches: [tree(meal, plan), seams.draw(meal, plan)],
     figures: [
-      tables.draw(meal, plan.places, edit rng),
+      draw_tables(meal, plan.places, edit rng),
       trace.highlight(plan.limbs, traced),
-      slate.paw_prints(prints),
-      monkeys.draw(meal, plan, prints, traced, edit rng),
+      prints.draw(paw_prints),
+      crowd.draw(meal, plan, paw_prints, traced, edit rng),
     ],
   }
 
@@ -50,4 +53,36 @@ fn tree(meal: Banquet, plan: Climb) -> Html {
     <g id="tree" fill="none" stroke-linejoin="round" transform="scale({plan.mouthful_width})">
     {groups}</g>
     """
+}
+
+const usual_table = 560.0
+
+fn draw_tables(meal: Banquet, places: [Place], edit rng: Rng) -> Html {
+  var parts = List<Html>(), left = places[0].left()
+  for at, place in places {
+    // A table ends between two platters, unless that would leave a stub of a table at the end.
+    is_last = at == places.size - 1
+    if is_last or (place.right() - left > usual_table and place.right() < 1050) {
+      parts.push(tables.table_between(left + 7, place.right() - 7, edit rng))
+      left = place.right()
+    }
+  }
+
+  for at, place in places { parts.push(tables.platter(meal, at, place, edit rng)) }
+
+  tables.group(parts + captions(meal, edit rng))
+}
+
+fn captions(meal: Banquet, edit rng: Rng) -> List<Html> {
+  var lines: List<Html> = [
+    lettering.write("the great", point(-950, 1685), 62, edit rng),
+    lettering.write("fruit getaway", point(-950, 1583), 70, edit rng),
+    lettering.write("phra prang sam yot, lopburi", point(960, 1712), 34, edit rng),
+  ]
+
+  for at, count in meal.counts() {
+    lines.push(lettering.write(count, point(960, 1650 - 44 * F64(at)), 25, edit rng))
+  }
+
+  lines
 }

@@ -1,4 +1,5 @@
 import ./getaway { Branch }
+import ./grammar { Chalk }
 import ./samples { banquet_of }
 
 fn widths_of(branch: Branch) -> List<Int> {

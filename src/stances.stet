@@ -1,8 +1,6 @@
-// How a monkey holds itself, and how a crowd of them shifts about until every face shows.
+// How a monkey holds itself, and what it covers on the slate.
 import random { Rng }
 import ./plane { Point, point, turned, wobble }
-import ./slate { Print }
-import ./temple { most_shown }
 
 // These are read off monkeys.svg, where a monkey is 100 tall and y runs downward. Each pose holds
 // its food at `paw`, and the rest of it but its head is between `low` and `high`.
@@ -40,7 +38,7 @@ fn Stance.on_slate(self, at: Point) -> Point {
 }
 
 // Whether any of this monkey may be within a circle on the slate.
-fn Stance.touches(self, middle: Point, radius: F64) -> Bool {
+pub fn Stance.touches(self, middle: Point, radius: F64) -> Bool {
   step = turned(middle - @at, @lean.to_radians()) * (1 / @size())
   (at, reach) = (point(step.x * @facing, -step.y), radius / @size())
   (at - at.max(@pose.low).min(@pose.high)).length() < reach
@@ -49,7 +47,7 @@ fn Stance.touches(self, middle: Point, radius: F64) -> Bool {
 }
 
 // Whether this monkey would hide the face of one behind it, or more than a little of its body.
-fn Stance.hides(self, behind: Stance) -> Bool {
+pub fn Stance.hides(self, behind: Stance) -> Bool {
   belly = behind.on_slate(behind.pose.belly())
   @touches(behind.on_slate(behind.pose.head), face_radius * behind.size())
     or [@pose.head, @pose.belly()].any(
@@ -58,57 +56,12 @@ fn Stance.hides(self, behind: Stance) -> Bool {
 }
 
 // No part of a monkey is farther from its perch than 1.15 times its height.
-fn Stance.is_beside(self, other: Stance) -> Bool {
+pub fn Stance.is_beside(self, other: Stance) -> Bool {
   0 < (other.at - @at).length() < 1.15 * (other.height + @height)
 }
 
 // This stance comes first, and then every other way to sit in its place.
-fn Stance.choices(self) -> List<Stance> {
+pub fn Stance.choices(self) -> List<Stance> {
   [self]
     + Pose.all.flat_map(pose => [@facing, -@facing].map(facing => Stance { ..self, pose, facing }))
-}
-
-// The monkeys are in order from the back to the front. They turn, or take another pose, to show one
-// another's faces and the paw prints. Where no pose will show a face, the larger monkey shrinks.
-pub fn make_room(edit crowd: [Stance], prints: [Print]) {
-  if crowd.size > most_shown { return }
-  everyone = List.filled_by(crowd.size, nth => nth)
-  neighbors = crowd.map(it => everyone.filter(other => it.is_beside(crowd[other])))
-
-  // Prints that come by the thousand are too small to move for.
-  large = prints.filter(print => print.size > 0.3)
-  underfoot = crowd.map(it => large.filter(print => (print.at - it.at).length() < it.height + 70))
-  loop {
-    var is_settled = true
-    for nth, near in neighbors {
-      best = crowd[nth].choices().min_by(it => {
-        covered = underfoot[nth].count(print => it.touches(print.middle(), print.radius()))
-        (clashes(crowd, nth, it, near).size, covered)
-      })
-
-      crowd[nth] = best else panic("it has choices")
-      rivals = clashes(crowd, nth, crowd[nth], near)
-      if rivals.is_empty() { continue }
-      is_settled = false
-      if rivals.any(other => crowd[other].height <= crowd[nth].height) { crowd[nth].height *= 0.95 }
-    }
-
-    if is_settled { return }
-  }
-}
-
-// The neighbors that one monkey would hide in this stance, or be hidden by.
-fn clashes(crowd: [Stance], nth: Size, stance: Stance, near: [Int]) -> List<Int> {
-  near.filter(other => if other < nth {
-    stance.hides(crowd[other])
-  } else {
-    crowd[other].hides(stance)
-  })
-}
-
-// A monkey who's drawn large, and in front of all the others, hides as few of them as it can.
-pub fn enlarged(crowd: [Stance], nth: Size, height: F64) -> Stance {
-  large = Stance { ..crowd[nth], height }
-  near = crowd.filter(other => large.is_beside(other))
-  large.choices().min_by(it => near.count(other => it.hides(other))) else panic("it has choices")
 }

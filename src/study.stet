@@ -36,7 +36,7 @@ pub fn draw(meal: Banquet, at: Size, seed: Int, traced: Int? = none) -> Text use
     ]),
     figures: [
       "<g pointer-events=\"none\">{trace.highlight(plan.limbs, traced)}</g>",
-      tables.draw_one(meal, at, crown.place, captions(meal, at, edit rng), edit rng),
+      draw_table(meal, at, edit rng),
       names(plan, edit rng),
       paw_prints(plan),
       draw_monkeys(meal, plan, traced, edit rng),
@@ -121,6 +121,16 @@ fn draw_monkeys(meal: Banquet, plan: Crown, traced: Int?, edit rng: Rng) -> Html
   }
 
   troop.draw()
+}
+
+// The platter has a table of its own.
+fn draw_table(meal: Banquet, at: Size, edit rng: Rng) -> Html {
+  words = captions(meal, at, edit rng)
+  parts: List<Html> = [
+    tables.table_between(crown.place.left(), crown.place.right(), edit rng),
+    tables.platter(meal, at, crown.place, edit rng),
+  ]
+  tables.group(parts + words)
 }
 
 // The platter is named and counted to the left of its table.

@@ -1,4 +1,4 @@
-// The banquet's tables and platters, and the words on the slate.
+// The banquet's tables and platters.
 import markup
 import random { Rng }
 import ./banquet { Banquet, Platter }
@@ -9,7 +9,6 @@ import ./svg { number, pair }
 
 pub const table_top = -310.0
 const cloth_drop = 92.0
-const usual_table = 560.0
 
 // Where a platter stands, and how much of the tables it has.
 pub data Place { at: Point, width: F64 }
@@ -17,32 +16,8 @@ pub data Place { at: Point, width: F64 }
 pub fn Place.left(self) -> F64 { @at.x - @width / 2 }
 pub fn Place.right(self) -> F64 { @at.x + @width / 2 }
 
-pub fn draw(meal: Banquet, places: [Place], edit rng: Rng) -> Html {
-  var parts = List<Html>(), left = places[0].left()
-  for at, place in places {
-    // A table ends between two platters, unless that would leave a stub of a table at the end.
-    is_last = at == places.size - 1
-    if is_last or (place.right() - left > usual_table and place.right() < 1050) {
-      parts.push(table_between(left + 7, place.right() - 7, edit rng))
-      left = place.right()
-    }
-  }
-
-  for at, place in places { parts.push(platter(meal, at, place, edit rng)) }
-
-  grouped(parts + captions(meal, edit rng))
-}
-
-// One platter on a table of its own, with these words on the slate.
-pub fn draw_one(meal: Banquet, at: Size, place: Place, words: [Html], edit rng: Rng) -> Html {
-  parts: List<Html> = [
-    table_between(place.left(), place.right(), edit rng),
-    platter(meal, at, place, edit rng),
-  ]
-  grouped(parts + words)
-}
-
-fn grouped(parts: [Html]) -> Html {
+// The tables, their platters and the captions are all one layer of a picture.
+pub fn group(parts: [Html]) -> Html {
   """
     <g id="tables" fill="none" stroke="{Chalk.white.color}" stroke-width="3.5" stroke-linecap="round" stroke-linejoin="round">
     {parts}</g>
@@ -50,7 +25,7 @@ fn grouped(parts: [Html]) -> Html {
 }
 
 // A table under a red cloth with a scalloped hem.
-fn table_between(left: F64, right: F64, edit rng: Rng) -> Html {
+pub fn table_between(left: F64, right: F64, edit rng: Rng) -> Html {
   scallops = ((right - left) / 46).ceil().to_int() else panic("a table's width is finite")
   scallop = (right - left) / F64(scallops)
   hem = table_top - cloth_drop
@@ -68,7 +43,7 @@ fn table_between(left: F64, right: F64, edit rng: Rng) -> Html {
     """
 }
 
-fn platter(meal: Banquet, at: Size, place: Place, edit rng: Rng) -> Html {
+pub fn platter(meal: Banquet, at: Size, place: Place, edit rng: Rng) -> Html {
   served = meal.platters[at]
   radius = min(place.width * 0.46, 170)
   depth = place.at.y - table_top
@@ -101,18 +76,4 @@ fn label(served: Platter, place: Place, edit rng: Rng) -> Html {
   baseline = point(place.at.x, table_top - (cloth_drop + height) / 2)
   name = lettering.write(served.fruit, baseline, height, edit rng)
   "<g stroke=\"currentColor\">{name}</g>"
-}
-
-fn captions(meal: Banquet, edit rng: Rng) -> List<Html> {
-  var lines: List<Html> = [
-    lettering.write("the great", point(-950, 1685), 62, edit rng),
-    lettering.write("fruit getaway", point(-950, 1583), 70, edit rng),
-    lettering.write("phra prang sam yot, lopburi", point(960, 1712), 34, edit rng),
-  ]
-
-  for at, tally in meal.summary().split_text(", ").list() {
-    lines.push(lettering.write(tally, point(960, 1650 - 44 * F64(at)), 25, edit rng))
-  }
-
-  lines
 }
