@@ -4,10 +4,10 @@ import cli
 import io
 import system
 import ./banquet { Banquet, Order }
-import ./drawing
 import ./grammar { BadRules, Fruit }
-import ./study
 import ./tally
+import ./study/picture as study
+import ./temple/picture as temple
 
 // Draws, in chalk, how the monkeys of Lopburi stole a banquet.
 data Options {
@@ -113,7 +113,7 @@ fn run(options: Options) {
   if options.trace is some(mouthful) { report += "\n{tell_story(meal, mouthful, studied)}" }
   picture = match studied {
     some(at) => study.draw(meal, at, options.seed, options.trace)
-    none => drawing.draw(meal, options.seed, options.trace)
+    none => temple.draw(meal, options.seed, options.trace)
   }
 
   write(options.out?.path(), picture)

@@ -21,7 +21,7 @@ test "the same banquet and seed give the same picture, printed or saved" with sc
 
 test "the seed decides both how the fruit is shared and how it's drawn" with scenarios {
   with_tool(() => {
-    expect run_command("longan --seed 7").stdout == drawing.draw(banquet_of("longan", 7), 7)
+    expect run_command("longan --seed 7").stdout == temple.draw(banquet_of("longan", 7), 7)
   })
 }
 

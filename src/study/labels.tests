@@ -1,7 +1,7 @@
 import random
-import ./banquet { Order }
-import ./curves
-import ./samples { any_fruit, banquet_of }
+import ../banquet { Order }
+import ../samples { any_fruit, banquet_of }
+import ../slate/curves
 
 fn marks_of(limb: Limb) -> List<Point> {
   var marks = List<Point>()

@@ -2,15 +2,15 @@
 // part of the way into its room and forks, and what's left is cut up among its shares, so that no
 // branch can cross another.
 import math { pi }
-import ./banquet { Banquet }
+import ../banquet { Banquet }
+import ../getaway { Branch }
+import ../slate/curves { Joint, Knot }
+import ../slate/limbs { Limb, width_of }
+import ../slate/plane { Point, angle, heading, mix, point, turned, up }
+import ../slate/tables { Place, table_top }
 import ./boughs { Outset, countable }
-import ./curves { Joint, Knot }
-import ./getaway { Branch }
-import ./limbs { Limb, width_of }
-import ./plane { Point, angle, heading, mix, point, turned, up }
 import ./room { Room }
 import ./seats { Seat }
-import ./tables { Place, table_top }
 
 pub const place = Place { at: point(0, table_top + 26), width: 520 }
 

@@ -1,13 +1,13 @@
 // The dust under a study's branches, which shows what their widths and their bends can't.
 import markup
 import math { tau }
+import ../grammar { Chalk, Gesture }
+import ../slate/curves { Knot }
+import ../slate/limbs { Limb }
+import ../slate/plane { Point, point, turned }
+import ../slate/svg { number, pair }
 import ./boughs
 import ./crown { Crown }
-import ./curves { Knot }
-import ./grammar { Chalk, Gesture }
-import ./limbs { Limb }
-import ./plane { Point, point, turned }
-import ./svg { number, pair }
 
 // A twig may be too thin to see or to point at, so it leaves a faint trail with the same title. In
 // a crowd the trails would run together, and in a great one there's no dust at all.

@@ -1,6 +1,6 @@
 // A convex part of the slate. A curve whose ends and handles are in a room stays in it, so branches
 // that have rooms of their own can't cross.
-import ./plane { Point, heading, point }
+import ../slate/plane { Point, heading, point }
 
 // A wall has the room on its left. It keeps its own direction, since a cut can leave it too short
 // for that to be worked out from its ends.

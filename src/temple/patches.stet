@@ -1,9 +1,9 @@
 // Deals the temple's perches out down the tree, so that every branch has a patch of the temple with
 // one perch for each of its monkeys.
 import random { Rng }
-import ./getaway { Branch }
-import ./plane { Point }
-import ./tables { Place }
+import ../getaway { Branch }
+import ../slate/plane { Point }
+import ../slate/tables { Place }
 import ./temple { Rib, Temple, Tower }
 
 // A perch is dealt to one monkey, so it can't be copied.

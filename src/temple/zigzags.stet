@@ -1,8 +1,8 @@
 // The course of a branch on the temple whose food is handed on. It has a corner at each handoff.
 import random { Rng }
-import ./curves { Joint, Knot }
+import ../slate/curves { Joint, Knot }
+import ../slate/plane { Point, ease, mix, point, up, wobble }
 import ./patches { Perch }
-import ./plane { Point, ease, mix, point, up, wobble }
 import ./temple { Rib, Temple, crossing_height, most_shown }
 
 pub data Zigzag { start: Joint, goal: Point, handoffs: Size, width: F64 }

@@ -1,16 +1,16 @@
 // Gives each branch its place on the temple. It's dealt a patch of perches, and forks just below.
 import random { Rng }
-import ./banquet { Banquet }
-import ./curves { Joint, Knot }
+import ../banquet { Banquet }
+import ../getaway { Branch, Load }
+import ../grammar { Gesture }
+import ../slate/curves { Joint, Knot }
+import ../slate/limbs { Limb, width_of }
+import ../slate/plane { Point, mix, point, up }
+import ../slate/tables { Place, table_top }
 import ./forks { Approach, Base }
-import ./getaway { Branch, Load }
-import ./grammar { Gesture }
 import ./lanes
-import ./limbs { Limb, width_of }
 import ./patches { Patch, Perch }
-import ./plane { Point, mix, point, up }
 import ./routes
-import ./tables { Place, table_top }
 import ./temple { Temple, most_followed }
 import ./zigzags { Zigzag }
 

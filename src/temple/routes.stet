@@ -1,7 +1,7 @@
 // The smooth course that one branch takes between two points on the temple.
-import ./curves { Joint, Knot }
-import ./grammar { Gesture }
-import ./plane { Point, ease, heading, mix }
+import ../grammar { Gesture }
+import ../slate/curves { Joint, Knot }
+import ../slate/plane { Point, ease, heading, mix }
 import ./temple { Rib, Temple }
 
 // A smooth course, which keeps to the tower's ribs if it has far to go.

@@ -1,10 +1,10 @@
 // Where a route in a small temple still runs in or against another, the thicker one is rubbed out
 // along both sides of it, so that it's plain to see there.
 import markup
-import ./banquet { Banquet }
+import ../banquet { Banquet }
+import ../slate/svg { number, pair }
 import ./climb { Climb }
 import ./lanes { Dash, Traffic }
-import ./svg { number, pair }
 import ./temple { most_followed }
 
 const dash_length = 6.0

@@ -1,6 +1,6 @@
 // The print of a sore paw, which stands beside each handoff. It's drawn in chalk.svg.
 import markup
-import ./grammar { Chalk }
+import ../grammar { Chalk }
 
 pub fn print(transform: Str) -> Html { "<use href=\"#sore-paw\" transform=\"{transform}\"/>" }
 

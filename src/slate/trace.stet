@@ -1,6 +1,6 @@
 // The white line along a traced mouthful's route.
 import markup
-import ./grammar { Chalk }
+import ../grammar { Chalk }
 import ./limbs { Limb }
 import ./svg
 

@@ -1,8 +1,8 @@
 import random
-import ./banquet { Order }
-import ./getaway { Load }
-import ./grammar
-import ./samples { any_fruit, banquet_of }
+import ../banquet { Order }
+import ../getaway { Load }
+import ../grammar
+import ../samples { any_fruit, banquet_of }
 
 // Rules that strain a layout, each for a fig of 500 mouthfuls.
 const hard_rules: List<Text> = [

@@ -1,24 +1,24 @@
 // The picture of one platter's getaway, as SVG.
 import markup
 import random { Rng }
-import ./banquet { Banquet }
+import ../banquet { Banquet }
+import ../getaway { Load }
+import ../grammar { Chalk, Gesture }
+import ../slate/curves { Joint }
+import ../slate/lettering
+import ../slate/monkeys { Troop }
+import ../slate/paws
+import ../slate/plane { angle, point, up }
+import ../slate/slate { Picture }
+import ../slate/stances { Pose, any_stance }
+import ../slate/svg
+import ../slate/tables
+import ../slate/trace
 import ./boughs { Outset }
 import ./crown { Crown }
-import ./curves { Joint }
 import ./dust
-import ./getaway { Load }
-import ./grammar { Chalk, Gesture }
 import ./labels
-import ./lettering
-import ./monkeys { Troop }
-import ./paws
-import ./plane { angle, point, up }
 import ./room { Room }
-import ./slate { Picture }
-import ./stances { Pose, any_stance }
-import ./svg
-import ./tables
-import ./trace
 
 // Draws the platter at this position. If a mouthful is traced, the rest is dimmed, as in the
 // temple.

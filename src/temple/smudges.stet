@@ -1,11 +1,11 @@
 // The dust that the monkeys leave on the temple.
 import markup
 import random { Rng }
+import ../grammar { Chalk }
+import ../slate/plane { point }
+import ../slate/svg { number, pair }
+import ../slate/tables { table_top }
 import ./climb { Climb }
-import ./grammar { Chalk }
-import ./plane { point }
-import ./svg { number, pair }
-import ./tables { table_top }
 
 // Each monkey rubs a smudge where it sits, and drops a few crumbs.
 pub fn draw(plan: Climb, edit rng: Rng) -> Html {

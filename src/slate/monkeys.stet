@@ -1,6 +1,6 @@
 // The monkey at each tip. The poses and the fruits are drawn in monkeys.svg.
 import markup
-import ./banquet { Banquet }
+import ../banquet { Banquet }
 import ./limbs { Limb }
 import ./stances { Stance }
 import ./svg { number }

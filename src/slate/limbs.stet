@@ -1,6 +1,6 @@
 // A getaway's branches, once they have their places on the slate.
+import ../getaway { Load }
 import ./curves { Knot }
-import ./getaway { Load }
 import ./plane { Point }
 
 // A branch is as thick as the food that it carries.

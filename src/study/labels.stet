@@ -1,12 +1,12 @@
 // Finds a bare spot on a study's slate for the name of each kind of piece.
 import math
+import ../slate/curves
+import ../slate/lettering
+import ../slate/limbs { Limb }
+import ../slate/plane { Point, heading, point, turned }
 import ./boughs
 import ./crown { Crown }
-import ./curves
 import ./dust
-import ./lettering
-import ./limbs { Limb }
-import ./plane { Point, heading, point, turned }
 
 // A short line leads from the edge of a branch to the piece's name, which is centered on `middle`.
 pub data Label { piece: Text, middle: Point, height: F64, from: Point, to: Point }

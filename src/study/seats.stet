@@ -1,8 +1,8 @@
 // Shortens a study's twigs, where that gives their monkeys more room, and sizes each monkey so that
 // it hides no other.
+import ../slate/limbs { Limb }
+import ../slate/plane { Point }
 import ./boughs
-import ./limbs { Limb }
-import ./plane { Point }
 
 // `tip` is a position in the list of limbs.
 pub data Seat { tip: Size, height: F64 }

@@ -1,7 +1,7 @@
 // Where a branch forks on the temple, so that its shares can reach their patch.
-import ./grammar { Gesture }
+import ../grammar { Gesture }
+import ../slate/plane { Point, mix, point }
 import ./patches { Patch, Perch }
-import ./plane { Point, mix, point }
 import ./temple { Rib, Temple, Tower, cornice_rib, crossing_height }
 
 // A route's first forks are more than 5 apart, however many come after them.

@@ -1,9 +1,9 @@
 // Where the temple's paw prints go, and how large they are.
 import markup
+import ../slate/paws
+import ../slate/plane { Point, point }
+import ../slate/svg { number, pair }
 import ./climb { Climb }
-import ./paws
-import ./plane { Point, point }
-import ./svg { number, pair }
 import ./zigzags
 
 // The routes can still be followed under this many paw prints of size 1.

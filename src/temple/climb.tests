@@ -1,4 +1,4 @@
-import ./samples { any_banquet, any_cobs, any_nibbled_banquet, banquet_of }
+import ../samples { any_banquet, any_cobs, any_nibbled_banquet, banquet_of }
 
 const odd_rules = """
   fruit fig 90 violet round

@@ -1,8 +1,8 @@
 // The banquet's tables and platters.
 import markup
 import random { Rng }
-import ./banquet { Banquet, Platter }
-import ./grammar { Chalk }
+import ../banquet { Banquet, Platter }
+import ../grammar { Chalk }
 import ./lettering
 import ./plane { Point, point, wobble }
 import ./svg { number, pair }

@@ -1,8 +1,8 @@
 // Phra Prang Sam Yot: three tiered towers, each with a doorway, joined by low galleries.
 // It's never drawn. It only says where monkeys sit, and which way a route has to run.
 import random { Rng }
-import ./plane { Point, ease, mix, point, wobble }
-import ./shares { divide }
+import ../shares { divide }
+import ../slate/plane { Point, ease, mix, point, wobble }
 
 pub table Tower | middle: F64 | radius: F64 | height: F64 {
   south         | -870        | 290         | 1420

@@ -1,10 +1,10 @@
 // In a small temple every route is there to be followed, so those that would run along together are
 // nudged apart. Their forks and perches stay where they are.
+import ../getaway { Load }
+import ../slate/curves { Knot }
+import ../slate/limbs { Limb }
+import ../slate/plane { Point, ease, heading, point, up }
 import ./climb { Climb }
-import ./curves { Knot }
-import ./getaway { Load }
-import ./limbs { Limb }
-import ./plane { Point, ease, heading, point, up }
 import ./temple { Temple, most_followed }
 
 // A short, straight piece of a branch.

@@ -1,6 +1,6 @@
-import ./getaway { Branch }
-import ./grammar { Chalk }
-import ./samples { banquet_of }
+import ../getaway { Branch }
+import ../grammar { Chalk }
+import ../samples { banquet_of }
 
 fn widths_of(branch: Branch) -> List<Int> {
   [branch.load.mouthfuls] + branch.shares.flat_map(share => widths_of(share))

@@ -1,12 +1,12 @@
 // The monkeys on the temple, who shift about until every face shows.
 import markup
 import random { Rng }
-import ./banquet { Banquet }
+import ../banquet { Banquet }
+import ../slate/monkeys { Troop }
+import ../slate/plane { wobble }
+import ../slate/stances { Pose, Stance, any_stance }
 import ./climb { Climb }
-import ./monkeys { Troop }
-import ./plane { wobble }
 import ./prints { Print }
-import ./stances { Pose, Stance, any_stance }
 import ./temple { most_shown }
 
 // The monkey who eats the traced mouthful is drawn large.

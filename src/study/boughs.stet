@@ -1,7 +1,7 @@
 // The course that one branch of a study takes through its room.
-import ./curves { Joint, Knot }
-import ./grammar { Gesture }
-import ./plane { Point, angle, heading, point, turned }
+import ../grammar { Gesture }
+import ../slate/curves { Joint, Knot }
+import ../slate/plane { Point, angle, heading, point, turned }
 import ./room { Room }
 
 // Where a branch leaves its fork. It first runs straight on for the length of `stub`, which rounds

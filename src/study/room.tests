@@ -1,5 +1,5 @@
 import random
-import ./plane { up }
+import ../slate/plane { up }
 
 fn square() -> Room { Room([point(0, 0), point(4, 0), point(4, 4), point(0, 4)]) }
 fn is_near(found: F64, wanted: F64) -> Bool { (found - wanted).abs() < 1e-9 }

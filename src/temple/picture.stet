@@ -1,18 +1,18 @@
-// The picture, as SVG.
+// The picture of the whole banquet's getaway up the temple, as SVG.
 import markup
 import random { Rng }
-import ./banquet { Banquet }
+import ../banquet { Banquet }
+import ../slate/lettering
+import ../slate/plane { point }
+import ../slate/slate { Picture }
+import ../slate/svg
+import ../slate/tables { Place }
+import ../slate/trace
 import ./climb { Climb }
 import ./crowd
-import ./lettering
-import ./plane { point }
 import ./prints
 import ./seams
-import ./slate { Picture }
 import ./smudges
-import ./svg
-import ./tables { Place }
-import ./trace
 
 // If a mouthful is traced, the tree is dimmed and that one route is gone over in white.
 pub fn draw(meal: Banquet, seed: Int, traced: Int? = none) -> Text uses nothing {

@@ -1,6 +1,6 @@
-import ./climb
-import ./drawing
-import ./samples { any_banquet, banquet_of }
+import ../samples { any_banquet, banquet_of }
+import ../temple/climb
+import ../temple/picture as temple
 
 fn titles_in(picture: Str) -> List<Text> {
   picture.split_text("<title>").list()[1..].map(it => "{it.cut('<').0}")
@@ -34,7 +34,7 @@ test "a study has the branches and the monkeys that its platter has in the templ
 
   eaters = titles_in(draw(meal, at, seed)).filter(title => title.contains(", from platter"))
   expect eaters.sorted()
-    == titles_in(drawing.draw(meal, seed))
+    == titles_in(temple.draw(meal, seed))
       .filter(title => title.ends_with(", from {meal.platter_label(at)}"))
       .sorted()
 }
