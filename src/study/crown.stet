@@ -18,14 +18,14 @@ pub data Crown { mouthful_width: F64, limbs: List<Limb>, seats: List<Seat> }
 
 // A dome, which comes to a point at the platter and leaves the slate's corners for the captions.
 fn whole_room() -> Room {
-  var corners: List<Point> = [place.at]
+  var vertices: List<Point> = [place.at]
   for degrees in -36..=216 by 12 {
     way = turned(point(1, 0), F64(degrees).to_radians())
     squared = way.map(part => if part < 0 { -(-part).pow(0.75) } else { part.pow(0.75) })
-    corners.push(point(1410 * squared.x, 630 + 1110 * squared.y))
+    vertices.push(point(1410 * squared.x, 630 + 1110 * squared.y))
   }
 
-  Room(corners)
+  Room(vertices)
 }
 
 // What a branch needs, with all that grows from it. `room` is in monkeys' worths, and `handoffs` is
@@ -88,7 +88,7 @@ fn fit(trunk: Branch, needs: Needs, platter: Size, habit: Habit) -> Crown {
   loop {
     var draft = Draft { platter, habit, mouthful_width }
     outset = Outset { fork: Joint { at: place.at, heading: up }, stub: 40, gesture: :split }
-    draft.add(trunk, needs, whole_room(), Origin { parent: none, outset, is_mirrored: false })
+    draft.add(trunk, needs, whole_room(), Attachment { parent: none, outset, is_mirrored: false })
     seated = seats.settle(edit draft.limbs)
 
     // A tree isn't thinned to nothing for the sake of zigzags that are too long to count.
@@ -122,29 +122,37 @@ fn Draft.zigzag_strain(self) -> F64 {
   strain
 }
 
-// Shares go from left to right, unless their fork is mirrored.
-data Origin { parent: Size?, outset: Outset, is_mirrored: Bool }
+// Where a branch joins the tree. Its shares go from left to right, unless it's mirrored.
+data Attachment { parent: Size?, outset: Outset, is_mirrored: Bool }
 
 // One share of a fork. `part` is its fraction of the fork's room.
 data Shoot { at: Size, part: F64, outset: Outset, width: F64 }
 
-fn Shoot.is_main_stem(self) -> Bool { @part > 0.8 }
+// This goes by room, which mostly follows the monkeys above a share, and not by food.
+fn Shoot.takes_most_of_room(self) -> Bool { @part > 0.8 }
 
-fn Draft.add(edit self, branch: Branch, needs: Needs, room: Room, origin: Origin) {
+fn Draft.add(edit self, branch: Branch, needs: Needs, room: Room, attachment: Attachment) {
   width = width_of(branch.load, @mouthful_width)
-  knots = @course(branch, needs, room, origin.outset)
+  knots = @course(branch, needs, room, attachment.outset)
   parent = @limbs.size
-  @limbs.push(Limb { platter: @platter, parent: origin.parent, load: branch.load, width, knots })
+  @limbs.push(Limb {
+    platter: @platter,
+    parent: attachment.parent,
+    load: branch.load,
+    width,
+    knots,
+  })
+
   gesture = branch.load.gesture else return
   fork = Joint { at: knots[knots.size - 1].at, heading: curves.final_heading(knots) }
-  length = (fork.at - origin.outset.door()).length()
+  length = (fork.at - attachment.outset.door()).length()
   stub = min(min(width, length), room.reach(fork.at, fork.heading)) * 0.02
   outset = Outset { fork, stub, gesture }
 
   // A fork that's too wide is squeezed, so that the rest of this draft can still be measured.
   allowed = widest_fork(room, outset)
   @strain = max(@strain, width / allowed)
-  shoots = line_up(branch, needs, outset, min(width, allowed), origin.is_mirrored)
+  shoots = line_up(branch, needs, outset, min(width, allowed), attachment.is_mirrored)
   if ends_in_tuft(branch) {
     for nth, twig in boughs.tuft(room, outset.door(), shoots.map(shoot => shoot.outset)) {
       load = branch.shares[shoots[nth].at].load
@@ -157,23 +165,25 @@ fn Draft.add(edit self, branch: Branch, needs: Needs, room: Room, origin: Origin
 
   // A clearing around the platter leaves room for the trunk's name.
   var stem = boughs.hull(knots)
-  if origin.parent is none {
+  if attachment.parent is none {
     stem.extend([place.at - point(290, 0), place.at + point(290, 0)])
   }
 
-  for nth, own_room in divide(room, outset, shoots, stem) {
+  for nth, own_room in carve_rooms(room, outset, shoots, stem) {
     shoot = shoots[nth]
 
     // A trunk that's only nibbled would otherwise have all of its twigs on one side.
     share = branch.shares[shoot.at]
-    is_mirrored = shoot.is_main_stem() and keeps_most(share) and not origin.is_mirrored
-    onward = Origin { parent, outset: shoot.outset, is_mirrored }
+    is_mirrored = shoot.takes_most_of_room()
+      and passes_on_three_quarters_of_food(share)
+      and not attachment.is_mirrored
+    onward = Attachment { parent, outset: shoot.outset, is_mirrored }
     @add(share, needs.shares[shoot.at], own_room, onward)
   }
 }
 
-// One share of this branch's own fork keeps at least three quarters of its food.
-fn keeps_most(branch: Branch) -> Bool {
+// It's about this branch's own fork, and not the one that it leaves: one share there gets so much.
+fn passes_on_three_quarters_of_food(branch: Branch) -> Bool {
   branch.shares.any(share => 4 * share.load.mouthfuls >= 3 * branch.load.mouthfuls)
 }
 
@@ -252,7 +262,7 @@ fn line_up(
 
 // Gives each share a slice of the room ahead of the fork. The two outermost also get what they can
 // of the room behind it, on their own side of `stem`, whose points enclose the way to the fork.
-fn divide(room: Room, outset: Outset, shoots: [Shoot], stem: [Point]) -> List<Room> {
+fn carve_rooms(room: Room, outset: Outset, shoots: [Shoot], stem: [Point]) -> List<Room> {
   (hub, facing, last) = (outset.door(), outset.fork.heading, shoots.size - 1)
   ahead = room.ahead_of(hub, facing)
   var weights = shoots.map(shoot => shoot.part)
@@ -291,8 +301,8 @@ const widest_sweep = 2.8
 fn swept_back(room: Room, shoot: Shoot, side: F64, stem: [Point], most: F64) -> Room {
   (outset, facing) = (shoot.outset, shoot.outset.fork.heading)
 
-  // The main stem forks again so soon that it needs its wall to be square.
-  var sweep = if shoot.is_main_stem() { pi / 2 } else { min(most, widest_sweep) }
+  // A share with most of the room forks again so soon that it needs its wall to be square.
+  var sweep = if shoot.takes_most_of_room() { pi / 2 } else { min(most, widest_sweep) }
   for at in stem {
     sweep = min(sweep, pi + side * angle(-facing, at - outset.door()) - 0.3)
   }

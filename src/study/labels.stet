@@ -111,7 +111,7 @@ type Mark = nothing | branch | figure
 type Occupancy { marks: List<Mark> }
 
 const cell = 5.0
-const origin = point(-1450, -250)
+const bottom_left = point(-1450, -250)
 const columns = 580
 const rows = 410
 
@@ -164,8 +164,8 @@ fn Occupancy.new(plan: Crown) -> Occupancy {
 // The square that has a point, or else the nearest.
 fn square(at: Point) -> (Int, Int) {
   (
-    ((at.x - origin.x) / cell).to_int_clamped(0, columns - 1),
-    ((at.y - origin.y) / cell).to_int_clamped(0, rows - 1),
+    ((at.x - bottom_left.x) / cell).to_int_clamped(0, columns - 1),
+    ((at.y - bottom_left.y) / cell).to_int_clamped(0, rows - 1),
   )
 }
 
@@ -188,8 +188,11 @@ fn Occupancy.fill_disk(edit self, mark: Mark, middle: Point, radius: F64) {
 }
 
 fn Occupancy.has_at_most(self, mark: Mark, low: Point, high: Point) -> Bool {
-  far = origin + point(F64(columns), F64(rows)) * cell
-  if low.x < origin.x or low.y < origin.y or high.x > far.x or high.y > far.y { return false }
+  far = bottom_left + point(F64(columns), F64(rows)) * cell
+  if low.x < bottom_left.x or low.y < bottom_left.y or high.x > far.x or high.y > far.y {
+    return false
+  }
+
   (first, last) = (square(low), square(high))
   for row in first.1..=last.1 {
     if @marks[row * columns + first.0..=row * columns + last.0].any(it => Int(it) > Int(mark)) {

@@ -11,23 +11,23 @@ fn Wall.clearance(self, at: Point) -> F64 { @along.cross(at - @from) }
 
 pub type Room { walls: List<Wall> }
 
-// The corners go counterclockwise.
-pub fn Room.new(corners: [Point]) -> Room {
+// The vertices go counterclockwise.
+pub fn Room.new(vertices: [Point]) -> Room {
   Room {
-    walls: List.filled_by(corners.size, at => {
-      Wall { from: corners[at], along: heading(corners[(at + 1) % corners.size] - corners[at]) }
+    walls: List.filled_by(vertices.size, at => {
+      Wall { from: vertices[at], along: heading(vertices[(at + 1) % vertices.size] - vertices[at]) }
     }),
   }
 }
 
-fn Room.corner(self, at: Int) -> Point { @walls[at % @walls.size].from }
+fn Room.vertex(self, at: Int) -> Point { @walls[at % @walls.size].from }
 
 // The part that's to the left of a line.
 pub fn Room.left_of(self, from: Point, along: Point) -> Room {
   cut = Wall { from, along }
   var walls = List<Wall>()
   for at, wall in @walls {
-    next = @corner(at + 1)
+    next = @vertex(at + 1)
     (here, there) = (cut.clearance(wall.from), cut.clearance(next))
     if here >= 0 { walls.push(wall) }
     if (here >= 0) != (there >= 0) {
@@ -46,21 +46,21 @@ pub fn Room.ahead_of(self, at: Point, facing: Point) -> Room {
 
 // The area of the triangle between a point and the wall at this position.
 fn Room.slice(self, hub: Point, at: Int) -> F64 {
-  (@corner(at) - hub).cross(@corner(at + 1) - hub) / 2
+  (@vertex(at) - hub).cross(@vertex(at + 1) - hub) / 2
 }
 
 pub fn Room.area(self) -> F64 {
   var area = 0.0
-  for at in 1..@walls.size { area += @slice(@corner(0), at) }
+  for at in 1..@walls.size { area += @slice(@vertex(0), at) }
   area
 }
 
 // The center of gravity.
 pub fn Room.middle(self) -> Point {
-  hub = @corner(0)
+  hub = @vertex(0)
   var moment = point(0, 0)
   for at in 1..@walls.size {
-    moment += (@corner(at) + @corner(at + 1) - hub * 2) * @slice(hub, at)
+    moment += (@vertex(at) + @vertex(at + 1) - hub * 2) * @slice(hub, at)
   }
 
   hub + moment * (1 / (3 * @area()))
@@ -80,7 +80,7 @@ pub fn Room.reach(self, from: Point, step: Point, bend: Point = point(0, 0)) -> 
   reach
 }
 
-// How far the room goes beyond a point, in this direction, at its farthest corner.
+// How far the room goes beyond a point, in this direction, at its farthest vertex.
 pub fn Room.extent(self, from: Point, way: Point) -> F64 {
   @walls.map(wall => (wall.from - from).dot(way)).max() else panic("a room has walls")
 }
@@ -102,7 +102,7 @@ pub fn Room.cuts(self, hub: Point, facing: Point, weights: [F64]) -> List<Point>
       at += 1
     }
 
-    cuts.push(heading(pie.corner(at).mix(pie.corner(at + 1), due / pie.slice(hub, at)) - hub))
+    cuts.push(heading(pie.vertex(at).mix(pie.vertex(at + 1), due / pie.slice(hub, at)) - hub))
   }
 
   cuts.reversed()

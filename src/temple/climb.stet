@@ -95,7 +95,7 @@ fn Origin.foot(self) -> Point {
 // A zigzag takes up the swing of one just below, so that a cob's prints are on each side in turn.
 fn Climb.first_side(self, origin: Origin, edit rng: Rng) -> F64 {
   if origin.parent is some(at) and @limbs[at].load.handoffs > 0 {
-    return -zigzags.last_corner(@limbs[at].knots).heading.x
+    return -zigzags.last_handoff(@limbs[at].knots).heading.x
   }
 
   if rng.chance(0.5) { 1.0 } else { -1.0 }

@@ -120,7 +120,7 @@ test "a split bends away like a bough, a fan goes out and then up, and a spray i
 
 // How far a zigzag goes to the right, from each of its corners above this height to the next.
 fn swings(limb: Limb, above: F64) -> List<F64> {
-  corners = zigzags.corners(limb.knots, limb.load.handoffs).filter(it => it.at.y > above)
+  corners = zigzags.handoff_joints(limb.knots, limb.load.handoffs).filter(it => it.at.y > above)
   List.filled_by(corners.size - 1, at => corners[at + 1].at.x - corners[at].at.x)
 }
 

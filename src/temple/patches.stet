@@ -22,7 +22,9 @@ fn Span.size(self) -> Size { @end - @first }
 // from it.
 pub data Patch { span: Span, bounds: Bounds, bearing: F64, forks: Size, shares: List<Patch> }
 
-pub fn Patch.has_stem(self) -> Bool { @shares.any(it => is_stem(it.span.size(), @span.size())) }
+pub fn Patch.has_stem(self) -> Bool {
+  @shares.any(it => keeps_four_fifths_of_monkeys(it.span.size(), @span.size()))
+}
 
 // A fruit that's never shared has only one route to show for itself, so it gets a top perch.
 pub fn deal_to_trunks(
@@ -57,7 +59,7 @@ pub fn deal_to_branch(branch: Branch, span: Span, edit perches: [Perch], edit rn
   edit own = perches[span.first..span.end]
   sizes = branch.shares.map(share => share.monkeys())
   var spans = spans_of(sizes)
-  if sizes.find_where(size => is_stem(size, own.size)) is some(stem) {
+  if sizes.find_where(size => keeps_four_fifths_of_monkeys(size, own.size)) is some(stem) {
     var bites = copy sizes
     bites[stem] = 0
     shed = bites.sum()
@@ -80,8 +82,9 @@ pub fn deal_to_branch(branch: Branch, span: Span, edit perches: [Perch], edit rn
   Patch { span, bounds, bearing: overall, forks, shares }
 }
 
-// A stem is a share that keeps most of its fork's monkeys, as a cob does when it's bitten.
-fn is_stem(kept: Size, monkeys: Size) -> Bool { 5 * kept >= 4 * monkeys }
+// A stem is a share that keeps most of its fork's monkeys, as a cob does when it's bitten. Its food
+// has no say, since there's one perch for each monkey.
+fn keeps_four_fifths_of_monkeys(kept: Size, monkeys: Size) -> Bool { 5 * kept >= 4 * monkeys }
 
 // A stem can't climb its tower while it has monkeys to leave on another, or to leave lower down. So
 // it first sheds the other towers' perches, from the outside in, and then its own from the bottom.

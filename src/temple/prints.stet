@@ -35,7 +35,7 @@ pub fn place(plan: Climb) -> List<Print> {
   size = min((plan.temple.spacing / 60).clamp(0.75, 1.3), (room_for_paws / F64(count)).sqrt())
   var all = List<Print>()
   for limb in plan.limbs {
-    for corner in zigzags.corners(limb.knots, limb.load.handoffs) {
+    for corner in zigzags.handoff_joints(limb.knots, limb.load.handoffs) {
       at = corner.at + corner.heading * (limb.width / 2)
       all.push(Print { platter: limb.platter, at, facing: corner.heading.x, size })
     }

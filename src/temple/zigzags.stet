@@ -14,7 +14,7 @@ pub fn Zigzag.lay(self, temple: Temple, side: F64, perches: [Perch], edit rng: R
   if not may_dodge { return @course(temple, side, edit rng) }
   var courses = List<List<Knot>>()
   for dodge in dodges { courses.push(@course(temple, side * dodge, edit rng)) }
-  clearest = courses.find_min_by(knots => @print_cover(last_corner(knots), perches))
+  clearest = courses.find_min_by(knots => @print_cover(last_handoff(knots), perches))
   courses.swap_remove(clearest else panic("there are dodges"))
 }
 
@@ -89,13 +89,13 @@ fn swing(temple: Temple, middle: Point, step: F64) -> Point {
 
 // The corners of a zigzag at which the food changes paws. Each heads left or right, away from it.
 // A course has two knots before them, and two after.
-pub fn corners(knots: [Knot], handoffs: Size) -> List<Joint> {
-  List.filled_by(handoffs, nth => corner_at(knots, nth + 2))
+pub fn handoff_joints(knots: [Knot], handoffs: Size) -> List<Joint> {
+  List.filled_by(handoffs, nth => handoff_at(knots, nth + 2))
 }
 
-pub fn last_corner(knots: [Knot]) -> Joint { corner_at(knots, knots.size - 3) }
+pub fn last_handoff(knots: [Knot]) -> Joint { handoff_at(knots, knots.size - 3) }
 
-fn corner_at(knots: [Knot], at: Int) -> Joint {
+fn handoff_at(knots: [Knot], at: Int) -> Joint {
   (before, corner, after) = (knots[at - 1].at, knots[at].at, knots[at + 1].at)
   Joint { at: corner, heading: point(if corner.x * 2 < before.x + after.x { -1 } else { 1 }, 0) }
 }
