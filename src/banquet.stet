@@ -1,7 +1,8 @@
 // The platters on the tables, each with the getaway that grows from it.
 import random
 import ./getaway { Branch, Load }
-import ./grammar { BadRules, Chalk, Count, Fruit, Shape, UnusedRule }
+import ./grammar { BadRules, Chalk, Count, Fruit, Shape }
+import ./unused { UnusedRule }
 
 pub data Order { fruit: Fruit, platters: Count }
 pub data BadOrder { problem: Text }
@@ -31,14 +32,14 @@ fn find_fruit(name: Str, fruits: [Fruit]) -> read Fruit? {
 
 // The rules that these orders' fruits are too small for, once each and in the order of their lines.
 pub fn unused_rules(orders: [Order]) -> List<UnusedRule> {
-  var served = Set<Text>(), unused = List<UnusedRule>()
+  var served = Set<Text>(), found = List<UnusedRule>()
   for order in orders {
     if served.has(order.fruit.name) { continue }
     served.add(order.fruit.name)
-    unused.append(order.fruit.unused_rules())
+    found.append(unused.rules_of(order.fruit))
   }
 
-  unused.sorted_by(rule => rule.line)
+  found.sorted_by(rule => rule.line)
 }
 
 pub data Platter { fruit: Text, chalk: Chalk, shape: Shape }

@@ -42,6 +42,13 @@ pub fn Fork.rest_of(self, total: Int) -> Size? {
 pub data Move { handoffs: Size = 0, fork: Fork? = none }
 
 pub data Rule { piece: Text, over: Size, moves: List<Move>, line: Int }
+
+pub fn Rule.forks(self) -> List<Fork> { @moves.filter_map(move => move.fork) }
+
+pub fn Rule.pieces_grabbed(self) -> List<Text> {
+  @forks().flat_map(fork => fork.grabs.map(grab => grab.piece))
+}
+
 pub data Fruit { name: Text, mouthfuls: Count, chalk: Chalk, shape: Shape, rules: List<Rule> }
 
 pub data BadRules { line: Int, problem: Text }
@@ -105,12 +112,6 @@ pub fn parse(source: [u8]) -> List<Fruit> uses nothing {
   fruits
 }
 
-fn Rule.forks(self) -> List<Fork> { @moves.filter_map(move => move.fork) }
-
-fn Rule.pieces_grabbed(self) -> List<Text> {
-  @forks().flat_map(fork => fork.grabs.map(grab => grab.piece))
-}
-
 // A piece with no rule could simply be eaten, but then a misspelled name would go unnoticed.
 fn require_rule(fruit: Fruit, piece: Str, line: Int) {
   if not fruit.rules.any(rule => rule.piece == piece) {
@@ -157,64 +158,6 @@ fn require_all_reached(fruit: Fruit) {
 
 fn never_used(rule: Rule, reason: Str) -> BadRules {
   BadRules { line: rule.line, problem: "this rule can never be used, as {reason}" }
-}
-
-// A rule that makes sense, but that its fruit is too small for.
-pub data UnusedRule { line: Int, reason: Text }
-
-pub fn Fruit.unused_rules(self) -> List<UnusedRule> {
-  largest = @largest_pieces()
-  var unused = List<UnusedRule>()
-  for rule in @rules {
-    reason: Text = match largest.get(rule.piece) {
-      none => "only unused rules lead to {rule.piece}"
-      some(0) => "there's never enough food to share out {rule.piece}"
-      some(most) if most <= rule.over =>
-        "{rule.piece} has at most {most.with_noun("mouthful", "mouthfuls")}"
-      else => continue
-    }
-
-    unused.push(UnusedRule { line: rule.line, reason })
-  }
-
-  unused
-}
-
-// The pieces that this much fruit leads to, each with a number of mouthfuls that it can't exceed.
-// Shares are rounded up, so that a rule which some seed would use is never called unused.
-fn Fruit.largest_pieces(self) -> Map<Text, Int> {
-  var largest = Map<Text, Int>(), waiting = Heap<(Int, Text)>()
-  waiting.push((@mouthfuls, @name), (a, b) => a > b)
-
-  // No share is larger than what it's taken from, so a piece is first met at its largest.
-  while waiting.pop((a, b) => a > b) is some((most, piece)) {
-    if largest.has(piece) { continue }
-    largest[piece] = most
-    var mouthfuls = most
-    while @rule_for(piece, mouthfuls) is some(rule) {
-      for fork in rule.forks() {
-        for share in fork.largest_shares(mouthfuls) { waiting.push(share, (a, b) => a > b) }
-      }
-
-      mouthfuls = rule.over  // This is the most that gets past it, to the rules below.
-    }
-  }
-
-  largest
-}
-
-// The most that each share can get from this much food or less, with its piece.
-fn Fork.largest_shares(self, mouthfuls: Int) -> List<(Int, Text)> {
-  rest = @rest_of(mouthfuls) else return @grabs.map(grab => (0, grab.piece))
-  whole = @whole_weight()
-  @grabs.map(grab => {
-    most: Int = match grab.amount {
-      :weight(weight) => (rest * weight).ceil_div(whole)
-      :fixed(size) => size
-    }
-
-    (most, grab.piece)
-  })
 }
 
 fn add_line(edit fruits: List<Fruit>, text: Str, line: Int) {
