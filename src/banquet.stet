@@ -2,6 +2,7 @@
 import random
 import ./getaway { Branch, Load }
 import ./grammar { BadRules, Chalk, Count, Fruit, Shape }
+import ./notation
 import ./unused { UnusedRule }
 
 pub data Order { fruit: Fruit, platters: Count }
@@ -19,7 +20,7 @@ pub fn read_order(word: Str, fruits: [Fruit]) -> Order {
     fail BadOrder { problem: "there's no rule for `{name}`, only for {menu}" }
   }
 
-  platters = grammar.read_count(count else "1")
+  platters = notation.read_count(count else "1")
     else fail BadOrder { problem: "`{word}` needs a number of platters from 1 to 1,000,000" }
 
   Order { fruit, platters }

@@ -1,6 +1,7 @@
 // Figs and their rules, for the tests of reading rules, refusing them and warning of them.
 import random
-import ./grammar { Amount, Fruit, Move, parse }
+import ./grammar { Amount, Fruit, Move }
+import ./notation { parse }
 import ./samples
 import ./shares { share_out }
 

@@ -1,4 +1,5 @@
 import ./grammar
+import ./notation
 
 fn grown(fruit: Fruit, seed: Int = 1) -> Branch {
   var rng = random.new(seed)
@@ -6,11 +7,11 @@ fn grown(fruit: Fruit, seed: Int = 1) -> Branch {
 }
 
 fn house(name: Str) -> Fruit {
-  grammar.house_fruits().first_where(fruit => fruit.name == name) else panic("no such fruit")
+  notation.house_fruits().first_where(fruit => fruit.name == name) else panic("no such fruit")
 }
 
 fn fig(mouthfuls: Int, rules: Str) -> Branch {
-  grown(grammar.parse("fruit fig {mouthfuls} violet round\n{rules}")[0])
+  grown(notation.parse("fruit fig {mouthfuls} violet round\n{rules}")[0])
 }
 
 // Such as "5(2 3(1 2))".
@@ -74,7 +75,7 @@ test "a branch remembers its rule, even if the fork feeds only one monkey" {
 
 test "a branch remembers its move, even among moves that are alike" (seed: Int) {
   rules = "fruit fig 200 red round\nfig -> fan 200*bit\nbit -> eat | zigzag 1 eat | eat"
-  bits = grown(grammar.parse(rules)[0], seed).shares.map(bit => bit.load)
+  bits = grown(notation.parse(rules)[0], seed).shares.map(bit => bit.load)
   expect bits.all(bit => (bit.choice?.move == 1) == (bit.handoffs == 1))
   expect Set.of(bits.filter_map(bit => bit.choice?.move)).size == 3
 }
@@ -131,7 +132,7 @@ test "each bite is a fork, so a cob has room for 999 of them" {
 }
 
 test "a route is every branch that carries the mouthful, and has just one tip" (seed: Int) {
-  for fruit in grammar.house_fruits() {
+  for fruit in notation.house_fruits() {
     trunk = grown(fruit, seed)
     mouthful = 1 + seed.floor_mod(fruit.mouthfuls)
     expect trunk.route(mouthful) == loads(trunk).filter(load => load.carries(mouthful))

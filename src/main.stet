@@ -5,6 +5,7 @@ import io
 import system
 import ./banquet { Banquet, Order }
 import ./grammar { BadRules, Fruit }
+import ./notation
 import ./tally
 import ./study/picture as study
 import ./temple/picture as temple
@@ -31,10 +32,10 @@ fn bad_rules(file: Path, mistake: BadRules) -> Failure {
 }
 
 fn read_fruits(rules: Path?) -> List<Fruit> {
-  file = rules else return grammar.house_fruits()
+  file = rules else return notation.house_fruits()
   source = io.read(file) catch e { fail Failure.bad_input("{e}") }
-  rewritten = grammar.parse(source) catch e { fail bad_rules(file, e) }
-  grammar.rewrite(grammar.house_fruits(), rewritten)
+  rewritten = notation.parse(source) catch e { fail bad_rules(file, e) }
+  grammar.rewrite(notation.house_fruits(), rewritten)
 }
 
 fn read_orders(options: Options, fruits: [Fruit]) -> List<Order> {
@@ -98,7 +99,7 @@ fn tell_story(meal: Banquet, mouthful: Int, studied: Size?) -> Text {
 fn run(options: Options) {
   if not options.show_rules and options.out is some(out) { refuse_other_formats(out) }
   refuse_to_overwrite_rules(options)
-  if options.show_rules { return write(options.out?.path(), grammar.house_rules) }
+  if options.show_rules { return write(options.out?.path(), notation.house_rules) }
   fruits = read_fruits(options.rules?.path())
   orders = read_orders(options, fruits)
   meal = lay_banquet(orders, options)

@@ -59,7 +59,7 @@ test "a name that promises another format is refused, and any other is used" (se
 
       // The rules aren't a picture, so they may have any name.
       expect run_command("--show-rules -o {name}") == CommandResult { exit_code: 0 }
-      expect read_file(name)?.bytes == grammar.house_rules
+      expect read_file(name)?.bytes == notation.house_rules
 
       for other in ["{name}.svg", "{name}s", "{stem}{ending}", "{stem}.a{ending}"] {
         expect run_command("durian -o {other}").exit_code == 0
@@ -500,7 +500,7 @@ test "an option that takes a value is refused if it's given twice" with scenario
 
 test "a flag or a fruit may be given twice" with scenarios {
   with_tool(() => {
-    expect run_command("--show-rules --show-rules").stdout.bytes == grammar.house_rules
+    expect run_command("--show-rules --show-rules").stdout.bytes == notation.house_rules
     expect run_command("durian durian") == run_command("durian:2")
   })
 }

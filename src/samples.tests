@@ -2,9 +2,10 @@
 import random { Rng }
 import ./banquet { Banquet, Order }
 import ./grammar { Chalk, Fork, Fruit, Gesture, Grab, Move, Rule, Shape }
+import ./notation
 
 pub fn banquet_of(menu: Str, seed: Int = 1, rules: Str = "") -> Banquet {
-  fruits = grammar.rewrite(grammar.house_fruits(), grammar.parse(rules))
+  fruits = grammar.rewrite(notation.house_fruits(), notation.parse(rules))
   var orders = List<Order>()
   for word in menu.words() { orders.push(banquet.read_order(word, fruits)) }
   banquet.lay(orders, seed)
@@ -58,7 +59,7 @@ pub fn fix_some_shares(edit fruit: Fruit, edit rng: Rng) {
 
 // One or two made-up fruits, among up to two of the house's.
 pub fn any_banquet(seed: Int, has_fixed: Bool = false) -> Banquet {
-  var rng = random.new(seed), fruits = rng.sample(grammar.house_fruits(), rng.below(3))
+  var rng = random.new(seed), fruits = rng.sample(notation.house_fruits(), rng.below(3))
   for name in ["fig", "date"].first_items(rng.between(1, 2)) {
     var fruit = any_fruit(name, one_of([10, 60, 600, 600], edit rng), edit rng)
     if has_fixed { fix_some_shares(edit fruit, edit rng) }
@@ -73,7 +74,7 @@ pub fn any_banquet(seed: Int, has_fixed: Bool = false) -> Banquet {
 // short steps. It's among up to two of the house's fruits.
 pub fn any_nibbled_banquet(seed: Int) -> Banquet {
   var rng = random.new(seed), orders = List<Text>()
-  for fruit in rng.sample(grammar.house_fruits(), rng.below(3)) {
+  for fruit in rng.sample(notation.house_fruits(), rng.below(3)) {
     orders.push("{fruit.name}:{rng.between(1, 6)}")
   }
 

@@ -1,9 +1,10 @@
 import random
 import ./banquet { Order }
+import ./notation
 import ./samples { any_fruit, banquet_of }
 
 fn fig_report(menu: Str, at: Size, rules: Str) -> Text {
-  report(banquet_of(menu, 1, rules), at, grammar.parse(rules)[0])
+  report(banquet_of(menu, 1, rules), at, notation.parse(rules)[0])
 }
 
 test "each branch counts once, and its handoffs don't count" {

@@ -1,6 +1,6 @@
 import random
 import ./figs { add_copies, any_fig, fig, lines_used, written }
-import ./grammar { house_fruits, parse }
+import ./notation { house_fruits, parse }
 
 // Says which of a fig's rules it's too small for, and why. The first of them is on line 2.
 fn warnings(rules: Str) -> Text {

@@ -2,6 +2,7 @@ import random
 import ../banquet { Order }
 import ../getaway { Load }
 import ../grammar
+import ../notation
 import ../samples { any_fruit, banquet_of }
 
 // Rules that strain a layout, each for a fig of 500 mouthfuls.
@@ -252,7 +253,7 @@ fn Crown.check_last_legs(self) {
 }
 
 test "the house's zigzags are open enough to count" {
-  crown = plan(banquet_of(grammar.house_fruits()[each(0..grammar.house_fruits().size)].name), 0)
+  crown = plan(banquet_of(notation.house_fruits()[each(0..notation.house_fruits().size)].name), 0)
   crown.check_zigzags()
   crown.check_last_legs()
 }
