@@ -1,4 +1,5 @@
 import ./grammar
+import ./helpers { branches_of }
 import ./notation
 
 fn grown(fruit: Fruit, seed: Int = 1) -> Branch {
@@ -20,9 +21,7 @@ fn sketch(branch: Branch) -> Text {
   "{branch.load.mouthfuls}({branch.shares.map(share => sketch(share)).join(" ")})"
 }
 
-fn loads(branch: Branch) -> List<Load> {
-  [branch.load] + branch.shares.flat_map(share => loads(share))
-}
+fn loads(trunk: Branch) -> List<Load> { branches_of(trunk).map(branch => branch.load) }
 
 test "a watermelon breaks in halves all the way up" {
   route = grown(house("watermelon")).route(each(1, 100, 256))

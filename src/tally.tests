@@ -1,5 +1,6 @@
 import random
 import ./banquet { Order }
+import ./helpers { branches_of }
 import ./notation
 import ./samples { any_fruit, banquet_of }
 
@@ -54,10 +55,6 @@ test "counts have commas and singulars, and the numbers of mouthfuls have neithe
     .contains("line 3: 3,000 branches (1,")
 }
 
-fn all_of(branch: Branch) -> List<Branch> {
-  [branch] + branch.shares.flat_map(share => all_of(share))
-}
-
 // This model ignores the branches' choices. Each move has its own number of handoffs, which shows
 // how often it was made.
 test "the tally agrees with looking up each branch's rule afresh" (seed: Int) {
@@ -67,7 +64,7 @@ test "the tally agrees with looking up each branch's rule afresh" (seed: Int) {
   }
 
   meal = banquet.lay([Order { fruit, platters: 3 }], seed)
-  grown = all_of(meal.trunks[1])
+  grown = branches_of(meal.trunks[1])
   var wanted = List<Text>(), left = copy grown
   for rule in fruit.rules {
     own = left.filter(it => it.load.piece == rule.piece and it.load.mouthfuls > rule.over)

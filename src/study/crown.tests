@@ -2,6 +2,7 @@ import random
 import ../banquet { Order }
 import ../getaway { Load }
 import ../grammar
+import ../helpers { check_edge_to_edge, points_along }
 import ../notation
 import ../samples { any_fruit, banquet_of }
 
@@ -32,19 +33,6 @@ fn any_crown(seed: Int, has_fixed: Bool = false) -> Crown {
   plan(banquet.lay([Order { fruit, platters: 1 }], seed), 0)
 }
 
-// Points along a branch's middle line, with this many steps to a curve.
-fn Limb.marks(self, fineness: Int = 12) -> List<Point> {
-  var marks: List<Point> = [@start()]
-  for at in 1..@knots.size {
-    (from, to) = (@knots[at - 1], @knots[at])
-    steps = if from.ahead.length() + to.back.length() == 0 { 1 } else { fineness }
-    for step in 1..steps { marks.push(curves.along(from, to, F64(step) / F64(steps))) }
-    marks.push(to.at)
-  }
-
-  marks
-}
-
 data Stroke { from: Point, to: Point }
 
 fn Stroke.parts(self, other: Stroke) -> Bool {
@@ -55,7 +43,7 @@ fn Stroke.parts(self, other: Stroke) -> Bool {
 fn Crown.crossings(self, fineness: Int) -> Int {
   var strokes = List<Stroke>(), crossings = 0
   for limb in @limbs {
-    marks = limb.marks(fineness)
+    marks = points_along(limb, per_curve: fineness, per_line: 1)
     for at in 1..marks.size { strokes.push(Stroke { from: marks[at - 1], to: marks[at] }) }
   }
 
@@ -76,7 +64,8 @@ fn Crown.check(self) {
   // The chords of hundreds of nested curves can cross where the curves don't, so look more closely.
   if @crossings(12) > 0 { expect @crossings(400) == 0 }
   for limb in @limbs {
-    expect limb.marks().all(mark => mark.x.abs() < 1420 and place.at.y <= mark.y < 1750)
+    marks = points_along(limb, per_curve: 12, per_line: 1)
+    expect marks.all(mark => mark.x.abs() < 1420 and place.at.y <= mark.y < 1750)
   }
 
   // Every tip has a monkey, whose box is in the frame and clear of the others.
@@ -105,19 +94,9 @@ fn Crown.check(self) {
     expect firsts.is_sorted() or (may_turn and firsts.reversed().is_sorted())
   }
 
-  // The shares lie edge to edge across their parent's end.
-  expect @limbs.all(limb => limb.width == F64(limb.load.mouthfuls) * @mouthful_width)
-  for _, shares in @limbs[1..].group_by(limb => limb.parent) {
-    parent = @limbs[shares[0].parent else panic("it's a share")]
-    across = curves.final_heading(parent.knots).perpendicular() * (-@mouthful_width / 2)
-    var edge = parent.end() - across * F64(parent.load.mouthfuls)
-    for share in shares {
-      expect (share.start() - across * F64(share.load.mouthfuls) - edge).length() < 1e-6
-      edge = share.start() + across * F64(share.load.mouthfuls)
-    }
-
-    expect (parent.end() + across * F64(parent.load.mouthfuls) - edge).length() < 1e-6
-  }
+  // It all grows from one trunk.
+  expect @limbs[1..].all(limb => limb.parent is not none)
+  check_edge_to_edge(@limbs, @mouthful_width)
 }
 
 test "made-up rules give a tree that joins up, and never crosses itself" (seed: Int) {
@@ -168,7 +147,7 @@ test "a house fruit spreads over the slate" (seed: u8) {
     0,
   )
   crown.check()
-  marks = crown.limbs.flat_map(limb => limb.marks())
+  marks = crown.limbs.flat_map(limb => points_along(limb, per_curve: 12, per_line: 1))
   expect marks.any(it => it.x < -1100)
     and marks.any(it => it.x > 1100)
     and marks.any(it => it.y > 1450)
@@ -294,7 +273,7 @@ test "so is a last corner that's close to the middle of its zigzag" {
 }
 
 test "a lone durian swings across the slate" {
-  marks = plan(banquet_of("durian"), 0).limbs[0].marks()
+  marks = points_along(plan(banquet_of("durian"), 0).limbs[0], per_curve: 12, per_line: 1)
   expect marks.any(it => it.x < -800)
     and marks.any(it => it.x > 800)
     and marks.any(it => it.y > 1400)

@@ -1,18 +1,9 @@
 import random
 import ../banquet { Order }
+import ../helpers { points_along }
 import ../samples { any_fruit, banquet_of }
-import ../slate/curves
 
-fn marks_of(limb: Limb) -> List<Point> {
-  var marks = List<Point>()
-  for at in 1..limb.knots.size {
-    for step in 0..=100 {
-      marks.push(curves.along(limb.knots[at - 1], limb.knots[at], F64(step) / 100))
-    }
-  }
-
-  marks
-}
+fn marks_of(limb: Limb) -> List<Point> { points_along(limb, per_curve: 100, per_line: 100) }
 
 // Whether a box around this point would touch the letters.
 fn Label.meets(self, at: Point, half: Point) -> Bool {

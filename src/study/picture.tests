@@ -1,3 +1,4 @@
+import ../helpers { between }
 import ../samples { any_banquet, banquet_of }
 import ../temple/climb
 import ../temple/picture as temple
@@ -41,10 +42,6 @@ test "a study has the branches and the monkeys that its platter has in the templ
 
 test "a durian leaves a print at each sore paw" {
   expect draw(banquet_of("durian:2 banana"), 0, 1).count("href=\"#sore-paw\"") == 15
-}
-
-fn between(picture: Str, from: Str, to: Str) -> Str {
-  (picture.cut_text(from).1 else panic("there's no {from}")).cut_text(to).0
 }
 
 test "each fan is webbed, and each spray has a burst" {

@@ -1,3 +1,4 @@
+import ../helpers { check_edge_to_edge, points_along }
 import ../samples { any_banquet, any_cobs, any_nibbled_banquet, banquet_of }
 
 const odd_rules = """
@@ -33,20 +34,7 @@ test "the tips are exactly the temple's perches" (menu: Menu, seed: Int) {
 
 test "at a fork the shares lie edge to edge across their parent's end" (menu: Menu, seed: Int) {
   climb = climb_of(menu, seed)
-  expect climb.limbs.all(limb => limb.width == F64(limb.load.mouthfuls) * climb.mouthful_width)
-  for _, shares in climb.limbs
-      .filter(limb => limb.parent is not none)
-      .group_by(limb => limb.parent) {
-    parent = climb.limbs[shares[0].parent else panic("it's a share")]
-    across = curves.final_heading(parent.knots).perpendicular() * (-climb.mouthful_width / 2)
-    var edge = parent.end() - across * F64(parent.load.mouthfuls)
-    for share in shares {
-      expect (share.start() - across * F64(share.load.mouthfuls) - edge).length() < 1e-6
-      edge = share.start() + across * F64(share.load.mouthfuls)
-    }
-
-    expect (parent.end() + across * F64(parent.load.mouthfuls) - edge).length() < 1e-6
-  }
+  check_edge_to_edge(climb.limbs, climb.mouthful_width)
 }
 
 test "each trunk rises from its platter, and every route stays on the slate" (
@@ -156,15 +144,7 @@ test "food zigzags before it forks, and its shares zigzag even at a tower's edge
 
 // Points all along the routes.
 fn chalk_marks(climb: Climb) -> List<Point> {
-  var marks = List<Point>()
-  for limb in climb.limbs {
-    for at in 1..limb.knots.size {
-      (from, to) = (limb.knots[at - 1], limb.knots[at])
-      for step in 0..8 { marks.push(curves.along(from, to, F64(step) / 8)) }
-    }
-  }
-
-  marks
+  climb.limbs.flat_map(limb => points_along(limb, per_curve: 8, per_line: 8))
 }
 
 // Between the towers, outside them, or beside their summits. These numbers are read off the

@@ -1,15 +1,9 @@
-import ../getaway { Branch }
 import ../grammar { Chalk }
+import ../helpers { between, branches_of }
 import ../samples { banquet_of }
 
-fn widths_of(branch: Branch) -> List<Int> {
-  [branch.load.mouthfuls] + branch.shares.flat_map(share => widths_of(share))
-}
-
 // The part of a picture that holds the branches.
-fn tree_in(picture: Str) -> Str {
-  (picture.cut_text("<g id=\"tree\"").1 else panic("no tree")).cut_text("</g>\n</g>").0
-}
+fn tree_in(picture: Str) -> Str { between(picture, "<g id=\"tree\"", "</g>\n</g>") }
 
 fn stroke_widths(paths: Str) -> List<F64> {
   paths.split_text("stroke-width=\"").filter_map(it => it.cut('"').0.to_float())
@@ -21,7 +15,7 @@ test "a durian leaves a print at each sore paw" {
 
 test "the prints of 200 durians are smaller than their branches are wide" {
   meal = banquet_of("durian:200")
-  paws = (draw(meal, 1).cut_text("<g id=\"paws\"").1 else panic("no paws")).cut_text("</g>").0
+  paws = between(draw(meal, 1), "<g id=\"paws\"", "</g>")
   sizes = paws.split_text("scale(").filter_map(it => it.cut(' ').0.to_float())
   expect sizes.size == 3000
 
@@ -40,7 +34,7 @@ test "each platter is labeled, and the banquet is counted" {
 test "a traced route is gone over from its platter to its monkey, and no branch moves" {
   meal = banquet_of("watermelon banana")
   traced = draw(meal, 1, 300)
-  route = (traced.cut_text("<g id=\"route\"").1 else panic("no route")).cut_text("</g>").0
+  route = between(traced, "<g id=\"route\"", "</g>")
   expect stroke_widths(route) == [101.6, 25.4, 5.1, 5]
   last_title = traced.split_text("<title>").last() else panic("no titles")
   expect last_title.starts_with("mouthfuls 299 to 300, from platter 2 (banana)")
@@ -50,8 +44,9 @@ test "a traced route is gone over from its platter to its monkey, and no branch 
 test "each branch is drawn once, as wide as its mouthfuls" {
   meal = banquet_of("watermelon banana longan durian mango")
   picture = draw(meal, 1)
+  branches = meal.trunks.flat_map(trunk => branches_of(trunk))
   expect stroke_widths(tree_in(picture)).sorted_by(it => it)
-    == meal.trunks.flat_map(trunk => widths_of(trunk)).sorted().map(it => F64(it))
+    == branches.map(branch => branch.load.mouthfuls).sorted().map(it => F64(it))
 }
 
 test "each platter's branches are drawn as planned, in its own fruit's chalk" {
