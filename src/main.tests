@@ -69,7 +69,8 @@ test "a name that promises another format is refused, and any other is used" (se
   })
 }
 
-test "such a name is refused whether or not it could be saved" with scenarios {
+test "a name that promises another format is refused whether or not it could be saved"
+    with scenarios {
   with_tool(() => {
     write_file("mine", "")
     expect run_command("durian --rules mine -o {each("meal", "lost/x", "a".repeat(300))}.PNG")

@@ -17,7 +17,7 @@ test "a rule for more food than its piece ever has is accepted, and called unuse
     == "4: bit has at most 3 mouthfuls"
 }
 
-test "so is a rule for a piece that only unused rules lead to" {
+test "a rule for a piece that only unused rules lead to is accepted, and called unused" {
   expect warnings("b -> eat\nfig over 12 -> split 2*a\na -> fan a b")
     == "2: only unused rules lead to b; 3: fig has at most 12 mouthfuls; "
       + "4: only unused rules lead to a"

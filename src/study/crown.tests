@@ -103,9 +103,11 @@ test "made-up rules give a tree that joins up, and never crosses itself" (seed: 
   any_crown(seed).check()
 }
 
-test "so do those with fixed shares" (seed: Int) { any_crown(seed, has_fixed: true).check() }
+test "made-up fixed shares give a tree that joins up, and never crosses itself" (seed: Int) {
+  any_crown(seed, has_fixed: true).check()
+}
 
-test "so do the deepest, widest and most lopsided" {
+test "the deepest, widest and most lopsided trees join up, and never cross themselves" {
   set_time_limit(120s)
   fig_crown(500, hard_rules[each(0..hard_rules.size)]).check()
 }
@@ -257,7 +259,7 @@ test "up to 20 handoffs on a route are open enough to count" {
   expect crown.limbs[0].width > 12
 }
 
-test "so are those of made-up rules" (seed: Int) {
+test "made-up rules' zigzags are open enough to count, with up to 20 handoffs" (seed: Int) {
   crown = any_crown(seed, has_fixed: each(false, true))
   var on_route = List<Int>()
   for limb in crown.limbs {
@@ -267,7 +269,7 @@ test "so are those of made-up rules" (seed: Int) {
   if on_route.all(handoffs => handoffs <= 20) { crown.check_zigzags() }
 }
 
-test "so is a last corner that's close to the middle of its zigzag" {
+test "a last corner that's close to the middle of its zigzag is open enough to count" {
   (seed, has_fixed) = each((44, true), (590, true), (1605, false), (2318, false))
   any_crown(seed, has_fixed).check_zigzags()
 }

@@ -228,11 +228,11 @@ test "no rules send a route into the sky" (seed: Int) {
   expect marks_in_the_sky(any_banquet(seed), seed) == []
 }
 
-test "nor do rules with fixed shares" (seed: Int) {
+test "no rules with fixed shares send a route into the sky" (seed: Int) {
   expect marks_in_the_sky(any_banquet(seed, has_fixed: true), seed) == []
 }
 
-test "nor does a cob that's bitten all the way up" (seed: Int) {
+test "a cob that's bitten all the way up sends no route into the sky" (seed: Int) {
   expect marks_in_the_sky(any_cobs(seed), seed) == []
 }
 
@@ -287,7 +287,7 @@ test "no fork is lost in the one before it" (menu: Menu, seed: Int) {
   climb_of(menu, seed).check_forks()
 }
 
-test "nor is one with fixed shares, on a nibbled stem or on a cob" (seed: Int) {
+test "no fork of fixed shares, a nibbled stem or a cob is lost in the one before it" (seed: Int) {
   for meal in [any_banquet(seed, has_fixed: true), any_nibbled_banquet(seed), any_cobs(seed)] {
     plan(meal, seed).check_forks()
   }
