@@ -5,7 +5,7 @@ import random
 import re
 from collections import namedtuple
 
-from marks import along, cross, draw_with_rules, marks_in, path_points, transformed
+from marks import along, cross, draw_with_rules, drawings_in, marks_in, path_points, transformed
 
 Monkey = namedtuple("Monkey", "at reach face strokes")
 
@@ -54,10 +54,6 @@ def placed(use, shapes):
     place = lambda point: use.points[0] + (right - at) * point.real + (down - at) * point.imag
     order = 1 if cross(right - at, down - at) > 0 else -1
     return [[place(point) for point in shape[::order]] for shape in shapes]
-
-
-def drawings_in(picture):
-    return {"#" + drawing.get("id"): drawing for drawing in picture.findall("{*}defs/{*}g")}
 
 
 def prints_in(picture):

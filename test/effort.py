@@ -2,18 +2,16 @@
 """Checks that a picture's cost follows what's in it, and not the size of the numbers in its rules."""
 import os
 import random
-import subprocess
+
+from marks import run_with_rules
 
 MOUTHFULS = 20_000
 
 
 def seconds_to_draw(rules, timeout=None):
     """The processor's time, which a busy machine hardly changes."""
-    with open("fig.rules", "w") as file:
-        file.write(f"fruit fig {MOUTHFULS} blue round\n{rules}")
-    command = [os.environ["PROGRAM"], "fig", "--rules", "fig.rules"]
     before = os.times()
-    subprocess.run(command, capture_output=True, check=True, timeout=timeout)
+    run_with_rules(f"fruit fig {MOUTHFULS} blue round\n{rules}", "fig", timeout=timeout)
     after = os.times()
     return after.children_user + after.children_system - before.children_user - before.children_system
 

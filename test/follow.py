@@ -9,7 +9,7 @@ import random
 import sys
 from collections import defaultdict, namedtuple
 
-from marks import cross, draw_with_rules, marks_in, middle_line, transformed
+from marks import cross, draw_with_rules, legs_of, marks_in, middle_line, scale_of
 
 # Strokes with the same `course` are the same branch, if it has been gone over.
 Stroke = namedtuple("Stroke", "course color width points")
@@ -21,9 +21,9 @@ CELL = 25
 
 
 def read_stroke(mark):
-    place = lambda point: transformed(point, mark.style["transform"])
-    width = float(mark.style["stroke-width"]) * abs(place(1) - place(0))
-    return Stroke(mark.style["d"], mark.style["stroke"], width, middle_line(mark, STEP))
+    width = float(mark.style["stroke-width"]) * scale_of(mark)
+    points = middle_line(legs_of(mark.style["d"], mark.style["transform"]), spacing=STEP)
+    return Stroke(mark.style["d"], mark.style["stroke"], width, points)
 
 
 def cells_around(point, reach):

@@ -1,5 +1,6 @@
-"""Reads the marks that a picture makes on the slate, for the scripts beside this file."""
+"""Runs the program, and reads the marks that it makes on the slate, for the scripts beside this."""
 import cmath
+import itertools
 import math
 import os
 import re
@@ -14,9 +15,27 @@ NUMBER = r"-?(?:\d+\.?\d*|\.\d+)(?:e-?\d+)?"
 TEMPLE_AREA = 2_400_000  # This is read off the picture.
 
 
+def run(*arguments, timeout=None):
+    command = [os.environ["PROGRAM"], *arguments]
+    return subprocess.run(command, capture_output=True, check=True, timeout=timeout)
+
+
+def run_with_rules(rules, *arguments, timeout=None):
+    with open("mine.rules", "w") as file:
+        file.write(rules)
+    return run(*arguments, "--rules", "mine.rules", timeout=timeout)
+
+
+def picture_from(finished_run):
+    return ElementTree.fromstring(finished_run.stdout)
+
+
 def draw_picture(*arguments):
-    run = subprocess.run([os.environ["PROGRAM"], *arguments], capture_output=True, check=True)
-    return ElementTree.fromstring(run.stdout)
+    return picture_from(run(*arguments))
+
+
+def draw_with_rules(rules, *arguments):
+    return picture_from(run_with_rules(rules, *arguments))
 
 
 def numbers(text):
@@ -93,6 +112,15 @@ def marks_in(element, style={}, transform="", within=()):
         yield Mark(tag_of(element), points, {**style, "transform": transform}, within)
 
 
+def scale_of(mark):
+    return abs(transformed(1, mark.style["transform"]) - transformed(0, mark.style["transform"]))
+
+
+def drawings_in(picture):
+    """The drawings that a <use> can place, by their links."""
+    return {"#" + drawing.get("id"): drawing for drawing in picture.findall("{*}defs/{*}g")}
+
+
 def points_of(drawing, drawings):
     """The points that enclose a drawing, and any that it uses."""
     for mark in marks_in(drawing):
@@ -109,30 +137,34 @@ def box_area(points):
     return (max(across) - min(across)) * (max(down) - min(down))
 
 
-def draw_with_rules(rules, *arguments):
-    with open("mine.rules", "w") as file:
-        file.write(rules)
-    return draw_picture(*arguments, "--rules", "mine.rules")
-
-
 def cross(one, other):
     return (one.conjugate() * other).imag
 
 
 def along(leg, t):
     """The point that's this far along a line or a curve, given by its ends and handles."""
-    return leg[0] if len(leg) == 1 else along([a + (b - a) * t for a, b in zip(leg, leg[1:])], t)
+    if len(leg) == 2:
+        return leg[0] * (1 - t) + leg[1] * t
+    weights = (1 - t) ** 3, 3 * t * (1 - t) ** 2, 3 * t * t * (1 - t), t ** 3
+    return sum(point * weight for point, weight in zip(leg, weights, strict=True))
 
 
-def middle_line(mark, step):
-    """Points about a step apart, along a path of lines and curves."""
+def legs_of(course, transform):
+    """The ends and handles of each line or curve of a path, on the slate."""
     stops = [
-        [transformed(point, mark.style["transform"]) for point in path_points(command)]
-        for command in re.findall("[MLC][^MLC]*", mark.style["d"])
+        [transformed(point, transform) for point in path_points(command)]
+        for command in re.findall("[MLC][^MLC]*", course)
     ]
-    points = stops[0][:]
-    for before, after in zip(stops, stops[1:]):
-        leg = [before[-1], *after]
-        steps = math.ceil(sum(abs(b - a) for a, b in zip(leg, leg[1:])) / step)
+    return [[before[-1], *after] for before, after in itertools.pairwise(stops)]
+
+
+def middle_line(legs, spacing=None, per_curve=None):
+    """Points along these legs. They're about `spacing` apart, or else so many to each curve."""
+    points = [legs[0][0]]
+    for leg in legs:
+        if spacing:
+            steps = math.ceil(sum(abs(b - a) for a, b in itertools.pairwise(leg)) / spacing)
+        else:
+            steps = 1 if len(leg) == 2 else per_curve
         points += [along(leg, (nth + 1) / steps) for nth in range(steps)]
     return points

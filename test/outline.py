@@ -8,7 +8,8 @@ import random
 import re
 
 from marks import (
-    NUMBER, TEMPLE_AREA, box_area, draw_picture, marks_in, middle_line, numbers, tag_of, transformed,
+    NUMBER, TEMPLE_AREA, box_area, draw_with_rules, drawings_in, legs_of, marks_in, middle_line,
+    numbers, scale_of, tag_of, transformed,
 )
 
 SLATE = [complex(-1500, -1850), complex(1500, 550)]
@@ -27,10 +28,6 @@ def check_definitions(definitions):
             assert {tag_of(step) for step in definition.iter()} - {"filter"} <= FILTER_STEPS
         else:
             assert tag_of(definition) in ("radialGradient", "style")
-
-
-def scale_of(mark):
-    return abs(transformed(1, mark.style["transform"]) - transformed(0, mark.style["transform"]))
 
 
 def is_small(figure):
@@ -76,9 +73,12 @@ def is_seam(mark, branches):
     if mark.style["stroke"] != "#1d2427":
         looks = lambda mark: (mark.points, mark.style["stroke"], width(mark), mark.style["fill"])
         return any(looks(mark) == looks(branch) for branch in branches)
+    lines = (
+        middle_line(legs_of(it.style["d"], it.style["transform"]), spacing=10)
+        for it in branches if 0 < width(mark) - width(it) < 10.1
+    )
     return mark.style["fill"] == "none" and any(
-        all(is_near(at, line, 8) for at in mark.points)
-        for line in (middle_line(it, 10) for it in branches if 0 < width(mark) - width(it) < 10.1)
+        all(is_near(at, line, 8) for at in mark.points) for line in lines
     )
 
 
@@ -88,8 +88,8 @@ def check_cover(picture, marks):
     follow.py checks what the seams leave of them.
     """
     figures = {
-        "#" + figure.get("id"): box_area([at for mark in marks_in(figure) for at in mark.points])
-        for figure in picture.findall("{*}defs/{*}g")
+        link: box_area([at for mark in marks_in(figure) for at in mark.points])
+        for link, figure in drawings_in(picture).items()
     }
     last_branch = max(at for at, mark in enumerate(marks) if "tree" in mark.within)
     areas = [
@@ -104,8 +104,8 @@ def check_cover(picture, marks):
     assert sum(areas) < TEMPLE_AREA / 10, f"{sum(areas) / TEMPLE_AREA:.0%} of the temple is covered"
 
 
-def check(*arguments):
-    picture = draw_picture(*arguments)
+def check(*arguments, rules=""):
+    picture = draw_with_rules(rules, *arguments)
     for definitions in picture.findall(".//{*}defs"):
         check_definitions(definitions)
 
@@ -161,11 +161,10 @@ check("watermelon", "banana", "longan", "durian", "--seed", "7", "--trace", "300
 draw = random.Random(1)
 for _ in range(12):
     trunk, bough, twig = (draw.choice([1, 3, 15]) for _ in range(3))
-    with open("zigzag.rules", "w") as file:
-        file.write(f"""
-            fruit fig {draw.choice([12, 40, 120])} blue round
-              fig -> zigzag {trunk} fan 4*bit
-              bit over 2 -> zigzag {bough} split 2*bit
-              bit -> zigzag {twig} eat
-        """)
-    check("fig", f"durian:{draw.choice([1, 8, 60])}", "--rules", "zigzag.rules")
+    rules = f"""
+        fruit fig {draw.choice([12, 40, 120])} blue round
+          fig -> zigzag {trunk} fan 4*bit
+          bit over 2 -> zigzag {bough} split 2*bit
+          bit -> zigzag {twig} eat
+    """
+    check("fig", f"durian:{draw.choice([1, 8, 60])}", rules=rules)

@@ -1,11 +1,10 @@
 #!/usr/bin/env python3
 """Checks the built program's pictures as a reader would, from their geometry alone."""
 import math
-import os
 import re
-import subprocess
-import xml.etree.ElementTree as ElementTree
 from collections import namedtuple
+
+from marks import draw_with_rules, numbers, run
 
 Branch = namedtuple("Branch", "width start end course")
 Monkey = namedtuple("Monkey", "at first last platter color food")
@@ -24,15 +23,6 @@ fruit fig 90 blue oval
 fruit banana 12 white spiky
   banana -> zigzag 2 split 2*banana
 """
-
-
-def run(*arguments):
-    done = subprocess.run([os.environ["PROGRAM"], *arguments], capture_output=True, check=True)
-    return done.stdout.decode()
-
-
-def numbers(text):
-    return [float(word) for word in re.findall(r"-?(?:\d+\.?\d*|\.\d+)(?:e-?\d+)?", text)]
 
 
 def title_numbers(group):
@@ -114,14 +104,11 @@ def check_trace(mouthful, highlight, followed, scale):
 
 
 def check(*arguments, rules="", trace=None):
-    with open("mine.rules", "w") as file:
-        file.write(rules)
-    arguments += ("--rules", "mine.rules") + (("--trace", str(trace)) if trace else ())
-    picture = ElementTree.fromstring(run(*arguments))
+    picture = draw_with_rules(rules, *arguments, *(("--trace", str(trace)) if trace else ()))
     ids = {element.get("id"): element for element in picture.iter()}
     assert all(use.get("href")[1:] in ids for use in picture.findall(".//{*}use"))
 
-    fruit_lines = re.findall(r"^fruit (.*)", run("--show-rules") + rules, re.MULTILINE)
+    fruit_lines = re.findall(r"^fruit (.*)", run("--show-rules").stdout.decode() + rules, re.MULTILINE)
     fruits = {name: rest for name, *rest in map(str.split, fruit_lines)}
     [scale] = numbers(ids["tree"].get("transform"))
     monkeys = [read_monkey(figure) for figure in ids["troop"].findall(".//{*}g[@transform]")]

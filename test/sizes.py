@@ -8,14 +8,14 @@ import math
 import random
 from collections import namedtuple
 
-from marks import TEMPLE_AREA, draw_picture, marks_in, points_of, transformed
+from marks import TEMPLE_AREA, draw_with_rules, drawings_in, marks_in, points_of, transformed
 
 Figure = namedtuple("Figure", "at width height")
 
 
 def figures_in(picture, prefix):
     """Each use of a drawing whose name begins so."""
-    drawings = {"#" + drawing.get("id"): drawing for drawing in picture.findall("{*}defs/{*}g")}
+    drawings = drawings_in(picture)
     extents = {}
     for name, drawing in drawings.items():
         points = list(points_of(drawing, drawings))
@@ -70,9 +70,9 @@ def check_paws(paws, monkeys):
         assert max(paw.width, paw.height) < 60, f"a print is as large as a monkey: {paw}"
 
 
-def check(*arguments):
-    print("getaway", *arguments)
-    picture = draw_picture(*arguments)
+def check(*arguments, rules=""):
+    print("getaway", *arguments, rules)
+    picture = draw_with_rules(rules, *arguments)
     monkeys, paws = figures_in(picture, "#pose-"), figures_in(picture, "#sore-paw")
     assert paws, "each of these banquets has handoffs"
     check_monkeys(monkeys)
@@ -89,11 +89,10 @@ for platters in (1, 2, 4, 10, 100):
 # Plump monkeys among lean ones, with few handoffs or many.
 draw = random.Random(1)
 for seed in range(12):
-    with open("mine.rules", "w") as file:
-        file.write(f"""
-            fruit fig {draw.choice([1, 30, 5000])} blue round
-              fig -> zigzag {draw.choice([1, 4, 40])} eat
-        """)
+    rules = f"""
+        fruit fig {draw.choice([1, 30, 5000])} blue round
+          fig -> zigzag {draw.choice([1, 4, 40])} eat
+    """
     fruit = draw.choice(["watermelon", "longan", "mango", "rambutan", "mangosteen"])
     orders = f"fig:{draw.choice([1, 3, 20])}", f"{fruit}:{draw.choice([1, 2, 5, 12])}"
-    check(*orders, "--rules", "mine.rules", "--seed", str(seed))
+    check(*orders, "--seed", str(seed), rules=rules)

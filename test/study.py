@@ -4,15 +4,16 @@
 To try more made-up rules by hand, in an empty folder: PROGRAM=... test/study.py FIRST_SEED END_SEED
 """
 import itertools
-import os
 import random
 import re
 import subprocess
 import sys
-import xml.etree.ElementTree as ElementTree
 from collections import Counter, defaultdict, namedtuple
 
-from marks import draw_picture, marks_in, numbers, path_points, points_of, transformed
+from marks import (
+    cross, draw_picture, drawings_in, legs_of, marks_in, middle_line, numbers, picture_from, points_of,
+    run_with_rules, transformed,
+)
 
 # `legs` has the ends and handles of each line or curve, on the slate.
 Branch = namedtuple("Branch", "piece first last rule width legs")
@@ -29,14 +30,12 @@ def read_branch(path, scale):
     piece, amount, rule = re.fullmatch(r"(\S+) \((\S+) \w+\), .*, (line \d+|no rule)", title).groups()
     first, last = mouthfuls_in(title)
     assert int(path.get("stroke-width")) == int(amount.replace(",", "")) == last - first + 1
-    steps = re.findall(r"[MLC][^MLC]*", path.get("d"))
-    stops = [[point * scale for point in path_points(step)] for step in steps]
-    legs = [[before[-1], *after] for before, after in itertools.pairwise(stops)]
+    legs = legs_of(path.get("d"), f"scale({scale})")
     return Branch(piece, first, last, rule, (last - first + 1) * scale, legs)
 
 
 def read_monkeys(picture):
-    drawings = {"#" + it.get("id"): it for it in picture.findall("{*}defs/{*}g")}
+    drawings = drawings_in(picture)
     outlines = {name: list(points_of(drawing, drawings)) for name, drawing in drawings.items()}
     for figure in picture.findall(".//*[@id='troop']//{*}g[@transform]"):
         pose, transform = figure.find("{*}use").get("href"), figure.get("transform")
@@ -67,19 +66,8 @@ def check_forks(branches):
     return [branch for at, branch in enumerate(branches) if at not in shares]
 
 
-def middle_line(branch, steps):
-    points = [branch.legs[0][0]]
-    for leg in branch.legs:
-        if len(leg) == 4:
-            for t in (step / steps for step in range(1, steps)):
-                weights = (1 - t) ** 3, 3 * t * (1 - t) ** 2, 3 * t * t * (1 - t), t ** 3
-                points.append(sum(point * weight for point, weight in zip(leg, weights)))
-        points.append(leg[-1])
-    return points
-
-
 def parts(stroke, other):
-    one, two = (((end - stroke[0]) * (stroke[1] - stroke[0]).conjugate()).imag for end in other)
+    one, two = (cross(stroke[1] - stroke[0], end - stroke[0]) for end in other)
     return one * two < 0
 
 
@@ -89,7 +77,7 @@ def tangled(branches, steps):
         (min(a.real, b.real), max(a.real, b.real), min(a.imag, b.imag), max(a.imag, b.imag), at, nth)
         + ((a, b),)
         for at, branch in enumerate(branches)
-        for nth, (a, b) in enumerate(itertools.pairwise(middle_line(branch, steps)))
+        for nth, (a, b) in enumerate(itertools.pairwise(middle_line(branch.legs, per_curve=steps)))
     )
     found, open_strokes = set(), []
     for this in strokes:
@@ -115,11 +103,8 @@ def is_in_frame(point, margin=0):
 
 def check(*arguments, rules=""):
     print("getaway", *arguments, rules)
-    with open("mine.rules", "w") as file:
-        file.write(rules)
-    command = [os.environ["PROGRAM"], *arguments, "--rules", "mine.rules"]
-    run = subprocess.run(command, capture_output=True, check=True, timeout=60)
-    picture = ElementTree.fromstring(run.stdout)
+    run = run_with_rules(rules, *arguments, timeout=60)
+    picture = picture_from(run)
     tree = picture.find(".//*[@id='tree']")
     [scale] = numbers(tree.get("transform"))
     branches = [read_branch(path, scale) for path in tree.findall(".//{*}path")]
@@ -131,7 +116,8 @@ def check(*arguments, rules=""):
         assert abs(tip.legs[-1][-1] - monkey.at) < 0.2, "a monkey is off its tip"
         assert is_in_frame(complex(*monkey.box[:2])) and is_in_frame(complex(*monkey.box[2:]))
     assert len({monkey.at for monkey in monkeys}) == len(monkeys), "two share a place"
-    assert all(is_in_frame(point, it.width / 2) for it in branches for point in middle_line(it, 4))
+    for branch in branches:
+        assert all(is_in_frame(at, branch.width / 2) for at in middle_line(branch.legs, per_curve=4))
 
     # A branch's first leg is a stub, and each of the others but the last ends at a handoff.
     corners = [(leg[-1], branch.width) for branch in branches for leg in branch.legs[1:-1]]
