@@ -13,6 +13,7 @@ from marks import (
 )
 
 SLATE = [complex(-1500, -1850), complex(1500, 550)]
+MOST_WITH_SEAMS = 30  # With more monkeys than this, routes run in bundles, and none has a seam.
 FILTER_STEPS = {
     "feTurbulence", "feColorMatrix", "feComposite", "feDisplacementMap", "feGaussianBlur",
     "feComponentTransfer", "feFuncA", "feMerge", "feMergeNode",
@@ -131,7 +132,7 @@ def check(*arguments, rules=""):
         if "tree" in mark.within or "route" in mark.within:
             return mark.tag == "path" and mark.style["fill"] == "none"
         if "seams" in mark.within:
-            return is_seam(mark, branches)
+            return len(tips) <= MOST_WITH_SEAMS and is_seam(mark, branches)
         if "troop" in mark.within:
             return is_small(mark) and is_near(transformed(0, mark.style["transform"]), tips, 0.5)
         if "paws" in mark.within:
@@ -154,6 +155,8 @@ def check(*arguments, rules=""):
 check()
 check("durian")
 check("durian:6")
+check("durian:30")
+check("durian:31")
 check("banana")
 check("watermelon", "banana", "longan", "durian", "--seed", "7", "--trace", "300")
 
