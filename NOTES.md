@@ -16,7 +16,8 @@
      The traced monkey is large and in front, and may hide its neighbors' faces.
    - In a study of up to 500 monkeys, no monkey hides another, so the traced one keeps its size.
 5. The towers are never outlined. The routes and the monkeys alone show them, even for a modest meal.
-   But one or two durians needn't suggest three towers, as each makes only one route. A study has none.
+   But one or two durians needn't suggest three towers, as each makes only one route. A study has
+   no towers.
 6. The same banquet, rules and seed always give the same drawing, byte for byte, even after a change
    to the program. A study's picture names the lines of its rules, so the house's rules have to stay
    on their lines of `--show-rules`.
