@@ -182,7 +182,7 @@ fn Draft.add(edit self, branch: Branch, needs: Needs, room: Room, attachment: At
   }
 }
 
-// It's about this branch's own fork, and not the one that it leaves: one share there gets so much.
+// One share gets that much at this branch's own fork. The fork that it came from has no say.
 fn passes_on_three_quarters_of_food(branch: Branch) -> Bool {
   branch.shares.any(share => 4 * share.load.mouthfuls >= 3 * branch.load.mouthfuls)
 }
