@@ -43,14 +43,15 @@ fn Limit.apply(self, y: F64) -> F64 {
 
 fn choose_y(temple: Temple, patch: Patch, branch: Approach) -> F64 {
   tower = temple.rib_at(branch.from).tower
-  step = step_between_forks(temple, patch, tower, branch.from.y)
+  headroom = min(0.4 * temple.spacing, 60)  // A fork stays this far below its lowest monkey.
+  step = step_between_forks(patch, tower, headroom, branch.from.y)
 
   // These go from the weakest to the strongest. Where two of them clash, the later one wins.
   limits = [
     clear_of_gaps(temple, patch, tower, branch),
     room_for_zigzag(patch, tower, branch),
-    :at_most(latest(temple, patch, tower, step)),  // It leaves a step for each later fork.
-    :at_least(branch.from.y + step),               // It takes a step of its own.
+    :at_most(latest(patch, tower, headroom, step)),  // It leaves a step for each later fork.
+    :at_least(branch.from.y + step),                 // It takes a step of its own.
     clear_of_base(branch.base),
   ]
 
@@ -106,36 +107,36 @@ fn clear_of_base(base: Base) -> Limit {
 fn is_long_stem(patch: Patch) -> Bool { patch.forks > 6 and patch.has_stem() }
 
 // A long stem's steps are as long as there's room for.
-fn step_between_forks(temple: Temple, patch: Patch, tower: Tower, y: F64) -> F64 {
-  longest = max(pace(temple, patch, tower, y), 0.01)
+fn step_between_forks(patch: Patch, tower: Tower, headroom: F64, y: F64) -> F64 {
+  longest = max(pace(patch, tower, headroom, y), 0.01)
   if is_long_stem(patch) { longest } else { min(longest, roomy_step) }
 }
 
 // The highest that a patch's fork can be, for a branch that's on this tower. It's below all of its
 // monkeys, and below the sky if any of them is on another tower.
-fn ceiling(temple: Temple, patch: Patch, tower: Tower) -> F64 {
-  below = patch.bounds.low.y - min(0.4 * temple.spacing, 60)
+fn ceiling(patch: Patch, tower: Tower, headroom: F64) -> F64 {
+  below = patch.bounds.low.y - headroom
   if patch.bounds.is_on(tower) { below } else { min(below, crossing_height) }
 }
 
 // The longest even step by which all of a patch's forks can climb from this height. Its first fork
 // is this many steps up.
-fn pace(temple: Temple, patch: Patch, tower: Tower, y: F64, steps: F64 = 1) -> F64 {
+fn pace(patch: Patch, tower: Tower, headroom: F64, y: F64, steps: F64 = 1) -> F64 {
   if patch.forks == 0 { return F64.infinity() }
-  var longest = (ceiling(temple, patch, tower) - y) / steps
+  var longest = (ceiling(patch, tower, headroom) - y) / steps
   for share in patch.shares {
-    longest = min(longest, pace(temple, share, tower, y, steps + 1))
+    longest = min(longest, pace(share, tower, headroom, y, steps + 1))
   }
 
   longest
 }
 
 // The highest that a patch's first fork can be, and leave this step for each of the later ones.
-fn latest(temple: Temple, patch: Patch, tower: Tower, step: F64) -> F64 {
+fn latest(patch: Patch, tower: Tower, headroom: F64, step: F64) -> F64 {
   if patch.forks == 0 { return F64.infinity() }
-  var highest = ceiling(temple, patch, tower)
+  var highest = ceiling(patch, tower, headroom)
   for share in patch.shares {
-    highest = min(highest, latest(temple, share, tower, step) - step)
+    highest = min(highest, latest(share, tower, headroom, step) - step)
   }
 
   highest
